@@ -1,0 +1,58 @@
+// What the facts say, in the program's words.
+fn restated(text: Str) -> Text {
+  parse(text).facts.flat_map(fact => fact.statements.map(each => "{each}")).join("; ")
+}
+
+fn mistakes_in(text: Str) -> Text {
+  _ = parse(text) catch e {
+    return e.mistakes.map(m => "{m.line_number}:{m.column} {m.message}").join("; ")
+  }
+
+  ""
+}
+
+test "each kind of fact is read" {
+  expect restated("triangle CAB, A1B'C2'' PQR")
+    == "ABC is a triangle; A1B'C2'' is a triangle; PQR is a triangle"
+  expect restated("line C D A\nline PQ, R") == "CDA is a straight line; PQR is a straight line"
+  expect restated("AB = CA = BC") == "AB = AC; AC = BC"
+  expect restated(each("AB || DC", "AB∥DC")) == "AB ∥ DC, pointing the same way"
+  expect restated("rays B: A D C") == "BA, BD, BC are in order within 180°"
+  expect restated("around P: A, B, C") == "PA, PB, PC are in order all round P"
+}
+
+test "equations are read exactly" {
+  expect restated(each("ABC = 40", "angle CBA = 40°", "40.0=∠ABC", "-ABC = -80/2")) == "∠ABC = 40°"
+  expect restated("ABC = 0.1 + 0.02") == "∠ABC = 0.12°"
+  expect restated("ABD = DBC = 180/7") == "∠ABD = ∠CBD; ∠CBD = 180/7°"
+  expect restated("1/2 ABC = 1.5 * BAC - 10") == "3∠BAC = ∠ABC + 20°"
+}
+
+test "comments, blank lines, CR LF and a byte-order mark are skipped" {
+  problem = parse("\u{feff}# A problem\r\n\r\n  AB = AC  # legs\r\nfind CBA, angle BAC")
+  expect problem.facts.map(fact => "{fact.line_number} {fact.text}") == ["3 AB = AC"]
+  expect problem.questions.map(question => question.name) == ["∠CBA", "∠BAC"]
+}
+
+test "each line's mistake is reported with its place" {
+  expect mistakes_in("triangle ABA\nAB = AC\nfind AB")
+    == "1:10 A is named twice; 3:6 expected an angle, such as ABC"
+  expect mistakes_in("line A") == "1:7 expected another point"
+  expect mistakes_in("line A b") == "1:8 expected a point, such as A, P1 or B'"
+  expect mistakes_in("rays B: A B C") == "1:6 B is named twice"
+  expect mistakes_in("around B: A C") == "1:14 it takes three rays to go all the way round"
+  expect mistakes_in("AB = 5") == "1:6 expected a segment, such as AB"
+  expect mistakes_in("AB") == "1:3 expected = or ||"
+  expect mistakes_in("ABC = 1/0") == "1:9 can't divide by zero"
+  expect mistakes_in("ABC = 1.") == "1:9 expected a digit"
+  expect mistakes_in("ABC = x") == "1:7 expected a number or an angle, such as 40 or ABC"
+  expect mistakes_in("line A99999999999999999999 B") == "1:6 this point's number is too long"
+  expect mistakes_in("circle ABC").starts_with("1:1 expected triangle, line, rays")
+}
+
+test "a printed equation reads back as the same equation" (x: i8, y: i8, z: i8, degrees: i16) {
+  if x == 0 and y == 0 and z == 0 { return }
+  text = "{x} ABC + {y} BCA + {z} CAB = {degrees}".replace("+ -", "- ")
+  expect parse(restated(text)).facts[0].statements[0].standard_form()
+    == parse(text).facts[0].statements[0].standard_form()
+}
