@@ -10,6 +10,7 @@ pub type Statement =
   | fan(Rays)     // The turn from the first ray to the last is at most 180°.
   | around(Rays)  // The rays go once round, and no gap is more than 180°.
   | equation(Equation)
+  | impossible  // There's no such figure.
 
 // Gives the same value for AB = CD as for CD = AB, and so on, so that nothing is said twice.
 pub fn Statement.standard_form(self) -> Statement {
@@ -22,7 +23,7 @@ pub fn Statement.standard_form(self) -> Statement {
     }
     :equal_sides(a, b) => :equal_sides(min(a, b), max(a, b))
     :equation(equation) => :equation(equation.in_lowest_terms())
-    :triangle(_) | :fan(_) | :around(_) => self
+    :triangle(_) | :fan(_) | :around(_) | :impossible => self
   }
 }
 
@@ -36,6 +37,7 @@ pub Statement is Shown {
       :fan(rays) => "{rays} are in order within 180°"
       :around(rays) => "{rays} are in order all round {rays.vertex}"
       :equation(equation) => "{equation}"
+      :impossible => "This is impossible"
     }
   }
 }

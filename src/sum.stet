@@ -97,3 +97,9 @@ pub fn quotient(number: Integer, divisor: Integer) -> Integer {
   if not division.remainder.is_zero() { panic("a common divisor leaves a remainder") }
   division.quotient
 }
+
+// Different keys have to stay different.
+pub fn Sum.with_keys<K: Ordered + Plain>(self, new_key: fn(K) -> K) -> Sum<K> {
+  terms = @terms.map(term => Term { key: new_key(term.key), factor: term.factor })
+  Sum { terms: terms.sorted_by(term => term.key) }
+}

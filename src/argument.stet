@@ -1,0 +1,64 @@
+// An argument is a list of steps, each with its reason and the earlier steps that it rests on.
+import graph { Graph }
+import ./equation { Equation }
+import ./statement { Statement }
+import ./sum { Sum }
+
+pub type Reason =
+  | given(line_number: Int)
+  | substitution(Sum<Int>)  // These multiples of the cited equations add up to this one.
+  | disagreement(Sum<Int>)  // They add up to something like 0° = 10°.
+
+// `cites` holds positions in the argument. For a substitution, the last is what's substituted into.
+pub data Step { statement: Statement, reason: Reason, cites: List<Int> }
+
+pub type Argument { pub readonly steps: List<Step> = [], positions: Map<Statement, Int> = Map() }
+
+pub fn Argument.new() -> Argument { Argument {} }
+
+pub fn Argument.find(self, statement: Statement) -> Int? {
+  @positions.get(statement.standard_form())
+}
+
+// Returns the step's position. If an earlier step says the same thing, that one stands for it.
+pub fn Argument.add(
+  edit self,
+  statement: Statement,
+  reason: Reason,
+  cites: [Int],
+) -> ignorable Int {
+  require cites.all(cited => 0 <= cited < @steps.size)
+
+  position = @positions.get_or_insert(statement.standard_form(), @steps.size)
+  if position == @steps.size {
+    @steps.push(Step { statement, reason, cites: Set.of(cites).keys() })
+  }
+
+  position
+}
+
+pub fn Argument.equation_at(self, position: Int) -> Equation {
+  :equation(found) = @steps[position].statement else panic("the step isn't an equation")
+  found
+}
+
+// Returns just the steps that `conclusion` needs. The given facts come first, and then each other
+// step comes right before it's used.
+pub fn Argument.leading_to(self, conclusion: Int) -> List<Step> {
+  needed = Graph.of_lists(@steps.map(step => step.cites)).postorder([conclusion])
+  order = needed.sorted_by(at => if @steps[at].reason is :given(line) { (0, line) } else { (1, 0) })
+
+  var moved_to = Map<Int, Int>()
+  for position, at in order { moved_to[at] = position }
+  order.map(at => @steps[at].renumbered(moved_to))
+}
+
+fn Step.renumbered(self, moved_to: Map<Int, Int>) -> Step {
+  reason: Reason = match @reason {
+    :substitution(sources) => :substitution(sources.with_keys(at => moved_to[at]))
+    :disagreement(sources) => :disagreement(sources.with_keys(at => moved_to[at]))
+    else => @reason
+  }
+
+  Step { statement: @statement, reason, cites: @cites.map(at => moved_to[at]) }
+}
