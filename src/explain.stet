@@ -68,7 +68,7 @@ fn Draft.new(told: Argument, origin: Int) -> Draft {
   Draft { origin, row: Row(origin, told.equation_at(origin)) }
 }
 
-fn Draft.write_down(self, edit told: Argument) -> Draft {
+fn Draft.write_down(take self, edit told: Argument) -> Draft {
   cites = @row.sources.keys().sorted_by(cited => cited == @origin)
   position =
     told.add(:equation(@row.equation.in_lowest_terms()), :substitution(@row.sources), cites)

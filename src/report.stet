@@ -1,0 +1,52 @@
+// Words an outcome for the student.
+import unicode
+import ./argument { Step }
+import ./equation { degrees_text }
+import ./solve { Answer, Outcome }
+
+pub fn report(outcome: Outcome) -> Text {
+  match outcome {
+    :answers(answers) => answers.map(answer_text).join("\n")
+    :contradiction(steps) =>
+      "The facts contradict each other, so no angle is worked out.\n\n{argument_text(steps)}"
+  }
+}
+
+fn answer_text(answer: Answer) -> Text {
+  name = answer.question.name
+  steps =
+    answer.steps else return "These rules leave {name} open: the equations don't force a value.\n"
+  "{name} = {value_text(steps[steps.size - 1])}\n\n{argument_text(steps)}"
+}
+
+fn value_text(conclusion: Step) -> Text {
+  :equation(found) = conclusion.statement else panic("an answer doesn't end with an equation")
+  [term] = found.angles.terms else panic("an answer doesn't end with one angle")
+  degrees_text(found.degrees.mul_int(term.factor.sign()), term.factor.magnitude)
+}
+
+fn argument_text(steps: [Step]) -> Text {
+  var rows = List<List<Text>>()
+  for position, step in steps {
+    rows.push(["  {position + 1}.", "{step.statement}", reason_text(step)])
+  }
+
+  unicode.format_table(rows, [:right])
+}
+
+fn reason_text(step: Step) -> Text {
+  cites = step.cites
+  match step.reason {
+    :given(line_number) => "given on line {line_number}"
+    :substitution(_) =>
+      "substitute{numbers(cites[..cites.size - 1])} into{numbers(cites.last_items(1))}"
+    :disagreement(_) if cites.size == 1 => "the two sides differ{numbers(cites)}"
+    :disagreement(_) => "the equations disagree{numbers(cites)}"
+  }
+}
+
+// Writes " (2, 5)", with its leading space, or nothing if no step is cited.
+fn numbers(cites: [Int]) -> Text {
+  if cites.is_empty() { return "" }
+  " ({cites.sorted().map(position => "{position + 1}").join(", ")})"
+}
