@@ -1,11 +1,13 @@
 // An argument is a list of steps, each with its reason and the earlier steps that it rests on.
 import graph { Graph }
 import ./equation { Equation }
+import ./shapes { Triangle }
 import ./statement { Statement }
 import ./sum { Sum }
 
 pub type Reason =
   | given(line_number: Int)
+  | angle_sum(Triangle)
   | substitution(Sum<Int>)  // These multiples of the cited equations add up to this one.
   | disagreement(Sum<Int>)  // They add up to something like 0° = 10°.
 

@@ -8,6 +8,7 @@ import ./solve { Outcome, solve }
 // Finds angles from facts about a figure, and gives the reason for every step.
 //
 // FILE, or standard input, has one fact or question on each line:
+//   triangle ABC       three points that aren't on one line
 //   ABC = 40           the angle at B, in degrees. Also ABD = DBC, or ABC = 2 ACB + 10
 //   find BDC           the angle to work out
 //

@@ -38,6 +38,7 @@ fn reason_text(step: Step) -> Text {
   cites = step.cites
   match step.reason {
     :given(line_number) => "given on line {line_number}"
+    :angle_sum(triangle) => "angle sum of triangle {triangle}"
     :substitution(_) =>
       "substitute{numbers(cites[..cites.size - 1])} into{numbers(cites.last_items(1))}"
     :disagreement(_) if cites.size == 1 => "the two sides differ{numbers(cites)}"

@@ -1,6 +1,7 @@
 // Decides what a student is told about a problem.
 import ./argument { Step }
 import ./chase { Chase }
+import ./drawing { Drawing }
 import ./explain { explain_finding, explain_row }
 import ./problem { Problem, Question }
 import ./sum
@@ -11,7 +12,7 @@ pub data Answer { question: Question, steps: List<Step>? }
 pub type Outcome = answers(List<Answer>) | contradiction(List<Step>)
 
 pub fn solve(problem: Problem) -> Outcome {
-  chase = Chase(problem.facts)
+  chase = Chase(problem.facts, Drawing(problem))
   if chase.contradiction() is some(position) {
     return :contradiction(explain_finding(chase, position))
   }
