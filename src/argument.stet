@@ -1,5 +1,6 @@
 // An argument is a list of steps, each with its reason and the earlier steps that it rests on.
 import graph { Graph }
+import ./elimination { Row }
 import ./equation { Equation }
 import ./shapes { Triangle }
 import ./statement { Statement }
@@ -8,6 +9,12 @@ import ./sum { Sum }
 pub type Reason =
   | given(line_number: Int)
   | angle_sum(Triangle)
+  | exterior_angle(Triangle)
+  | straight_angle
+  | same_ray
+  | same_angle
+  | linear_pair
+  | vertical_angles
   | substitution(Sum<Int>)  // These multiples of the cited equations add up to this one.
   | disagreement(Sum<Int>)  // They add up to something like 0° = 10°.
 
@@ -37,6 +44,20 @@ pub fn Argument.add(
   }
 
   position
+}
+
+pub fn Argument.add_equation(
+  edit self,
+  added: Equation,
+  reason: Reason,
+  cites: [Int],
+) -> ignorable Int {
+  @add(:equation(added.in_lowest_terms()), reason, cites)
+}
+
+// The row's sources have to be positions in this argument.
+pub fn Argument.add_row(edit self, row: Row) -> Int {
+  @add_equation(row.equation, :substitution(row.sources), row.sources.keys())
 }
 
 pub fn Argument.equation_at(self, position: Int) -> Equation {

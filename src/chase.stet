@@ -1,8 +1,10 @@
-// Works out all that the rules can say about a figure.
+// Works out all that the rules can say about a figure. The rules turn facts into equations, and
+// solving those reveals new facts, until nothing more turns up.
 import ./argument { Argument }
 import ./drawing { Drawing }
 import ./elimination { System }
 import ./problem { Fact }
+import ./rules/lines
 import ./rules/triangles
 
 // `findings` has every step that was found, useful or not. `system` has its equations, numbered by
@@ -16,17 +18,37 @@ pub fn Chase.new(facts: [Fact], drawing: Drawing) -> Chase {
     for statement in fact.statements { chase.findings.add(statement, :given(fact.line_number), []) }
   }
 
-  triangles.add_angle_sums(edit chase.findings, drawing.triangles())
-  chase.eliminate_from(0)
+  chase.run(drawing)
   chase
 }
 
 // Returns the position of the step that says that the figure is impossible.
 pub fn Chase.contradiction(self) -> Int? { @findings.find(:impossible) }
 
+fn Chase.run(edit self, drawing: Drawing) {
+  drawn = drawing.triangles()
+  var done = 0
+  loop {
+    if done == 0 or @findings.steps[done..].any(step => step.statement is :line(_)) {
+      lines.add_equations(edit @findings, drawing)
+    }
+
+    if done == 0 { triangles.add_angle_sums(edit @findings, drawn) }
+
+    @eliminate_from(done)
+    if @contradiction() is not none { return }
+    done = @findings.steps.size
+
+    lines.discover(edit @findings, @system)
+    if @findings.steps.size == done { return }
+  }
+}
+
 fn Chase.eliminate_from(edit self, start: Int) {
   for position in start..@findings.steps.size {
-    :equation(found) = @findings.steps[position].statement else continue
+    step = @findings.steps[position]
+    if step.reason is :substitution(_) { continue }  // It came from the system.
+    :equation(found) = step.statement else continue
     @system.add(position, found) catch e {
       @findings.add(:impossible, :disagreement(e.row.sources), e.row.sources.keys())
       return

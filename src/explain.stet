@@ -45,7 +45,7 @@ fn tell_equation(edit told: Argument, chase: Chase, goal: Equation, sources: Sum
   }
 
   row = system.derive(goal) else panic("the sources don't lead to their equation")
-  told.add(:equation(goal.in_lowest_terms()), :substitution(row.sources), row.sources.keys())
+  told.add_row(row)
 }
 
 // Stops at two equations, since ∠ABC = 60° beside ∠ABC = 70° is clearer than 0° = 10°.
@@ -70,8 +70,7 @@ fn Draft.new(told: Argument, origin: Int) -> Draft {
 
 fn Draft.write_down(take self, edit told: Argument) -> Draft {
   cites = @row.sources.keys().sorted_by(cited => cited == @origin)
-  position =
-    told.add(:equation(@row.equation.in_lowest_terms()), :substitution(@row.sources), cites)
+  position = told.add_equation(@row.equation, :substitution(@row.sources), cites)
   Draft(told, position)
 }
 

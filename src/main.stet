@@ -9,6 +9,7 @@ import ./solve { Outcome, solve }
 //
 // FILE, or standard input, has one fact or question on each line:
 //   triangle ABC       three points that aren't on one line
+//   line A D C         points on a straight line, in order
 //   ABC = 40           the angle at B, in degrees. Also ABD = DBC, or ABC = 2 ACB + 10
 //   find BDC           the angle to work out
 //

@@ -36,14 +36,22 @@ fn argument_text(steps: [Step]) -> Text {
 
 fn reason_text(step: Step) -> Text {
   cites = step.cites
-  match step.reason {
+  name: Text = match step.reason {
     :given(line_number) => "given on line {line_number}"
     :angle_sum(triangle) => "angle sum of triangle {triangle}"
+    :exterior_angle(triangle) => "exterior angle of triangle {triangle}"
+    :straight_angle => "straight angle"
+    :same_ray => "both arms are one ray"
+    :same_angle => "two names for one angle"
+    :linear_pair => "angles on a straight line"
+    :vertical_angles => "vertically opposite angles"
     :substitution(_) =>
-      "substitute{numbers(cites[..cites.size - 1])} into{numbers(cites.last_items(1))}"
-    :disagreement(_) if cites.size == 1 => "the two sides differ{numbers(cites)}"
-    :disagreement(_) => "the equations disagree{numbers(cites)}"
+      return "substitute{numbers(cites[..cites.size - 1])} into{numbers(cites.last_items(1))}"
+    :disagreement(_) if cites.size == 1 => "the two sides differ"
+    :disagreement(_) => "the equations disagree"
   }
+
+  name + numbers(cites)
 }
 
 // Writes " (2, 5)", with its leading space, or nothing if no step is cited.

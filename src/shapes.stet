@@ -85,3 +85,15 @@ pub data Rays { vertex: Point, ends: List<Point> }
 pub Rays is Shown {
   fn text(self) -> Text { @ends.map(end => "{@vertex}{end}").join(", ") }
 }
+
+// Every choice of three of the points, each in the order that they're listed.
+pub fn triples(points: [Point]) -> List<(Point, Point, Point)> {
+  var found = List<(Point, Point, Point)>()
+  for middle, b in points {
+    for a in reverse points[..middle] {
+      for c in points[middle + 1..] { found.push((a, b, c)) }
+    }
+  }
+
+  found
+}

@@ -6,6 +6,6 @@ import /src/shapes { Triangle }
 // A flat triangle's angles are 0°, 0° and 180°, so this needs no fact to rest on.
 pub fn add_angle_sums(edit findings: Argument, triangles: [Triangle]) {
   for triangle in triangles {
-    findings.add(:equation(Equation(triangle.angles(), [], 180)), :angle_sum(triangle), [])
+    findings.add_equation(Equation(triangle.angles(), [], 180), :angle_sum(triangle), [])
   }
 }
