@@ -15,6 +15,8 @@ pub type Reason =
   | same_angle
   | linear_pair
   | vertical_angles
+  | adjacent_angles
+  | angles_at_a_point
   | substitution(Sum<Int>)  // These multiples of the cited equations add up to this one.
   | disagreement(Sum<Int>)  // They add up to something like 0° = 10°.
 

@@ -5,6 +5,7 @@ import ./drawing { Drawing }
 import ./elimination { System }
 import ./problem { Fact }
 import ./rules/lines
+import ./rules/rays
 import ./rules/triangles
 
 // `findings` has every step that was found, useful or not. `system` has its equations, numbered by
@@ -33,6 +34,7 @@ fn Chase.run(edit self, drawing: Drawing) {
       lines.add_equations(edit @findings, drawing)
     }
 
+    rays.add_equations(edit @findings, done)
     if done == 0 { triangles.add_angle_sums(edit @findings, drawn) }
 
     @eliminate_from(done)

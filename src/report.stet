@@ -45,6 +45,8 @@ fn reason_text(step: Step) -> Text {
     :same_angle => "two names for one angle"
     :linear_pair => "angles on a straight line"
     :vertical_angles => "vertically opposite angles"
+    :adjacent_angles => "adjacent angles add up"
+    :angles_at_a_point => "angles round a point"
     :substitution(_) =>
       return "substitute{numbers(cites[..cites.size - 1])} into{numbers(cites.last_items(1))}"
     :disagreement(_) if cites.size == 1 => "the two sides differ"
