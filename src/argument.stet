@@ -17,6 +17,11 @@ pub type Reason =
   | vertical_angles
   | adjacent_angles
   | angles_at_a_point
+  | not_flat
+  | base_angles(Triangle)
+  | opposite_sides(Triangle)
+  | chain_of_lengths
+  | part_equals_whole
   | substitution(Sum<Int>)  // These multiples of the cited equations add up to this one.
   | disagreement(Sum<Int>)  // They add up to something like 0° = 10°.
 

@@ -6,6 +6,7 @@ import ./elimination { System }
 import ./problem { Fact }
 import ./rules/lines
 import ./rules/rays
+import ./rules/sides
 import ./rules/triangles
 
 // `findings` has every step that was found, useful or not. `system` has its equations, numbered by
@@ -36,12 +37,16 @@ fn Chase.run(edit self, drawing: Drawing) {
 
     rays.add_equations(edit @findings, done)
     if done == 0 { triangles.add_angle_sums(edit @findings, drawn) }
+    sides.add_equations(edit @findings, drawn)
+    sides.refute_equal_parts(edit @findings)
 
     @eliminate_from(done)
     if @contradiction() is not none { return }
     done = @findings.steps.size
 
     lines.discover(edit @findings, @system)
+    triangles.discover(edit @findings, @system, drawn)
+    sides.discover(edit @findings, @system, drawn)
     if @findings.steps.size == done { return }
   }
 }

@@ -116,3 +116,9 @@ pub fn System.derive(self, wanted: Equation) -> Row? {
   row = try @evaluate(wanted.angles)
   if row.equation.in_lowest_terms() == wanted.in_lowest_terms() { row } else { none }
 }
+
+// If the equations force a value on the angle, returns a row that gives it.
+pub fn System.value_of(self, angle: Angle) -> Row? {
+  row = try @rows.get(angle)
+  if row.equation.angle_count() == 1 { row } else { none }
+}

@@ -39,6 +39,9 @@ test "finds just the contradictions and values that ranks do, with their sources
     expect is_refused == (rank(with_it, 4) > rank(with_it, 3))
     if not is_refused { kept = with_it }
 
+    is_forced = rank(kept + [[1, 0, 0, 0]], 3) == rank(kept, 3)
+    expect (system.value_of(unknown(0)) is not none) == is_forced
+
     for question in [asked, Small { factors: [1, 0, 0], right_angles: 0 }] {
       answer = system.evaluate(question.equation().angles)
       with_question = kept + [question.numbers()]

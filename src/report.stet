@@ -47,6 +47,11 @@ fn reason_text(step: Step) -> Text {
     :vertical_angles => "vertically opposite angles"
     :adjacent_angles => "adjacent angles add up"
     :angles_at_a_point => "angles round a point"
+    :not_flat => "an angle is neither 0° nor 180°"
+    :base_angles(triangle) => "base angles of isosceles triangle {triangle}"
+    :opposite_sides(triangle) => "sides opposite equal angles in {triangle}"
+    :chain_of_lengths => "equal to the same length"
+    :part_equals_whole => "a segment is longer than a part of it"
     :substitution(_) =>
       return "substitute{numbers(cites[..cites.size - 1])} into{numbers(cites.last_items(1))}"
     :disagreement(_) if cites.size == 1 => "the two sides differ"

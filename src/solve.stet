@@ -4,7 +4,6 @@ import ./chase { Chase }
 import ./drawing { Drawing }
 import ./explain { explain_finding, explain_row }
 import ./problem { Problem, Question }
-import ./sum
 
 // The argument's last step gives the angle's value. If there's no argument, the angle is open.
 pub data Answer { question: Question, steps: List<Step>? }
@@ -21,6 +20,6 @@ pub fn solve(problem: Problem) -> Outcome {
 }
 
 fn answer(chase: Chase, question: Question) -> Answer {
-  row = chase.system.evaluate(sum.single(question.angle))
+  row = chase.system.value_of(question.angle)
   Answer { question, steps: row.map(found => explain_row(chase, found)) }
 }
