@@ -2,7 +2,7 @@
 import graph { Graph }
 import ./elimination { Row }
 import ./equation { Equation }
-import ./shapes { Triangle }
+import ./shapes { Arrow, Triangle }
 import ./statement { Statement }
 import ./sum { Sum }
 
@@ -22,6 +22,12 @@ pub type Reason =
   | opposite_sides(Triangle)
   | chain_of_lengths
   | part_equals_whole
+  | same_direction
+  | one_parallel
+  | alternate_angles
+  | co_interior_angles
+  | corresponding_angles
+  | points_both_ways(Arrow)
   | substitution(Sum<Int>)  // These multiples of the cited equations add up to this one.
   | disagreement(Sum<Int>)  // They add up to something like 0° = 10°.
 

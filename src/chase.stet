@@ -5,6 +5,7 @@ import ./drawing { Drawing }
 import ./elimination { System }
 import ./problem { Fact }
 import ./rules/lines
+import ./rules/parallels
 import ./rules/rays
 import ./rules/sides
 import ./rules/triangles
@@ -33,6 +34,7 @@ fn Chase.run(edit self, drawing: Drawing) {
   loop {
     if done == 0 or @findings.steps[done..].any(step => step.statement is :line(_)) {
       lines.add_equations(edit @findings, drawing)
+      parallels.add_equations(edit @findings, drawing)
     }
 
     rays.add_equations(edit @findings, done)

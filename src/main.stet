@@ -10,6 +10,7 @@ import ./solve { Outcome, solve }
 // FILE, or standard input, has one fact or question on each line:
 //   triangle ABC       three points that aren't on one line
 //   line A D C         points on a straight line, in order
+//   AB || DC           parallels, where A to B and D to C point the same way
 //   AB = AC            equal sides
 //   rays B: A D C      the rays BA, BD and BC in order, within 180°
 //   around P: A B C    rays in order all the way round P, with no gap above 180°

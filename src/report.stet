@@ -52,6 +52,12 @@ fn reason_text(step: Step) -> Text {
     :opposite_sides(triangle) => "sides opposite equal angles in {triangle}"
     :chain_of_lengths => "equal to the same length"
     :part_equals_whole => "a segment is longer than a part of it"
+    :same_direction => "along or parallel to the same line"
+    :one_parallel => "parallels through a point are one line"
+    :alternate_angles => "alternate angles"
+    :co_interior_angles => "co-interior angles"
+    :corresponding_angles => "corresponding angles"
+    :points_both_ways(arrow) => "{arrow} would point the same way as {arrow.reversed()}"
     :substitution(_) =>
       return "substitute{numbers(cites[..cites.size - 1])} into{numbers(cites.last_items(1))}"
     :disagreement(_) if cites.size == 1 => "the two sides differ"

@@ -85,7 +85,7 @@ fn add_vertical_angles(edit findings: Argument, lines: [Line]) {
 }
 
 // Each straight angle on these lines, with the position of the first line that has it.
-fn straight_angles(lines: [Line]) -> Map<Angle, Int> {
+pub fn straight_angles(lines: [Line]) -> Map<Angle, Int> {
   var line_of = Map<Angle, Int>()
   for line in lines {
     for (a, b, c) in triples(line.points) {
