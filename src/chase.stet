@@ -4,6 +4,7 @@ import ./argument { Argument }
 import ./drawing { Drawing }
 import ./elimination { System }
 import ./problem { Fact }
+import ./ranges { Search }
 import ./rules/lines
 import ./rules/parallels
 import ./rules/rays
@@ -30,7 +31,7 @@ pub fn Chase.contradiction(self) -> Int? { @findings.find(:impossible) }
 
 fn Chase.run(edit self, drawing: Drawing) {
   drawn = drawing.triangles()
-  var done = 0
+  var done = 0, search = Search()
   loop {
     if done == 0 or @findings.steps[done..].any(step => step.statement is :line(_)) {
       lines.add_equations(edit @findings, drawing)
@@ -44,8 +45,11 @@ fn Chase.run(edit self, drawing: Drawing) {
 
     @eliminate_from(done)
     if @contradiction() is not none { return }
-    done = @findings.steps.size
+    search.fit(edit @system, triangles.known_ranges(@findings)) catch e {
+      return triangles.refute_by_range(edit @findings, e.row)
+    }
 
+    done = @findings.steps.size
     lines.discover(edit @findings, @system)
     triangles.discover(edit @findings, @system, drawn)
     sides.discover(edit @findings, @system, drawn)

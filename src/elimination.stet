@@ -80,7 +80,14 @@ fn System.solve_for(edit self, angle: Angle, take row: Row) {
   @insert_row(angle, row)
 }
 
-fn System.rows_with(self, free: Angle) -> List<Angle> { @users.get(free)?.keys() else [] }
+// Solves the row that was solved for one angle for one of its free angles instead.
+pub fn System.exchange(edit self, solved: Angle, free: Angle) {
+  row = @remove_row(solved)
+  @solve_for(free, row)
+}
+
+// The keys of the rows that have this free angle.
+pub fn System.rows_with(self, free: Angle) -> List<Angle> { @users.get(free)?.keys() else [] }
 
 fn System.insert_row(edit self, key: Angle, take row: Row) {
   for term in row.equation.angles.terms {

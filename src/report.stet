@@ -58,6 +58,8 @@ fn reason_text(step: Step) -> Text {
     :co_interior_angles => "co-interior angles"
     :corresponding_angles => "corresponding angles"
     :points_both_ways(arrow) => "{arrow} would point the same way as {arrow.reversed()}"
+    :out_of_range if cites.size == 1 => "every angle is from 0° to 180°"
+    :out_of_range => "the triangle would be flat"
     :substitution(_) =>
       return "substitute{numbers(cites[..cites.size - 1])} into{numbers(cites.last_items(1))}"
     :disagreement(_) if cites.size == 1 => "the two sides differ"

@@ -24,3 +24,12 @@ test "a segment can't point both ways" {
   expect verdict("AB || CD; AB || DC; find ABC") == "contradiction"
   expect verdict("AB || BA; find ABC") == "contradiction"
 }
+
+test "a parallelogram with a side written backwards gets no answer" {
+  expect verdict("AB || DC; AD || BC; DAB = 70; find BCD") == "70°"
+  expect verdict("AB || CD; {each("AD || BC", "DA || BC")}; DAB = 70; find BCD") == "contradiction"
+}
+
+test "two sides of a triangle can't be parallel" {
+  expect verdict("triangle ABC; AB || {each("AC", "CA")}; find ABC") == "contradiction"
+}
