@@ -17,6 +17,9 @@ pub type Reason =
   | vertical_angles
   | adjacent_angles
   | angles_at_a_point
+  | beside_straight_angle
+  | within_half_turn
+  | no_shorter_way
   | not_flat
   | base_angles(Triangle)
   | opposite_sides(Triangle)

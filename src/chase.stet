@@ -51,6 +51,7 @@ fn Chase.run(edit self, drawing: Drawing) {
 
     done = @findings.steps.size
     lines.discover(edit @findings, @system)
+    rays.discover(edit @findings, @system, search)
     triangles.discover(edit @findings, @system, drawn)
     sides.discover(edit @findings, @system, drawn)
     if @findings.steps.size == done { return }

@@ -61,6 +61,9 @@ pub fn System.add(edit self, number: Int, added: Equation) {
   }
 }
 
+// Adds an equation just to try it out. A system can have only one of those.
+pub fn System.suppose(edit self, supposition: Equation) { @add(supposed, supposition) }
+
 // Substitutes into the row until it has only free angles.
 fn System.reduce(self, take row: Row) -> Row {
   var reduced = row
@@ -114,7 +117,7 @@ pub fn System.evaluate(self, angles: Sum<Angle>) -> Row? {
 }
 
 // Takes the supposed equation back out of the row, which leaves what the real ones say.
-fn Row.without_supposing(self, supposition: Equation) -> Row {
+pub fn Row.without_supposing(self, supposition: Equation) -> Row {
   combine(Integer.from_int(1), self, @sources.factor(supposed).neg(), Row(supposed, supposition))
 }
 

@@ -64,12 +64,12 @@ pub fn Search.fit(edit self, edit system: System, ranges: Ranges) {
     if unchecked.peek() == angle { continue }
     row = system.rows.get(angle) else continue
     (limit, excess) = @broken_limit(angle, row, ranges) else continue
-    movable = row.equation.angles.terms.first_where(term => {
+    movable = row.equation.angles.terms.find_where(term => {
       helpful: Trial = if term.factor.sign() == excess { :low } else { :high }
       term.key != angle and @trial_of(term.key) != helpful
     })
 
-    free = movable?.key else fail Unsatisfiable { row }
+    free = row.equation.angles.terms[movable else fail Unsatisfiable { row }].key
     for changed in system.rows_with(free) + [free] { unchecked.push(changed, (a, b) => a < b) }
     system.exchange(angle, free)
     @trials[angle] = limit

@@ -1,7 +1,10 @@
 // The rules about the order of the rays at a point.
 import /src/argument { Argument }
+import /src/elimination { Row, System }
 import /src/equation { Equation }
+import /src/ranges { Ranges, Search }
 import /src/shapes { Angle, Rays, triples }
+import ./triangles { known_ranges, needed_to_rule_out }
 
 // Adds the equations for the findings from `start` on.
 pub fn add_equations(edit findings: Argument, start: Int) {
@@ -24,4 +27,91 @@ pub fn add_equations(edit findings: Argument, start: Int) {
 // The angle between each ray and the next.
 fn gaps(rays: Rays) -> List<Angle> {
   List.filled_by(rays.ends.size - 1, at => Angle(rays.ends[at], rays.vertex, rays.ends[at + 1]))
+}
+
+// Three or more rays in a row from the `around` fact at `position`, and the rest of the way round.
+data Run { position: Int, this_way: Rays, other_way: Rays }
+
+fn known_runs(findings: Argument) -> List<Run> {
+  var runs = List<Run>()
+  for position, step in findings.steps {
+    :around(rays) = step.statement else continue
+    (count, twice_round) = (rays.ends.size, rays.ends + rays.ends)
+    for length in 2..count {
+      for start in 0..count {
+        this_way = Rays { vertex: rays.vertex, ends: twice_round[start..start + length + 1] }
+        other_way = Rays {
+          vertex: rays.vertex,
+          ends: twice_round[start + length..start + count + 1],
+        }
+
+        runs.push(Run { position, this_way, other_way })
+      }
+    }
+  }
+
+  runs
+}
+
+// The angle between the run's first and last rays.
+fn Run.whole(self) -> Angle {
+  Angle(@this_way.ends[0], @this_way.vertex, @other_way.ends[0])
+}
+
+// The angle between two rays is the shorter of the two ways round. So a run's gaps only add up to
+// it once something shows that the run is at most 180°.
+pub fn discover(edit findings: Argument, system: System, search: Search) {
+  runs = known_runs(findings)
+  size_before = findings.steps.size
+  for run in runs {
+    row = system.derive(Equation([run.whole()], [], 180)) else continue
+    cites = [run.position, findings.add_row(row)]
+    findings.add(:fan(run.this_way), :beside_straight_angle, cites)
+  }
+
+  // A straight angle is the plainest reason, so its equations get their turn first.
+  if findings.steps.size > size_before { return }
+
+  ranges = known_ranges(findings)
+  for run in runs {
+    sums = [run.this_way, run.other_way].map(way => Equation(gaps(way), [run.whole()]))
+    if sums.any(sum => system.derive(sum) is not none) { continue }
+
+    if run.total_within_half_turn(system) is some(row) {
+      cites = [run.position, findings.add_row(row)]
+      findings.add_equation(sums[0], :within_half_turn, cites)
+    } else if run.refute_shorter_way(edit findings, system, search, ranges) is some(cites) {
+      findings.add_equation(sums[0], :no_shorter_way, [run.position] + cites)
+    }
+  }
+}
+
+// Returns the row that gives the total of the run's gaps, if that's forced and at most 180°.
+fn Run.total_within_half_turn(self, system: System) -> Row? {
+  row = try system.evaluate(Equation(gaps(@this_way), []).angles)
+  total = row.equation.in_lowest_terms()
+  if total.degrees.compare(total.angles.terms[0].factor.mul_int(180)) <= 0 { row } else { none }
+}
+
+// Supposes that the other way round is under 180°, and so is the angle. If that's impossible,
+// returns the positions of the findings that show it.
+fn Run.refute_shorter_way(
+  self,
+  edit findings: Argument,
+  take system: System,
+  take search: Search,
+  take ranges: Ranges,
+) -> List<Int>? {
+  supposition = Equation(gaps(@other_way), [@whole()])
+  ranges.below_straight.add(@whole())
+  {
+    system.suppose(supposition)
+    search.fit(edit system, ranges)
+  } catch e {
+    supposed_range = Ranges { below_straight: Set.of([@whole()]) }
+    triangle = needed_to_rule_out(findings, e.row.equation, supposed_range)
+    return [findings.add_row(e.row.without_supposing(supposition))] + triangle
+  }
+
+  none
 }
