@@ -1,56 +1,67 @@
 // Turns a chase's findings into an argument that a student can follow. Elimination reaches its
 // result from many equations at once, and here that becomes a run of small substitutions.
 import ./argument { Argument, Step }
-import ./chase { Chase }
 import ./elimination { Row, System }
 import ./equation { Equation }
 import ./shapes { Angle }
+import ./shorten { Shortener }
 import ./sum { Sum }
 
-// Returns an argument that ends with the equation of a row from the chase's system.
-pub fn explain_row(chase: Chase, row: Row) -> List<Step> {
-  var told = Argument()
-  conclusion = tell_equation(edit told, chase, row.equation, row.sources)
-  told.leading_to(conclusion)
+// Returns an argument that ends with the row's equation. The row's sources are findings.
+pub fn explain_row(findings: Argument, row: Row) -> List<Step> {
+  var teller = Teller { shortener: Shortener(findings), told: Argument() }
+  premises = teller.tell_sources(row.sources, findings.steps.size)
+  conclusion = derive(edit teller.told, premises, row.equation)
+  teller.told.leading_to(conclusion)
 }
 
-// Returns an argument that ends with one of the chase's findings.
-pub fn explain_finding(chase: Chase, position: Int) -> List<Step> {
-  var told = Argument()
-  conclusion = tell_finding(edit told, chase, position)
-  told.leading_to(conclusion)
+// Returns an argument that ends with one of the findings.
+pub fn explain_finding(findings: Argument, position: Int) -> List<Step> {
+  var teller = Teller { shortener: Shortener(findings), told: Argument() }
+  conclusion = teller.tell(position)
+  teller.told.leading_to(conclusion)
 }
+
+data Teller { shortener: Shortener, told: Argument }
 
 // Adds a finding to `told`, after all that it rests on, and returns its position there.
-fn tell_finding(edit told: Argument, chase: Chase, position: Int) -> Int {
-  step = chase.findings.steps[position]
-  if told.find(step.statement) is some(earlier) { return earlier }
+fn Teller.tell(edit self, position: Int) -> Int {
+  step = @shortener.findings.steps[position]
+  if @told.find(step.statement) is some(earlier) { return earlier }
 
   match step.reason {
-    :substitution(sources) =>
-      tell_equation(edit told, chase, chase.findings.equation_at(position), sources)
-    :disagreement(sources) => tell_disagreement(edit told, chase, sources)
+    :substitution(sources) => {
+      premises = @tell_sources(sources, position)
+      derive(edit @told, premises, @shortener.findings.equation_at(position))
+    }
+    :disagreement(sources) => {
+      // The equations agreed until the last of these was added.
+      last = sources.terms[sources.terms.size - 1].key
+      premises = @tell_sources(sources.without_key(last), last) + [@tell(last)]
+      refute(edit @told, premises)
+    }
     else => {
-      cites = step.cites.map(cited => tell_finding(edit told, chase, cited))
-      told.add(step.statement, step.reason, cites)
+      cites = step.cites.map(cited => @tell(cited))
+      @told.add(step.statement, step.reason, cites)
     }
   }
 }
 
-fn tell_equation(edit told: Argument, chase: Chase, goal: Equation, sources: Sum<Int>) -> Int {
-  premises = sources.keys().map(source => tell_finding(edit told, chase, source))
+fn Teller.tell_sources(edit self, sources: Sum<Int>, limit: Int) -> List<Int> {
+  @shortener.premises(sources, limit).map(premise => @tell(premise))
+}
+
+fn derive(edit told: Argument, premises: [Int], goal: Equation) -> Int {
   var system = System()
   for position in simplify(edit told, premises, goal.angles, 1) {
-    system.add(position, told.equation_at(position)) catch _ { panic("the sources disagree") }
+    system.add(position, told.equation_at(position)) catch _ { panic("the premises disagree") }
   }
 
-  row = system.derive(goal) else panic("the sources don't lead to their equation")
-  told.add_row(row)
+  told.add_row(system.derive(goal) else panic("the premises don't lead to their equation"))
 }
 
 // Stops at two equations, since ∠ABC = 60° beside ∠ABC = 70° is clearer than 0° = 10°.
-fn tell_disagreement(edit told: Argument, chase: Chase, sources: Sum<Int>) -> Int {
-  premises = sources.keys().map(source => tell_finding(edit told, chase, source))
+fn refute(edit told: Argument, premises: [Int]) -> Int {
   var system = System()
   for position in simplify(edit told, premises, sum.zero(), 2) {
     system.add(position, told.equation_at(position)) catch e {
@@ -58,7 +69,7 @@ fn tell_disagreement(edit told: Argument, chase: Chase, sources: Sum<Int>) -> In
     }
   }
 
-  panic("the sources of a disagreement agree")
+  panic("the premises of a disagreement agree")
 }
 
 // The equation of the step at `origin`, after some substitutions that aren't written down yet.

@@ -13,7 +13,7 @@ pub type Outcome = answers(List<Answer>) | contradiction(List<Step>)
 pub fn solve(problem: Problem) -> Outcome {
   chase = Chase(problem.facts, Drawing(problem))
   if chase.contradiction() is some(position) {
-    return :contradiction(explain_finding(chase, position))
+    return :contradiction(explain_finding(chase.findings, position))
   }
 
   :answers(problem.questions.map(question => answer(chase, question)))
@@ -21,5 +21,5 @@ pub fn solve(problem: Problem) -> Outcome {
 
 fn answer(chase: Chase, question: Question) -> Answer {
   row = chase.system.value_of(question.angle)
-  Answer { question, steps: row.map(found => explain_row(chase, found)) }
+  Answer { question, steps: row.map(found => explain_row(chase.findings, found)) }
 }

@@ -98,6 +98,10 @@ pub fn quotient(number: Integer, divisor: Integer) -> Integer {
   division.quotient
 }
 
+pub fn Sum.without_key<K: Key + Plain>(self, key: K) -> Sum<K> {
+  Sum { terms: @terms.filter(term => term.key != key) }
+}
+
 // Different keys have to stay different.
 pub fn Sum.with_keys<K: Ordered + Plain>(self, new_key: fn(K) -> K) -> Sum<K> {
   terms = @terms.map(term => Term { key: new_key(term.key), factor: term.factor })
