@@ -1,9 +1,7 @@
-// Turns a chase's findings into an argument that a student can follow. Elimination reaches its
-// result from many equations at once, and here that becomes a run of small substitutions.
+// Picks out the findings that lead to one conclusion, and retells them for a student.
+import ./algebra { derive, refute, with_values }
 import ./argument { Argument, Step }
-import ./elimination { Row, System }
-import ./equation { Equation }
-import ./shapes { Angle }
+import ./elimination { Row }
 import ./shorten { Shortener }
 import ./sum { Sum }
 
@@ -37,8 +35,10 @@ fn Teller.tell(edit self, position: Int) -> Int {
     :disagreement(sources) => {
       // The equations agreed until the last of these was added.
       last = sources.terms[sources.terms.size - 1].key
-      premises = @tell_sources(sources.without_key(last), last) + [@tell(last)]
-      refute(edit @told, premises)
+      premises = @tell_sources(sources.without_key(last), last)
+      agreed = with_values(edit @told, premises)
+      clashing = @tell(last)
+      refute(edit @told, agreed + [clashing])
     }
     else => {
       cites = step.cites.map(cited => @tell(cited))
@@ -49,76 +49,4 @@ fn Teller.tell(edit self, position: Int) -> Int {
 
 fn Teller.tell_sources(edit self, sources: Sum<Int>, limit: Int) -> List<Int> {
   @shortener.premises(sources, limit).map(premise => @tell(premise))
-}
-
-fn derive(edit told: Argument, premises: [Int], goal: Equation) -> Int {
-  var system = System()
-  for position in simplify(edit told, premises, goal.angles, 1) {
-    system.add(position, told.equation_at(position)) catch _ { panic("the premises disagree") }
-  }
-
-  told.add_row(system.derive(goal) else panic("the premises don't lead to their equation"))
-}
-
-// Stops at two equations, since ∠ABC = 60° beside ∠ABC = 70° is clearer than 0° = 10°.
-fn refute(edit told: Argument, premises: [Int]) -> Int {
-  var system = System()
-  for position in simplify(edit told, premises, sum.zero(), 2) {
-    system.add(position, told.equation_at(position)) catch e {
-      return told.add(:impossible, :disagreement(e.row.sources), e.row.sources.keys())
-    }
-  }
-
-  panic("the premises of a disagreement agree")
-}
-
-// The equation of the step at `origin`, after some substitutions that aren't written down yet.
-data Draft { origin: Int, row: Row }
-
-fn Draft.new(told: Argument, origin: Int) -> Draft {
-  Draft { origin, row: Row(origin, told.equation_at(origin)) }
-}
-
-fn Draft.write_down(take self, edit told: Argument) -> Draft {
-  cites = @row.sources.keys().sorted_by(cited => cited == @origin)
-  position = told.add_equation(@row.equation, :substitution(@row.sources), cites)
-  Draft(told, position)
-}
-
-fn Draft.has(self, angle: Angle) -> Bool { @row.equation.angles.has(angle) }
-
-// Keeps substituting the simplest equation into the others, until only the wanted angles or
-// `fewest` equations are left. Returns the positions of those equations.
-fn simplify(edit told: Argument, premises: [Int], wanted: Sum<Angle>, fewest: Int) -> List<Int> {
-  var drafts = premises.map(position => Draft(told, position))
-  while drafts.size > fewest {
-    at = find_simplest(drafts, wanted) else break
-    simplest = drafts.remove(at).write_down(edit told)
-    unwanted = simplest.row.equation.angles.keys().filter(angle => not wanted.has(angle))
-    rarest = unwanted.min_by(angle => drafts.count(draft => draft.has(angle)))
-      else panic("the equation was chosen for an unwanted angle")
-
-    for edit draft in drafts {
-      if not draft.has(rarest) { continue }
-
-      // The reader has to be able to see the angle that's replaced.
-      if not told.equation_at(draft.origin).angles.has(rarest) {
-        draft = draft.write_down(edit told)
-      }
-
-      draft.row = draft.row.without(rarest, simplest.row)
-    }
-
-    drafts.retain(draft => not draft.row.equation.says_nothing())
-  }
-
-  drafts.map(draft => draft.write_down(edit told).origin)
-}
-
-// Of the drafts that have an unwanted angle, finds the one with the fewest angles.
-fn find_simplest(drafts: [Draft], wanted: Sum<Angle>) -> Int? {
-  List
-    .filled_by(drafts.size, at => at)
-    .filter(at => drafts[at].row.equation.angles.terms.any(term => not wanted.has(term.key)))
-    .min_by(at => drafts[at].row.equation.angle_count())
 }

@@ -30,5 +30,5 @@ test "an angle that isn't forced has no argument" {
 
 test "a contradiction ends with two equations that disagree" {
   expect outline("ABC = DEF\nABC = 10\nDEF = 20\nfind XYZ").last_items(2)
-    == ["∠DEF = 10° [1, 0]", "This is impossible [2, 3]"]
+    == ["∠DEF = 10° [1, 0]", "This is impossible [3, 2]"]
 }
