@@ -1,15 +1,38 @@
 // Words an outcome for the student.
 import unicode
 import ./argument { Step }
+import ./conflict { Conflict }
 import ./equation { degrees_text }
 import ./solve { Answer, Outcome }
 
 pub fn report(outcome: Outcome) -> Text {
   match outcome {
     :answers(answers) => answers.map(answer_text).join("\n")
-    :contradiction(steps) =>
-      "The facts contradict each other, so no angle is worked out.\n\n{argument_text(steps)}"
+    :contradiction(conflicts) => "The facts contradict each other, so no angle is worked out.\n\n"
+      + conflicts.map(conflict_text).join("\n")
   }
+}
+
+fn conflict_text(conflict: Conflict) -> Text {
+  var text: Text = if conflict.facts.size == 1 {
+    "This fact can't be true:\n"
+  } else {
+    "These facts can't all be true:\n"
+  }
+
+  for fact in conflict.facts { text += "  line {fact.line_number}: {fact.text}\n" }
+  text += "\n{argument_text(conflict.steps)}"
+
+  statements = conflict.facts.flat_map(fact => fact.statements)
+  if statements.any(statement => statement is :parallel(_, _)) {
+    text += "\nRemember: AB || DC also says that A to B and D to C point the same way.\n"
+  }
+
+  if statements.any(statement => statement is :around(_)) {
+    text += "\nRemember: `around` says that no gap is more than 180°. At a corner, use `rays`.\n"
+  }
+
+  text
 }
 
 fn answer_text(answer: Answer) -> Text {

@@ -1,19 +1,21 @@
 // Decides what a student is told about a problem.
 import ./argument { Step }
 import ./chase { Chase }
+import ./conflict { Conflict, find_conflicts }
 import ./drawing { Drawing }
-import ./explain { explain_finding, explain_row }
+import ./explain { explain_row }
 import ./problem { Problem, Question }
 
 // The argument's last step gives the angle's value. If there's no argument, the angle is open.
 pub data Answer { question: Question, steps: List<Step>? }
 
-pub type Outcome = answers(List<Answer>) | contradiction(List<Step>)
+pub type Outcome = answers(List<Answer>) | contradiction(List<Conflict>)
 
 pub fn solve(problem: Problem) -> Outcome {
-  chase = Chase(problem.facts, Drawing(problem))
-  if chase.contradiction() is some(position) {
-    return :contradiction(explain_finding(chase.findings, position))
+  drawing = Drawing(problem)
+  chase = Chase(problem.facts, drawing)
+  if chase.contradiction() is not none {
+    return :contradiction(find_conflicts(chase, problem.facts, drawing))
   }
 
   :answers(problem.questions.map(question => answer(chase, question)))

@@ -4,7 +4,7 @@ import ./problem { parse }
 fn outline(text: Str) -> List<Text> {
   steps = match solve(parse(text)) {
     :answers(answers) => answers[0].steps else []
-    :contradiction(found) => found
+    :contradiction(conflicts) => conflicts[0].steps
   }
 
   steps.map(step => "{step.statement} {step.cites}")

@@ -1,0 +1,46 @@
+// Finds which facts contradict each other.
+import ./argument { Step }
+import ./chase { Chase }
+import ./drawing { Drawing }
+import ./explain { explain_finding }
+import ./problem { Fact }
+
+// Facts that can't all be true, and the argument that shows it.
+pub data Conflict { facts: List<Fact>, steps: List<Step> }
+
+// Returns conflicts that share no fact, until the facts that are left have none. `chase` has to be
+// the chase of all the facts.
+pub fn find_conflicts(
+  take chase: Chase,
+  take facts: List<Fact>,
+  drawing: Drawing,
+) -> List<Conflict> {
+  var conflicts = List<Conflict>()
+  while chase.contradiction() is some(position) {
+    conflict = narrow(given_in(chase.findings.leading_to(position), facts), drawing)
+    facts.retain(fact => not conflict.facts.has(fact))
+    conflicts.push(conflict)
+    chase = Chase(facts, drawing)
+  }
+
+  conflicts.sorted_by(conflict => conflict.facts[0].line_number)
+}
+
+fn given_in(steps: [Step], facts: [Fact]) -> List<Fact> {
+  lines = Set.of(steps.filter_map(step => if step.reason is :given(line) { line } else { none }))
+  facts.filter(fact => lines.has(fact.line_number))
+}
+
+// Leaves out each suspect in turn, and for good if the rest still contradict each other.
+fn narrow(suspects: [Fact], drawing: Drawing) -> Conflict {
+  var needed = copy suspects
+  for suspect in reverse suspects {
+    rest = needed.filter(fact => fact.line_number != suspect.line_number)
+    if Chase(rest, drawing).contradiction() is not none { needed = rest }
+  }
+
+  chase = Chase(needed, drawing)
+  position =
+    chase.contradiction() else panic("a contradiction rests on a fact that it doesn't cite")
+  Conflict { facts: needed, steps: explain_finding(chase.findings, position) }
+}
