@@ -43,7 +43,7 @@ fn next_value(told: Argument, premises: [Int], values: Map<Angle, Int>) -> (Angl
   })
 
   easiest = with_one_unknown.min_by(premise => told.equation_at(premise).angle_count())
-  needed: List<Int> = if easiest is some(premise) { [premise] } else { premises }
+  needed: List<Int> = if easiest is some(premise) { [premise] } else { copy premises }
   system = agreeing_system(told, after_their_values(told, needed, values))
   system.rows.keys()
     .filter(angle => not values.has(angle))

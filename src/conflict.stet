@@ -1,12 +1,13 @@
 // Finds which facts contradict each other.
 import ./argument { Step }
 import ./chase { Chase }
+import ./check { Checked }
 import ./drawing { Drawing }
 import ./explain { explain_finding }
 import ./problem { Fact }
 
 // Facts that can't all be true, and the argument that shows it.
-pub data Conflict { facts: List<Fact>, steps: List<Step> }
+pub data Conflict { facts: List<Fact>, argument: Checked }
 
 // Returns conflicts that share no fact, until the facts that are left have none. `chase` has to be
 // the chase of all the facts.
@@ -42,5 +43,5 @@ fn narrow(suspects: [Fact], drawing: Drawing) -> Conflict {
   chase = Chase(needed, drawing)
   position =
     chase.contradiction() else panic("a contradiction rests on a fact that it doesn't cite")
-  Conflict { facts: needed, steps: explain_finding(chase.findings, position) }
+  Conflict { facts: needed, argument: Checked(explain_finding(chase.findings, position)) }
 }

@@ -33,7 +33,7 @@ table Exit      | code: u8 {
 
 fn exit_for(outcome: Outcome) -> Exit {
   match outcome {
-    :answers(answers) if answers.all(answer => answer.steps is not none) => :found
+    :answers(answers) if answers.all(answer => answer.argument is not none) => :found
     :answers(_) => :left_open
     :contradiction(_) => :contradiction
   }

@@ -21,7 +21,7 @@ fn conflict_text(conflict: Conflict) -> Text {
   }
 
   for fact in conflict.facts { text += "  line {fact.line_number}: {fact.text}\n" }
-  text += "\n{argument_text(conflict.steps)}"
+  text += "\n{argument_text(conflict.argument.steps)}"
 
   statements = conflict.facts.flat_map(fact => fact.statements)
   if statements.any(statement => statement is :parallel(_, _)) {
@@ -37,15 +37,10 @@ fn conflict_text(conflict: Conflict) -> Text {
 
 fn answer_text(answer: Answer) -> Text {
   name = answer.question.name
-  steps =
-    answer.steps else return "These rules leave {name} open: the equations don't force a value.\n"
-  "{name} = {value_text(steps[steps.size - 1])}\n\n{argument_text(steps)}"
-}
-
-fn value_text(conclusion: Step) -> Text {
-  :equation(found) = conclusion.statement else panic("an answer doesn't end with an equation")
-  [term] = found.angles.terms else panic("an answer doesn't end with one angle")
-  degrees_text(found.degrees.mul_int(term.factor.sign()), term.factor.magnitude)
+  argument = answer.argument
+    else return "These rules leave {name} open: the equations don't force a value.\n"
+  value = argument.value_of(answer.question.angle)
+  "{name} = {degrees_text(value.numerator, value.denominator)}\n\n{argument_text(argument.steps)}"
 }
 
 fn argument_text(steps: [Step]) -> Text {

@@ -77,6 +77,11 @@ pub fn Triangle.angles(self) -> [Angle; 3] {
 // Each side is opposite the angle that has its position in `angles`.
 pub fn Triangle.sides(self) -> [Segment; 3] { [Segment(@b, @c), Segment(@a, @c), Segment(@a, @b)] }
 
+pub fn Triangle.has_corner(self, angle: Angle) -> Bool {
+  points = [angle.first, angle.vertex, angle.last]
+  points.has(@a) and points.has(@b) and points.has(@c)
+}
+
 pub fn Angle.triangle(self) -> Triangle { Triangle(@first, @vertex, @last) }
 
 // The rays from a vertex through each of `ends`, in the order that a turn one way meets them.

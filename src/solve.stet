@@ -1,13 +1,13 @@
 // Decides what a student is told about a problem.
-import ./argument { Step }
 import ./chase { Chase }
+import ./check { Checked }
 import ./conflict { Conflict, find_conflicts }
 import ./drawing { Drawing }
 import ./explain { explain_row }
 import ./problem { Problem, Question }
 
 // The argument's last step gives the angle's value. If there's no argument, the angle is open.
-pub data Answer { question: Question, steps: List<Step>? }
+pub data Answer { question: Question, argument: Checked? }
 
 pub type Outcome = answers(List<Answer>) | contradiction(List<Conflict>)
 
@@ -23,5 +23,5 @@ pub fn solve(problem: Problem) -> Outcome {
 
 fn answer(chase: Chase, question: Question) -> Answer {
   row = chase.system.value_of(question.angle)
-  Answer { question, steps: row.map(found => explain_row(chase.findings, found)) }
+  Answer { question, argument: row.map(found => Checked(explain_row(chase.findings, found))) }
 }

@@ -3,8 +3,8 @@ import ./problem { parse }
 // Each step of the only argument, with the positions that it cites.
 fn outline(text: Str) -> List<Text> {
   steps = match solve(parse(text)) {
-    :answers(answers) => answers[0].steps else []
-    :contradiction(conflicts) => conflicts[0].steps
+    :answers(answers) => answers[0].argument?.steps else []
+    :contradiction(conflicts) => conflicts[0].argument.steps
   }
 
   steps.map(step => "{step.statement} {step.cites}")
