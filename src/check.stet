@@ -86,8 +86,9 @@ pub fn Checked.value_of(self, angle: Angle) -> Value {
   if @steps[@steps.size - 1].statement is :equation(last)
       and last.angles.terms is [term]
       and term.key == angle
-      and term.factor.sign() > 0 {
-    return Value { numerator: last.degrees, denominator: term.factor.magnitude }
+      and not term.factor.is_zero() {
+    numerator = if term.factor.negative { last.degrees.neg() } else { last.degrees }
+    return Value { numerator, denominator: term.factor.magnitude }
   }
 
   panic("the argument doesn't end with the angle's value")

@@ -1,4 +1,5 @@
 import ./argument { Reason }
+import ./asking { verdict }
 import ./problem { parse }
 
 fn statements(text: Str) -> List<Statement> {
@@ -33,4 +34,9 @@ test "the ends of an angle's range are only ruled out by its own triangle" {
   expect not accepts(each("ABC = 180", "ABC - DEF = -1"), :impossible, :out_of_range, [0])
   expect accepts("ABC - DEF = 180; triangle DEF", :impossible, :out_of_range)
   expect not accepts("ABC - DEF = 180; triangle ABD", :impossible, :out_of_range)
+}
+
+test "a given value is read off, whichever side its angle is on" {
+  expect verdict("40 = ABC; find ABC") == "40°"
+  expect verdict("CBA=7ABC;findCBA") == "0°"
 }
