@@ -1,4 +1,6 @@
+import random
 import ./problem { parse }
+import ./real_figures { RealFigure }
 
 // Each step of the only argument, with the positions that it cites.
 fn outline(text: Str) -> List<Text> {
@@ -31,4 +33,66 @@ test "an angle that isn't forced has no argument" {
 test "a contradiction ends with two equations that disagree" {
   expect outline("ABC = DEF\nABC = 10\nDEF = 20\nfind XYZ").last_items(2)
     == ["∠DEF = 10° [1, 0]", "This is impossible [3, 2]"]
+}
+
+// Facts and questions about one figure, and `false_count` facts about a slightly different one.
+fn generated_lines(edit rng: random.Rng, figure: RealFigure, false_count: Int) -> List<Text> {
+  var lines = figure.facts(edit rng, 3 + rng.below(10))
+  other = figure.disturbed(edit rng)
+  lines += other.facts(edit rng, false_count)
+  lines + figure.questions(edit rng, 6)
+}
+
+// The equation that each answer ends with, or none for a contradiction.
+fn conclusions(lines: [Text]) -> Set<Text>? {
+  :answers(answers) = solve(parse(lines.join("\n"))) else return none
+  arguments = answers.filter_map(answer => answer.argument?.steps)
+  Set.of(arguments.map(steps => "{steps[steps.size - 1].statement}"))
+}
+
+test "facts about a real figure never clash, and every step that's shown is true of it" (
+  seed: u32,
+) {
+  var rng = random.new(seed)
+  figure = RealFigure(edit rng)
+  outcome = solve(parse(generated_lines(edit rng, figure, 0).join("\n")))
+  :answers(answers) = outcome else panic("true facts were called contradictory")
+  for answer in answers {
+    for step in answer.argument?.steps else [] { expect figure.satisfies(step.statement) }
+  }
+}
+
+test "the order of the facts changes no answer" (seed: u32) {
+  var rng = random.new(seed)
+  figure = RealFigure(edit rng)
+  var lines = generated_lines(edit rng, figure, 2)
+  before = conclusions(lines)
+  rng.shuffle(edit lines)
+  expect conclusions(lines) == before
+}
+
+test "each conflict needs all its facts, and the facts outside every conflict agree" (seed: u32) {
+  var rng = random.new(seed)
+  figure = RealFigure(edit rng)
+  problem = parse(generated_lines(edit rng, figure, 5).join("\n"))
+  drawing = Drawing(problem)
+  :contradiction(conflicts) = solve(problem) else return
+
+  for conflict in conflicts {
+    expect conflict.argument.steps.last()?.statement == :impossible
+    for fact in conflict.facts {
+      expect conflict.argument.steps.any(step => step.reason == :given(fact.line_number))
+      expect Chase(conflict.facts.filter(other => other != fact), drawing).contradiction() is none
+    }
+  }
+
+  rest = problem.facts.filter(fact => not conflicts.any(conflict => conflict.facts.has(fact)))
+  expect Chase(rest, drawing).contradiction() is none
+}
+
+test "a mistyped problem is refused or solved, and never crashes" (position: u16, typo: u8) {
+  var text = copy "triangle ABC\nline A D C\nrays B: A D C\naround D: A B C E\nAB || ED\nAB = AC\nBAC = 2 ABD - 7.5\nfind BDC".bytes
+  keys = "ABCDE019 =+-*/.,:|#'\n"
+  text[Int(position) % text.size] = keys[Int(typo) % keys.size]
+  _ = solve(parse(text.utf8_lossy()) catch _ { return })
 }
