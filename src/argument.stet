@@ -19,7 +19,7 @@ pub type Reason =
   | angles_at_a_point
   | beside_straight_angle
   | within_half_turn
-  | no_shorter_way
+  | no_shorter_way(would_need: Equation)
   | not_flat
   | base_angles(Triangle)
   | opposite_sides(Triangle)

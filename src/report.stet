@@ -67,7 +67,7 @@ fn reason_text(step: Step) -> Text {
     :angles_at_a_point => "angles round a point"
     :beside_straight_angle => "one side of a straight angle"
     :within_half_turn => "adjacent angles that total at most 180°"
-    :no_shorter_way => "adjacent angles, as the other way round can't be shorter"
+    :no_shorter_way(needed) => "adjacent angles, as a shorter way round would need {needed}"
     :not_flat => "an angle is neither 0° nor 180°"
     :base_angles(triangle) => "base angles of isosceles triangle {triangle}"
     :opposite_sides(triangle) => "sides opposite equal angles in {triangle}"

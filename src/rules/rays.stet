@@ -74,17 +74,21 @@ pub fn discover(edit findings: Argument, system: System, search: Search) {
 
   ranges = known_ranges(findings)
   for run in runs {
-    sums = [run.this_way, run.other_way].map(way => Equation(gaps(way), [run.whole()]))
-    if sums.any(sum => system.derive(sum) is not none) { continue }
+    is_settled =
+      [run.this_way, run.other_way].any(way => system.derive(run.sum_along(way)) is not none)
+    if is_settled { continue }
 
     if run.total_within_half_turn(system) is some(row) {
       cites = [run.position, findings.add_row(row)]
-      findings.add_equation(sums[0], :within_half_turn, cites)
-    } else if run.refute_shorter_way(edit findings, system, search, ranges) is some(cites) {
-      findings.add_equation(sums[0], :no_shorter_way, [run.position] + cites)
+      findings.add_equation(run.sum_along(run.this_way), :within_half_turn, cites)
+    } else {
+      run.try_other_way(edit findings, system, search, ranges)
     }
   }
 }
+
+// Says that the gaps along one way round add up to the whole angle.
+fn Run.sum_along(self, way: Rays) -> Equation { Equation(gaps(way), [@whole()]) }
 
 // Returns the row that gives the total of the run's gaps, if that's forced and at most 180°.
 fn Run.total_within_half_turn(self, system: System) -> Row? {
@@ -93,16 +97,16 @@ fn Run.total_within_half_turn(self, system: System) -> Row? {
   if total.degrees.compare(total.angles.terms[0].factor.mul_int(180)) <= 0 { row } else { none }
 }
 
-// Supposes that the other way round is under 180°, and so is the angle. If that's impossible,
-// returns the positions of the findings that show it.
-fn Run.refute_shorter_way(
+// Supposes that the other way round is under 180°, which makes it the whole angle. If that's
+// impossible, adds the equation for this way round.
+fn Run.try_other_way(
   self,
   edit findings: Argument,
   take system: System,
   take search: Search,
   take ranges: Ranges,
-) -> List<Int>? {
-  supposition = Equation(gaps(@other_way), [@whole()])
+) {
+  supposition = @sum_along(@other_way)
   ranges.below_straight.add(@whole())
   {
     system.suppose(supposition)
@@ -110,8 +114,7 @@ fn Run.refute_shorter_way(
   } catch e {
     supposed_range = Ranges { below_straight: Set.of([@whole()]) }
     triangle = needed_to_rule_out(findings, e.row.equation, supposed_range)
-    return [findings.add_row(e.row.without_supposing(supposition))] + triangle
+    cites = [@position, findings.add_row(e.row.without_supposing(supposition))] + triangle
+    findings.add_equation(@sum_along(@this_way), :no_shorter_way(e.row.equation), cites)
   }
-
-  none
 }

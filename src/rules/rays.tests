@@ -1,4 +1,4 @@
-import /src/asking { verdict }
+import /src/asking { reply, verdict }
 
 test "adjacent angles add up" {
   expect verdict("rays B: A D C; ABD = 20; DBC = 30; find ABC") == "50°"
@@ -26,6 +26,7 @@ test "a line through the point splits its rays into two half turns" {
 
 test "a way round is only chosen if the other is impossible" {
   expect verdict("around O: A B C D; AOC = 100; AOB = 30; find BOC") == "70°"
+  expect reply("around O: A B C D; AOC = 100; AOB = 30; find BOC").contains("need ∠BOC = 230°")
 
   // This could be 10° or 170°.
   expect verdict("around O: A B C D; AOC = 100; AOB = 90; find BOC") == "open"
