@@ -1,0 +1,24 @@
+#!/bin/sh
+# Runs figures far larger than a student's through the built program, $PROGRAM.
+set -e
+
+# Two sets of seven parallels, which cross at 49 points.
+for i in 1 2 3 4 5 6 7; do
+  echo "line P${i}1 P${i}2 P${i}3 P${i}4 P${i}5 P${i}6 P${i}7"
+  echo "line P1$i P2$i P3$i P4$i P5$i P6$i P7$i"
+  echo "P11P12 || P${i}1P${i}2"
+  echo "P11P21 || P1${i}P2$i"
+done > grid
+printf 'P12P11P21 = 70\nfind P76P77P67\n' >> grid
+"$PROGRAM" grid > out
+grep -qx '∠P76P77P67 = 70°' out
+
+# A zigzag of 25 equal segments between two rays, closed off as an isosceles triangle.
+{
+  echo "line O $(seq -s ' ' -f 'P%g' 1 2 25)"
+  echo "line O $(seq -s ' ' -f 'P%g' 2 2 25)"
+  for i in $(seq 1 24); do echo "OP1 = P${i}P$((i + 1))"; done
+  printf 'OP24 = OP25\nfind P1OP2\n'
+} > zigzag
+"$PROGRAM" zigzag > out
+grep -qx '∠P1OP2 = 180/49°' out
