@@ -12,3 +12,14 @@
 4. If the rules show that my facts contradict each other, I get no answer at all.
 5. The facts that I'm told contradict each other really do, and none of them is a bystander.
 6. Two sides are called equal because of equal angles only in a triangle that can't be flat.
+
+## Other rules that a user would notice
+- Points with different names are different points. An angle is from 0° to 180°, so a reflex one is a contradiction.
+- Geometry is applied only to drawn segments: those that a fact or a question mentions, and those between the ends of two stated parallels. So adding a question can settle another angle, or expose a contradiction.
+- Three joined points that weren't listed as a triangle become one once an angle of theirs is forced to a value other than 0° or 180°. An angle that's forced to 180° becomes a straight line.
+- Ranges can refute facts, and decide which way round a point is shorter, but never give a value: `ABC + DEF = 0` leaves both open.
+- A value is an exact decimal if it has one, and otherwise a fraction.
+- The answer's first line spells the angle as it was asked for. Steps put its arms in alphabetical order, and may rearrange a given equation.
+- An argument is short, but not always the shortest. Each question gets a whole argument of its own.
+- A conflict is a set of input lines, none of which these rules could spare. Conflicts that share no line are all reported. Of several that overlap, one is, and another may show once it's mended.
+- A problem with no `find` line is refused.
