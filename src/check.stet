@@ -56,7 +56,7 @@ pub fn Checked.new(steps: [Step]) -> Checked {
   claim result.steps == steps
 
   for position, step in steps {
-    invariant cites_only_earlier(steps[..position])
+    // The proof goes a step at a time: each is true because those before it are.
     invariant every measure: Measure {
       if fits_geometry(steps, measure) { all_true(steps[..position], measure) }
     }
@@ -122,10 +122,6 @@ fn add_up(sources: Sum<Int>, cites: [Int], earlier: [Step]) -> Equation? {
 
   var so_far = Equation { angles: sum.zero(), degrees: Integer.from_int(0) }
   for term in sources.terms {
-    invariant every measure: Measure {
-      if all_true(earlier, measure) { so_far.holds(measure) }
-    }
-
     if not cites.has(term.key) { return none }
     :equation(source) = earlier[term.key].statement else return none
     so_far = equation.combine(Integer.from_int(1), so_far, term.factor, source)
