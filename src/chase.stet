@@ -51,9 +51,12 @@ fn Chase.run(edit self, drawing: Drawing) {
 
     done = @findings.steps.size
     lines.discover(edit @findings, @system)
-    rays.discover(edit @findings, @system, search)
     triangles.discover(edit @findings, @system, drawn)
     sides.discover(edit @findings, @system, drawn)
+
+    // This comes last because it adds equations that the system hasn't accepted yet, and a
+    // substitution can only be explained if all the equations before it agree.
+    rays.discover(edit @findings, @system, search)
     if @findings.steps.size == done { return }
   }
 }

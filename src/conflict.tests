@@ -1,4 +1,5 @@
-import ./asking { reply }
+import ./asking { reply, verdict }
+import ./problem { parse }
 
 test "the facts that clash are listed together, with the argument and without bystanders" {
   expect reply("triangle ABC; AB = AC; PQR = 10; ABC = 50; ACB = 60; find PQR") == """
@@ -35,4 +36,17 @@ test "separate conflicts are all reported" {
 test "the two facts that are easiest to miswrite come with a reminder" {
   expect reply("AB || CD; AD || BC; DAB = 70; find BCD").contains("Remember: AB || DC")
   expect reply("around B: A D C; ABD = 30; DBC = 40; find ABC").contains("Remember: `around`")
+}
+
+test "two contradictions can turn up in the same round" {
+  angles = "around O: A B C D; AOB = 30; BOC = 40; AOC = 100"
+  sides = "triangle PQR; PQR = AOB + BOC; PRQ = AOC - 30; line T U V; TV = PQ; TU = PR"
+  expect verdict("{angles}; {sides}; find AOB") == "contradiction"
+
+  // Here the second one rests on the `around` fact too.
+  entangled = sides.replace("AOB + BOC", "360 - COD - DOA")
+  problem = parse("{angles}; {entangled}".replace(";", "\n"))
+  chase = Chase(problem.facts, Drawing(problem))
+  position = chase.contradiction() else panic("no contradiction was found")
+  expect Checked(explain_finding(chase.findings, position)).steps.last()?.statement == :impossible
 }
