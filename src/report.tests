@@ -1,0 +1,118 @@
+// The reason is what a student copies out, so each one's words are pinned here, beside a step that
+// it's right for and the steps that it cites.
+import ./asking { reply }
+
+// Each printed step, as "statement: reason", and then "<- statement" for each number that it cites.
+fn printed_steps(problem: Str) -> List<Text> {
+  var statements = List<Text>(), steps = List<Text>()
+  text = reply(problem)
+  for line in text.lines() {
+    columns = line.split_text("  ").map(cell => cell.trim()).filter(cell => not cell.is_empty())
+    [number, statement, reason] = columns else continue
+    if number != "{statements.size + 1}." { panic("the steps aren't numbered in order") }
+
+    (name, cites) = reason.trim_suffix(")").cut_text(" (")
+    var step = "{statement}: {name}"
+    for cited in (cites else "").split(',').filter_map(word => word.trim().to_int()) {
+      step += " <- {statements[cited - 1]}"
+    }
+
+    statements.push(statement)
+    steps.push(step)
+  }
+
+  steps
+}
+
+test "the reasons about one triangle" {
+  expect printed_steps("ABC = 50; BCA = 60; find CAB")
+    .has("∠ABC + ∠ACB + ∠BAC = 180°: angle sum of triangle ABC")
+
+  // There's a triangle on each side of C.
+  figure = "triangle ABC ACD; line B C D"
+  expect printed_steps("{figure}; CAB = 50; ABC = 60; find ACD")
+    .has("∠ABC + ∠BAC = ∠ACD: exterior angle of triangle ABC <- BCD is a straight line")
+  expect printed_steps("{figure}; CAD = 50; ADC = 60; find ACB")
+    .has("∠ACB = ∠ADC + ∠CAD: exterior angle of triangle ACD <- BCD is a straight line")
+}
+
+test "the reasons about straight lines" {
+  line = "ABC is a straight line"
+  expect printed_steps("line A B C; find ABC").has("∠ABC = 180°: straight angle <- {line}")
+  expect printed_steps("line A B C; find BAC").has("∠BAC = 0°: both arms are one ray <- {line}")
+  expect printed_steps("line A B C; PAB = 30; find PAC")
+    .has("∠BAP = ∠CAP: two names for one angle <- {line}")
+  expect printed_steps("line A B C; line P B Q; ABP = 35; find CBQ")
+    .has("∠ABP = ∠CBQ: vertically opposite angles <- {line} <- PBQ is a straight line")
+
+  steps = printed_steps("ABC = 180; ABD = 50; find DBC")
+  expect steps.has("{line}: straight angle <- ∠ABC = 180°")
+  expect steps.has("∠ABD + ∠CBD = 180°: angles on a straight line <- {line}")
+}
+
+test "the reasons about parallels" {
+  way = "pointing the same way"
+  expect printed_steps("AB || CD; ABC = 70; find BCD")
+    .has("∠ABC = ∠BCD: alternate angles <- AB ∥ CD, {way}")
+  expect printed_steps("AB || DC; ABC = 70; find BCD")
+    .has("∠ABC + ∠BCD = 180°: co-interior angles <- AB ∥ DC, {way}")
+  expect printed_steps("line A D B; DE || BC; ADE = 70; find ABC")
+    .has("∠ABC = ∠ADE: corresponding angles <- ADB is a straight line <- DE ∥ BC, {way}")
+  expect printed_steps("AB || AC; find BAC")
+    .has("∠BAC = 0°: parallels through a point are one line <- AB ∥ AC, {way}")
+  expect printed_steps("AB || PQ; PQ || DC; ABC = 70; find BCD")
+    .has("BA ∥ CD, {way}: along or parallel to the same line <- AB ∥ PQ, {way} <- PQ ∥ DC, {way}")
+}
+
+test "the reasons about rays" {
+  expect printed_steps("rays B: A D C; ABD = 20; DBC = 30; find ABC")
+    .has("∠ABC = ∠ABD + ∠CBD: adjacent angles add up <- BA, BD, BC are in order within 180°")
+
+  around = "OA, OB, OC, OD are in order all round O"
+  expect printed_steps("around O: A B C D; AOB + BOC = 70; find AOC").has(
+    "∠AOB + ∠BOC = ∠AOC: adjacent angles that total at most 180° <- {around} <- ∠AOB + ∠BOC = 70°"
+  )
+
+  steps = printed_steps("around O: A B C D; AOC = 100; AOB = 30; find BOC")
+  expect steps.has("∠AOB + ∠AOD + ∠BOC + ∠COD = 360°: angles round a point <- {around}")
+  expect steps.has(
+    "∠AOB + ∠BOC = ∠AOC: adjacent angles, as a shorter way round would need ∠BOC = 230°"
+      + " <- {around} <- ∠AOD + ∠BOC + ∠COD = ∠AOC + 230°"
+  )
+
+  expect printed_steps("around O: A B C D E F; AOD = 180; AOB = 30; COD = 40; find BOC").has(
+    "OA, OB, OC, OD are in order within 180°: one side of a straight angle"
+      + " <- OA, OB, OC, OD, OE, OF are in order all round O <- ∠AOD = 180°"
+  )
+}
+
+test "the reasons about equal sides" {
+  steps = printed_steps("ABC = ACB; ACB = 70; AB = AD; CAD = 50; find ACD")
+  expect steps.has("ABC is a triangle: an angle is neither 0° nor 180° <- ∠ACB = 70°")
+  expect steps.has(
+    "AB = AC: sides opposite equal angles in ABC <- ∠ABC = ∠ACB <- ABC is a triangle"
+  )
+  expect steps.has("AC = AD: equal to the same length <- AB = AD <- AB = AC")
+  expect steps.has("∠ACD = ∠ADC: base angles of isosceles triangle ACD <- AC = AD")
+}
+
+// Why the last step says that the facts are impossible.
+fn why_not(facts: Str) -> Text {
+  steps = printed_steps("{facts}; find XYZ")
+  steps[steps.size - 1].trim_prefix("This is impossible: ").replace(", pointing the same way", "")
+}
+
+test "the reasons that a figure is impossible" {
+  expect why_not("line A B C; AB = AC")
+    == "a segment is longer than a part of it <- ABC is a straight line <- AB = AC"
+  expect why_not("AB || CD; AB || DC") == "AB would point the same way as BA <- AB ∥ CD <- AB ∥ DC"
+  expect why_not("ABC = 200") == "every angle is from 0° to 180° <- ∠ABC = 200°"
+  expect why_not("triangle ABC; ABC = 180")
+    == "the triangle would be flat <- ABC is a triangle <- ∠ABC = 180°"
+  expect why_not("ABC = ABC + 1") == "the two sides differ <- 0° = 1°"
+  expect why_not("ABC = 1; ABC = 2") == "the equations disagree <- ∠ABC = 1° <- ∠ABC = 2°"
+}
+
+test "a given step names its line, counting comments and blank lines" {
+  expect printed_steps("# A problem; ; find ABC; ABC = 40") == ["∠ABC = 40°: given on line 4"]
+}
