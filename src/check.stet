@@ -1,8 +1,9 @@
-// Checks an argument's algebra before it's shown. This check is proved, so the code that finds and
-// retells an argument needn't be.
+// Checks an argument against the problem before it's shown. This check is proved, so the code that
+// finds and retells an argument needn't be.
 import big { Integer, Nat }
 import ./argument { Step }
 import ./equation { Equation, Measure }
+import ./problem { Fact }
 import ./shapes { Angle, Triangle }
 import ./statement { Statement }
 import ./sum { Sum, Term }
@@ -43,30 +44,64 @@ pub spec fn cites_only_earlier(steps: [Step]) -> Bool {
   }
 }
 
-pub type Checked { pub readonly steps: List<Step> }
+// The step is marked as given on this fact's line, and says just what that line does.
+pub fn quotes(step: Step, fact: Fact) -> Bool {
+  step.reason is :given(line_number)
+    and line_number == fact.line_number
+    and fact.statements.has(step.statement)
+}
+
+// An argument, and the facts that it rests on.
+pub type Checked { pub readonly steps: List<Step>, pub readonly facts: List<Fact> }
   claim cites_only_earlier(@steps)
+  // Each given step quotes one of the facts, and each of the facts is quoted.
+  claim every step in @steps {
+    if step.reason is :given(_) {
+      any fact in @facts { quotes(step, fact) }
+    }
+  }
+  claim every fact in @facts {
+    any step in @steps { quotes(step, fact) }
+  }
+  // Every step leads to the last, since each of the others is cited by a later one.
+  claim every position in 0..@steps.size - 1 {
+    any step in @steps { step.cites.has(position) }
+  }
   // Wherever the facts and the geometry hold, every step does. So if a step says that the figure is
   // impossible, they hold nowhere.
   claim every measure: Measure {
     if fits_geometry(@steps, measure) { all_true(@steps, measure) }
   }
 
-// Panics if a step doesn't follow, which only a bug could cause.
-pub fn Checked.new(steps: [Step]) -> Checked {
+// Panics if the argument is faulty, which only a bug could cause.
+pub fn Checked.new(steps: [Step], facts: [Fact]) -> Checked {
   claim result.steps == steps
+  claim every fact in result.facts { facts.has(fact) }
 
+  check(steps, facts) else panic("an argument doesn't follow from the facts")
+}
+
+fn check(steps: [Step], facts: [Fact]) -> Checked? {
+  claim if result is some(checked) {
+    checked.steps == steps and every fact in checked.facts { facts.has(fact) }
+  }
+
+  quoted = facts.filter(fact => steps.any(step => quotes(step, fact)))
   for position, step in steps {
     // The proof goes a step at a time: each is true because those before it are.
     invariant every measure: Measure {
       if fits_geometry(steps, measure) { all_true(steps[..position], measure) }
     }
 
-    if not step.cites.all(cited => 0 <= cited < position) or not follows(step, steps[..position]) {
-      panic("a step doesn't follow from those that it cites")
+    if not step.cites.all(cited => 0 <= cited < position) { return none }
+    if not follows(step, steps[..position]) { return none }
+    if step.reason is :given(_) and not quoted.any(fact => quotes(step, fact)) { return none }
+    if position < steps.size - 1 and not steps.any(later => later.cites.has(position)) {
+      return none
     }
   }
 
-  Checked { steps }
+  Checked { steps, facts: quoted }
 }
 
 // A number of degrees.

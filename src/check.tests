@@ -40,3 +40,31 @@ test "a given value is read off, whichever side its angle is on" {
   expect verdict("40 = ABC; find ABC") == "40°"
   expect verdict("CBA=7ABC;findCBA") == "0°"
 }
+
+fn given(line_number: Int, text: Str) -> Step {
+  Step { statement: statements(text)[0], reason: :given(line_number), cites: [] }
+}
+
+// The lines that the argument rests on, or none if it's refused.
+fn lines_used(facts: Str, steps: [Step]) -> List<Int>? {
+  checked = try check(steps, parse(facts.replace(";", "\n")).facts)
+  checked.facts.map(fact => fact.line_number)
+}
+
+test "a given step has to say what its own line does" {
+  facts = "ABC = 10; DEF = GHI = 20"
+  expect lines_used(facts, [given(1, "ABC = 10")]) == [1]
+  expect lines_used(facts, [given(2, each("DEF = GHI", "GHI = 20"))]) == [2]
+  expect lines_used(facts, [given(each(0, 2, 3), "ABC = 10")]) is none
+  expect lines_used(facts, [given(1, "ABC = 11")]) is none
+  expect lines_used(facts, [given(2, "DEF = 20")]) is none
+}
+
+test "an argument rests on just the facts that lead to its last step" {
+  facts = "ABC = 10; AB = AC; ABC = 20"
+  (first, second) = (given(1, "ABC = 10"), given(3, "ABC = 20"))
+  clash = Step { statement: :impossible, reason: :disagreement(weights(1, -1)), cites: [0, 1] }
+  expect lines_used(facts, [first, second, clash]) == [1, 3]
+  expect lines_used(facts, [first, second, given(2, "AB = AC"), clash]) is none
+  expect lines_used(facts, [first, clash, second]) is none
+}

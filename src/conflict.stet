@@ -6,8 +6,11 @@ import ./drawing { Drawing }
 import ./explain { explain_finding }
 import ./problem { Fact }
 
-// Facts that can't all be true, and the argument that shows it.
-pub data Conflict { facts: List<Fact>, argument: Checked }
+// An argument which shows that its facts can't all be true.
+pub type Conflict { pub readonly argument: Checked }
+  claim @argument.steps.last() is some(step) and step.statement is :impossible
+
+pub fn Conflict.facts(self) -> [Fact] { @argument.facts }
 
 // Returns conflicts that share no fact, until the facts that are left have none. `chase` has to be
 // the chase of all the facts.
@@ -19,12 +22,12 @@ pub fn find_conflicts(
   var conflicts = List<Conflict>()
   while chase.contradiction() is some(position) {
     conflict = narrow(given_in(chase.findings.leading_to(position), facts), drawing)
-    facts.retain(fact => not conflict.facts.has(fact))
+    facts.retain(fact => not conflict.facts().has(fact))
     conflicts.push(conflict)
     chase = Chase(facts, drawing)
   }
 
-  conflicts.sorted_by(conflict => conflict.facts[0].line_number)
+  conflicts.sorted_by(conflict => conflict.facts()[0].line_number)
 }
 
 fn given_in(steps: [Step], facts: [Fact]) -> List<Fact> {
@@ -43,5 +46,10 @@ fn narrow(suspects: [Fact], drawing: Drawing) -> Conflict {
   chase = Chase(needed, drawing)
   position =
     chase.contradiction() else panic("a contradiction rests on a fact that it doesn't cite")
-  Conflict { facts: needed, argument: Checked(explain_finding(chase.findings, position)) }
+  argument = Checked(explain_finding(chase.findings, position), needed)
+  if argument.steps.last()?.statement is not some(:impossible) {
+    panic("the argument doesn't end with a contradiction")
+  }
+
+  Conflict { argument }
 }

@@ -48,5 +48,6 @@ test "two contradictions can turn up in the same round" {
   problem = parse("{angles}; {entangled}".replace(";", "\n"))
   chase = Chase(problem.facts, Drawing(problem))
   position = chase.contradiction() else panic("no contradiction was found")
-  expect Checked(explain_finding(chase.findings, position)).steps.last()?.statement == :impossible
+  expect Checked(explain_finding(chase.findings, position), problem.facts).steps.last()?.statement
+    == :impossible
 }

@@ -14,16 +14,16 @@ pub fn report(outcome: Outcome) -> Text {
 }
 
 fn conflict_text(conflict: Conflict) -> Text {
-  var text: Text = if conflict.facts.size == 1 {
+  var text: Text = if conflict.facts().size == 1 {
     "This fact can't be true:\n"
   } else {
     "These facts can't all be true:\n"
   }
 
-  for fact in conflict.facts { text += "  line {fact.line_number}: {fact.text}\n" }
+  for fact in conflict.facts() { text += "  line {fact.line_number}: {fact.text}\n" }
   text += "\n{argument_text(conflict.argument.steps)}"
 
-  statements = conflict.facts.flat_map(fact => fact.statements)
+  statements = conflict.facts().flat_map(fact => fact.statements)
   if statements.any(statement => statement is :parallel(_, _)) {
     text += "\nRemember: AB || DC also says that A to B and D to C point the same way.\n"
   }

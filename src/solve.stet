@@ -4,7 +4,7 @@ import ./check { Checked }
 import ./conflict { Conflict, find_conflicts }
 import ./drawing { Drawing }
 import ./explain { explain_row }
-import ./problem { Problem, Question }
+import ./problem { Fact, Problem, Question }
 
 // The argument's last step gives the angle's value. If there's no argument, the angle is open.
 pub data Answer { question: Question, argument: Checked? }
@@ -18,10 +18,13 @@ pub fn solve(problem: Problem) -> Outcome {
     return :contradiction(find_conflicts(chase, problem.facts, drawing))
   }
 
-  :answers(problem.questions.map(question => answer(chase, question)))
+  :answers(problem.questions.map(question => answer(chase, problem.facts, question)))
 }
 
-fn answer(chase: Chase, question: Question) -> Answer {
+fn answer(chase: Chase, facts: [Fact], question: Question) -> Answer {
   row = chase.system.value_of(question.angle)
-  Answer { question, argument: row.map(found => Checked(explain_row(chase.findings, found))) }
+  Answer {
+    question,
+    argument: row.map(found => Checked(explain_row(chase.findings, found), facts)),
+  }
 }

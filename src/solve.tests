@@ -80,13 +80,13 @@ test "each conflict needs all its facts, and the facts outside every conflict ag
 
   for conflict in conflicts {
     expect conflict.argument.steps.last()?.statement == :impossible
-    for fact in conflict.facts {
+    for fact in conflict.facts() {
       expect conflict.argument.steps.any(step => step.reason == :given(fact.line_number))
-      expect Chase(conflict.facts.filter(other => other != fact), drawing).contradiction() is none
+      expect Chase(conflict.facts().filter(other => other != fact), drawing).contradiction() is none
     }
   }
 
-  rest = problem.facts.filter(fact => not conflicts.any(conflict => conflict.facts.has(fact)))
+  rest = problem.facts.filter(fact => not conflicts.any(conflict => conflict.facts().has(fact)))
   expect Chase(rest, drawing).contradiction() is none
 }
 
