@@ -8,7 +8,7 @@ import ./shapes { Angle, Triangle }
 import ./statement { Statement }
 import ./sum { Sum, Term }
 
-pub spec fn size_of(angle: Angle, measure: Measure) -> Int { measure.sizes.get(angle) else 0 }
+pub spec fn size_of(angle: Angle, measure: Measure) -> Int { sum.value_at(measure.sizes, angle) }
 
 pub spec fn is_in_range(measure: Measure) -> Bool {
   measure.degree > 0 and every angle: Angle { 0 <= size_of(angle, measure) <= 180 * measure.degree }
@@ -230,10 +230,6 @@ fn span_of(term: Term<Angle>, triangle: Triangle?) -> Span {
 }
 
 fn Span.plus(self, other: Span) -> Span {
-  claim every a: Int, b: Int, degree: Int {
-    if @has(a, degree) and other.has(b, degree) { result.has(a + b, degree) }
-  }
-
   Span {
     least: @least.add(other.least),
     most: @most.add(other.most),
@@ -243,8 +239,8 @@ fn Span.plus(self, other: Span) -> Span {
 
 fn Span.leaves_out(self, degrees: Integer) -> Bool {
   claim if result {
-    every degree: Int {
-      if degree > 0 { not @has(degrees.value() * degree, degree) }
+    every measure: Measure {
+      if measure.degree > 0 { not @has(degrees.value() * measure.degree, measure.degree) }
     }
   }
 

@@ -7,7 +7,7 @@ import ./sum { Sum, Term }
 pub data Equation { angles: Sum<Angle>, degrees: Integer }
 
 // A size for every angle, counted in any unit that goes a whole number of times into a degree.
-pub spec data Measure { sizes: SpecMap<Angle, Int>, degree: Int }
+pub spec data Measure { sizes: SpecMap<Angle, Integer>, degree: Int }
 
 // How much greater the left side is than the right.
 pub spec fn Equation.excess(self, measure: Measure) -> Int {

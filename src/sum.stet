@@ -7,9 +7,15 @@ pub data Term<K> { key: K, factor: Integer }
 // The terms are in the order of their keys, and no factor is zero, so `==` compares sums by value.
 pub type Sum<K> { pub readonly terms: List<Term<K>> }
 
+pub spec fn value_at<K: Key + Plain>(values: SpecMap<K, Integer>, key: K) -> Int {
+  opaque
+
+  if values.get(key) is some(number) { number.value() } else { 0 }
+}
+
 // What the terms add up to, when each key stands for its entry in `values`.
-pub spec fn total<K: Key + Plain>(terms: [Term<K>], values: SpecMap<K, Int>) -> Int {
-  terms.sum(term => term.factor.value() * (values.get(term.key) else 0))
+pub spec fn total<K: Key + Plain>(terms: [Term<K>], values: SpecMap<K, Integer>) -> Int {
+  terms.sum(term => term.factor.value() * value_at(values, term.key))
 }
 
 pub fn zero<K>() -> Sum<K> { Sum { terms: [] } }
@@ -25,7 +31,7 @@ pub fn combine<K: Ordered + Key + Plain>(
   b: Integer,
   right: Sum<K>,
 ) -> Sum<K> {
-  claim every values: SpecMap<K, Int> {
+  claim every values: SpecMap<K, Integer> {
     total(result.terms, values)
       == a.value() * total(left.terms, values) + b.value() * total(right.terms, values)
   }
@@ -33,7 +39,7 @@ pub fn combine<K: Ordered + Key + Plain>(
   var terms = List<Term<K>>(), i = 0, j = 0
   while i < left.terms.size or j < right.terms.size {
     invariant 0 <= i <= left.terms.size and 0 <= j <= right.terms.size
-    invariant every values: SpecMap<K, Int> {
+    invariant every values: SpecMap<K, Integer> {
       total(terms, values)
         == a.value() * total(left.terms[..i], values) + b.value() * total(right.terms[..j], values)
     }
@@ -54,9 +60,9 @@ pub fn combine<K: Ordered + Key + Plain>(
 fn consume<K: Key + Plain>(terms: [Term<K>], edit next: Int, key: K) -> Integer {
   require 0 <= next <= terms.size
   claim 0 <= next <= terms.size
-  claim every values: SpecMap<K, Int> {
+  claim every values: SpecMap<K, Integer> {
     total(terms[..next], values)
-      == total(terms[..old next], values) + result.value() * (values.get(key) else 0)
+      == total(terms[..old next], values) + result.value() * value_at(values, key)
   }
 
   if next == terms.size or terms[next].key != key { return Integer.from_int(0) }
