@@ -1,6 +1,7 @@
 import ./argument { Reason }
 import ./asking { verdict }
 import ./problem { parse }
+import ./sum { Sum }
 
 fn statements(text: Str) -> List<Statement> {
   parse(text.replace(";", "\n")).facts.map(fact => fact.statements[0])
@@ -11,8 +12,8 @@ fn weights(first: Int, second: Int) -> Sum<Int> {
 }
 
 fn accepts(facts: Str, statement: Statement, reason: Reason, cites: [Int] = [0, 1]) -> Bool {
-  earlier = statements(facts).map(fact => Step { statement: fact, reason: :given(1), cites: [] })
-  follows(Step { statement, reason, cites }, earlier)
+  earlier = statements(facts)
+  follows(Step { statement, reason, cites }, cites.map(cited => earlier[cited]))
 }
 
 test "a substitution has to be exact, and cite what it uses" {

@@ -56,6 +56,7 @@ pub fn Angle.new(a: Point, vertex: Point, b: Point) -> Angle {
 pub fn Angle.arms(self) -> [Segment; 2] { [Segment(@vertex, @first), Segment(@vertex, @last)] }
 
 pub type Triangle { pub readonly a: Point, pub readonly b: Point, pub readonly c: Point }
+  claim @a != @b and @b != @c and @a != @c
 
 Triangle is Ordered
 
