@@ -8,7 +8,7 @@ data Spot { x: F64, y: F64 }
 
 // Each point is on its own spot. The spots are chosen to make many lines, parallels and equal
 // sides.
-pub type RealFigure { points: List<Point>, spots: List<Spot> }
+pub type RealFigure { pub readonly points: List<Point>, spots: List<Spot> }
 
 fn lattice(slant: F64, height: F64) -> List<Spot> {
   List.filled_by(12, n => Spot { x: F64(n % 4) + slant * F64(n / 4), y: height * F64(n / 4) })
@@ -51,12 +51,17 @@ fn turn(a: Spot, b: Spot) -> F64 {
   if degrees < -1e-7 { degrees + 360.0 } else { degrees }
 }
 
-fn RealFigure.size_of(self, angle: Angle) -> F64 {
+pub fn RealFigure.size_of(self, angle: Angle) -> F64 {
   degrees = turn(@offset(angle.vertex, angle.first), @offset(angle.vertex, angle.last))
   min(degrees, 360.0 - degrees)
 }
 
-fn RealFigure.length(self, segment: Segment) -> F64 {
+// The clockwise turn from north.
+pub fn RealFigure.bearing(self, from: Point, to: Point) -> F64 {
+  turn(@offset(from, to), Spot { x: 0.0, y: 1.0 })
+}
+
+pub fn RealFigure.length(self, segment: Segment) -> F64 {
   offset = @offset(segment.first, segment.last)
   offset.x.hypot(offset.y)
 }
