@@ -3,6 +3,7 @@
 import big { Integer, Nat }
 import ./argument { Step }
 import ./checks/algebra
+import ./checks/triangles
 import ./geometry { Figure, entails }
 import ./problem { Fact }
 import ./shapes { Angle }
@@ -11,6 +12,7 @@ import ./statement { Statement }
 // The rules of geometry that have no check yet.
 pub spec fn is_trusted(step: Step) -> Bool {
   step.reason is not :given(_) | :substitution(_) | :disagreement(_) | :out_of_range
+    and step.reason is not :angle_sum(_) | :not_flat
 }
 
 pub spec fn describe(facts: [Fact], figure: Figure) -> Bool {
@@ -139,6 +141,8 @@ fn follows(step: Step, cited: [Statement]) -> Bool {
     :disagreement(sources) =>
       stated is :impossible and algebra.is_disagreement(cited, step.cites, sources)
     :out_of_range => stated is :impossible and algebra.is_out_of_range(cited)
+    :angle_sum(triangle) => triangles.is_angle_sum(stated, cited, triangle)
+    :not_flat => triangles.is_not_flat(stated, cited)
     else => true
   }
 }

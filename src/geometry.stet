@@ -28,6 +28,8 @@ pub spec fn Figure.turn(self, a: Point, vertex: Point, b: Point) -> Int {
 
 // An angle is the shorter way round.
 pub spec fn Figure.angle(self, a: Point, vertex: Point, b: Point) -> Int {
+  opaque
+
   min(@turn(a, vertex, b), @turn(b, vertex, a))
 }
 

@@ -1,0 +1,15 @@
+// Helpers for tests that write statements as a student would. A semicolon stands for a new line.
+import /src/problem { parse }
+import /src/shapes { Triangle }
+import /src/statement { Statement }
+
+pub fn statements(text: Str) -> List<Statement> {
+  parse(text.replace(";", "\n")).facts.flat_map(fact => fact.statements)
+}
+
+pub fn stated(text: Str) -> Statement { statements(text)[0] }
+
+pub fn triangle(name: Str) -> Triangle {
+  :triangle(named) = stated("triangle {name}") else panic("that isn't a triangle")
+  named
+}
