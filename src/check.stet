@@ -3,6 +3,7 @@
 import big { Integer, Nat }
 import ./argument { Step }
 import ./checks/algebra
+import ./checks/lines
 import ./checks/triangles
 import ./geometry { Figure, entails }
 import ./problem { Fact }
@@ -12,7 +13,9 @@ import ./statement { Statement }
 // The rules of geometry that have no check yet.
 pub spec fn is_trusted(step: Step) -> Bool {
   step.reason is not :given(_) | :substitution(_) | :disagreement(_) | :out_of_range
-    and step.reason is not :angle_sum(_) | :not_flat
+    and step.reason is not :angle_sum(_) | :not_flat | :exterior_angle(_)
+    and step.reason is not :straight_angle | :same_ray | :same_angle | :linear_pair
+      | :vertical_angles
 }
 
 pub spec fn describe(facts: [Fact], figure: Figure) -> Bool {
@@ -143,6 +146,12 @@ fn follows(step: Step, cited: [Statement]) -> Bool {
     :out_of_range => stated is :impossible and algebra.is_out_of_range(cited)
     :angle_sum(triangle) => triangles.is_angle_sum(stated, cited, triangle)
     :not_flat => triangles.is_not_flat(stated, cited)
+    :exterior_angle(triangle) => lines.is_exterior_angle(stated, cited, triangle)
+    :straight_angle => lines.is_straight_angle(stated, cited)
+    :same_ray => lines.is_same_ray(stated, cited)
+    :same_angle => lines.is_same_angle(stated, cited)
+    :linear_pair => lines.is_linear_pair(stated, cited)
+    :vertical_angles => lines.is_vertical_angles(stated, cited)
     else => true
   }
 }
