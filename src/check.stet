@@ -4,6 +4,7 @@ import big { Integer, Nat }
 import ./argument { Step }
 import ./checks/algebra
 import ./checks/lines
+import ./checks/sides
 import ./checks/triangles
 import ./geometry { Figure, entails }
 import ./problem { Fact }
@@ -16,6 +17,10 @@ pub spec fn is_trusted(step: Step) -> Bool {
     and step.reason is not :angle_sum(_) | :not_flat | :exterior_angle(_)
     and step.reason is not :straight_angle | :same_ray | :same_angle | :linear_pair
       | :vertical_angles
+    and step.reason is not :base_angles(_)
+      | :opposite_sides(_)
+      | :chain_of_lengths
+      | :part_equals_whole
 }
 
 pub spec fn describe(facts: [Fact], figure: Figure) -> Bool {
@@ -152,6 +157,10 @@ fn follows(step: Step, cited: [Statement]) -> Bool {
     :same_angle => lines.is_same_angle(stated, cited)
     :linear_pair => lines.is_linear_pair(stated, cited)
     :vertical_angles => lines.is_vertical_angles(stated, cited)
+    :base_angles(triangle) => sides.is_base_angles(stated, cited, triangle)
+    :opposite_sides(triangle) => sides.is_opposite_sides(stated, cited, triangle)
+    :chain_of_lengths => sides.is_chain_of_lengths(stated, cited)
+    :part_equals_whole => stated is :impossible and sides.is_part_equals_whole(cited)
     else => true
   }
 }
