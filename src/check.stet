@@ -4,6 +4,7 @@ import big { Integer, Nat }
 import ./argument { Step }
 import ./checks/algebra
 import ./checks/lines
+import ./checks/parallels
 import ./checks/sides
 import ./checks/triangles
 import ./geometry { Figure, entails }
@@ -13,14 +14,11 @@ import ./statement { Statement }
 
 // The rules of geometry that have no check yet.
 pub spec fn is_trusted(step: Step) -> Bool {
-  step.reason is not :given(_) | :substitution(_) | :disagreement(_) | :out_of_range
-    and step.reason is not :angle_sum(_) | :not_flat | :exterior_angle(_)
-    and step.reason is not :straight_angle | :same_ray | :same_angle | :linear_pair
-      | :vertical_angles
-    and step.reason is not :base_angles(_)
-      | :opposite_sides(_)
-      | :chain_of_lengths
-      | :part_equals_whole
+  step.reason is :adjacent_angles
+    | :angles_at_a_point
+    | :beside_straight_angle
+    | :within_half_turn
+    | :no_shorter_way(_)
 }
 
 pub spec fn describe(facts: [Fact], figure: Figure) -> Bool {
@@ -161,6 +159,12 @@ fn follows(step: Step, cited: [Statement]) -> Bool {
     :opposite_sides(triangle) => sides.is_opposite_sides(stated, cited, triangle)
     :chain_of_lengths => sides.is_chain_of_lengths(stated, cited)
     :part_equals_whole => stated is :impossible and sides.is_part_equals_whole(cited)
+    :same_direction => parallels.is_same_direction(stated, cited)
+    :one_parallel => parallels.is_one_parallel(stated, cited)
+    :alternate_angles => parallels.is_alternate_angles(stated, cited)
+    :co_interior_angles => parallels.is_co_interior_angles(stated, cited)
+    :corresponding_angles => parallels.is_corresponding_angles(stated, cited)
+    :points_both_ways(arrow) => stated is :impossible and parallels.points_both_ways(cited, arrow)
     else => true
   }
 }

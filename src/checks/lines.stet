@@ -2,7 +2,7 @@
 import /src/geometry { Figure, entails }
 import /src/shapes { Point, Triangle }
 import /src/statement { Statement }
-import ./reading { names_in, says }
+import ./reading { ends_in, names_in, says }
 import ./theorems
 
 // The way from `a` to `b` goes straight on to `c`.
@@ -25,9 +25,6 @@ pub fn has_between(line: Statement, a: Point, b: Point, c: Point) -> Bool {
   i < j < k or k < j < i
 }
 
-// The ends of the arms of the statement's angles.
-fn ends_in(statement: Statement) -> List<Point> { names_in(statement).map(name => name.0) }
-
 // This goes either way, from a line to an angle of 180° or back.
 pub fn is_straight_angle(stated: Statement, cited: [Statement]) -> Bool {
   claim if result { entails(cited, stated) }
@@ -46,15 +43,8 @@ pub fn is_straight_angle(stated: Statement, cited: [Statement]) -> Bool {
   }
 
   [(a, b, c), _] = names_in(stated) else return false
-  if not has_between(premise, a, b, c) { return false }
-  prove every figure: Figure {
-    if figure.fits(cited) { figure.angle(a, b, c) == figure.degrees(180) }
-  } by {
-    theorems.both_ways(figure, a, b)
-    theorems.both_ways(figure, b, c)
-  }
-
-  says(stated, [(a, b, c)], [], 180)
+  proof theorems.flat_angle(a, b, c)
+  has_between(premise, a, b, c) and says(stated, [(a, b, c)], [], 180)
 }
 
 pub fn is_same_ray(stated: Statement, cited: [Statement]) -> Bool {

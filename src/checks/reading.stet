@@ -29,6 +29,9 @@ pub fn names_in(statement: Statement) -> List<Name> {
   names
 }
 
+// The ends of the arms of the statement's angles.
+pub fn ends_in(statement: Statement) -> List<Point> { names_in(statement).map(name => name.0) }
+
 // Returns true if the statement says that the angles on the left add up to those on the right, plus
 // `degrees`.
 pub fn says(statement: Statement, left: [Name], right: [Name], degrees: Int = 0) -> Bool {

@@ -25,6 +25,20 @@ pub proof fn postulates(figure: Figure, a: Point, b: Point, c: Point) {
   unfold figure.is_plane()
 }
 
+pub proof fn flat_angle(a: Point, vertex: Point, b: Point) {
+  claim every figure: Figure {
+    (size, onward) = (figure.angle(a, vertex, b), figure.bearing(vertex, b))
+    if figure.is_plane() and a != vertex {
+      (size == 0) == (figure.bearing(vertex, a) == onward)
+        and (size == figure.degrees(180)) == (figure.bearing(a, vertex) == onward)
+    }
+  } by {
+    both_ways(figure, vertex, a)
+    both_ways(figure, vertex, b)
+    unfold figure.angle(a, vertex, b)
+  }
+}
+
 pub spec fn is_bent(figure: Figure, a: Point, vertex: Point, b: Point) -> Bool {
   0 < figure.angle(a, vertex, b) < figure.degrees(180)
 }
