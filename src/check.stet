@@ -5,6 +5,7 @@ import ./argument { Step }
 import ./checks/algebra
 import ./checks/lines
 import ./checks/parallels
+import ./checks/rays
 import ./checks/sides
 import ./checks/triangles
 import ./geometry { Figure, entails }
@@ -14,11 +15,7 @@ import ./statement { Statement }
 
 // The rules of geometry that have no check yet.
 pub spec fn is_trusted(step: Step) -> Bool {
-  step.reason is :adjacent_angles
-    | :angles_at_a_point
-    | :beside_straight_angle
-    | :within_half_turn
-    | :no_shorter_way(_)
+  step.reason is :beside_straight_angle | :within_half_turn | :no_shorter_way(_)
 }
 
 pub spec fn describe(facts: [Fact], figure: Figure) -> Bool {
@@ -165,6 +162,8 @@ fn follows(step: Step, cited: [Statement]) -> Bool {
     :co_interior_angles => parallels.is_co_interior_angles(stated, cited)
     :corresponding_angles => parallels.is_corresponding_angles(stated, cited)
     :points_both_ways(arrow) => stated is :impossible and parallels.points_both_ways(cited, arrow)
+    :adjacent_angles => rays.is_adjacent_angles(stated, cited)
+    :angles_at_a_point => rays.is_angles_at_a_point(stated, cited)
     else => true
   }
 }
