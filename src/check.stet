@@ -8,24 +8,14 @@ import ./checks/parallels
 import ./checks/rays
 import ./checks/sides
 import ./checks/triangles
+import ./checks/ways_round
 import ./geometry { Figure, entails }
 import ./problem { Fact }
 import ./shapes { Angle }
 import ./statement { Statement }
 
-// The rules of geometry that have no check yet.
-pub spec fn is_trusted(step: Step) -> Bool {
-  step.reason is :beside_straight_angle | :within_half_turn | :no_shorter_way(_)
-}
-
 pub spec fn describe(facts: [Fact], figure: Figure) -> Bool {
   figure.is_plane() and every fact in facts { figure.fits(fact.statements) }
-}
-
-pub spec fn trusted_steps_hold(steps: [Step], figure: Figure) -> Bool {
-  every step in steps {
-    if is_trusted(step) { figure.satisfies(step.statement) }
-  }
 }
 
 pub spec fn all_true(steps: [Step], figure: Figure) -> Bool {
@@ -42,6 +32,11 @@ pub spec fn cites_only_earlier(steps: [Step]) -> Bool {
   }
 }
 
+// Each step but the last is cited.
+pub fn lead_to_last(steps: [Step]) -> Bool {
+  every position in 0..steps.size - 1 { steps.any(step => step.cites.has(position)) }
+}
+
 // The step is marked as given on this fact's line, and says just what that line does.
 pub fn quotes(step: Step, fact: Fact) -> Bool {
   step.reason is :given(line_number)
@@ -52,6 +47,7 @@ pub fn quotes(step: Step, fact: Fact) -> Bool {
 // An argument, and the facts that it rests on.
 pub type Checked { pub readonly steps: List<Step>, pub readonly facts: List<Fact> }
   claim cites_only_earlier(@steps)
+  claim lead_to_last(@steps)
   // Each given step quotes one of the facts, and each of the facts is quoted.
   claim every step in @steps {
     if step.reason is :given(_) {
@@ -61,17 +57,13 @@ pub type Checked { pub readonly steps: List<Step>, pub readonly facts: List<Fact
   claim every fact in @facts {
     any step in @steps { quotes(step, fact) }
   }
-  // Every step leads to the last, since each of the others is cited by a later one.
-  claim every position in 0..@steps.size - 1 {
-    any step in @steps { step.cites.has(position) }
-  }
   // Each other step follows from just the steps that it cites.
   claim every step in @steps {
-    step.reason is :given(_) or is_trusted(step) or entails(cited_by(step, @steps), step.statement)
+    step.reason is :given(_) or entails(cited_by(step, @steps), step.statement)
   }
   // So every step is true of any figure that the facts are true of.
   claim every figure: Figure {
-    if describe(@facts, figure) and trusted_steps_hold(@steps, figure) { all_true(@steps, figure) }
+    if describe(@facts, figure) { all_true(@steps, figure) }
   }
 
 // Panics if the argument is faulty, which only a bug could cause.
@@ -91,19 +83,15 @@ fn check(steps: [Step], facts: [Fact]) -> Checked? {
   for position, step in steps {
     // The proof goes a step at a time: each is true because those before it are.
     invariant every figure: Figure {
-      if describe(quoted, figure) and trusted_steps_hold(steps, figure) {
-        all_true(steps[..position], figure)
-      }
+      if describe(quoted, figure) { all_true(steps[..position], figure) }
     }
 
     if not step.cites.all(cited => 0 <= cited < position) { return none }
     if not follows(step, step.cites.map(cited => steps[cited].statement)) { return none }
     if step.reason is :given(_) and not quoted.any(fact => quotes(step, fact)) { return none }
-    if position < steps.size - 1 and not steps.any(later => later.cites.has(position)) {
-      return none
-    }
   }
 
+  if not lead_to_last(steps) { return none }
   Checked { steps, facts: quoted }
 }
 
@@ -115,7 +103,7 @@ pub fn Checked.value_of(self, angle: Angle) -> Value {
   // The angle can have no other size.
   claim result.denominator.value() > 0
   claim every figure: Figure {
-    if describe(@facts, figure) and trusted_steps_hold(@steps, figure) {
+    if describe(@facts, figure) {
       result.denominator.value() * figure.size_of(angle) == figure.degrees(result.numerator.value())
     }
   }
@@ -133,9 +121,7 @@ pub fn Checked.value_of(self, angle: Angle) -> Value {
 
 // Returns true if the step is a use of the rule that it names, on the statements that it cites.
 fn follows(step: Step, cited: [Statement]) -> Bool {
-  claim if result {
-    step.reason is :given(_) or is_trusted(step) or entails(cited, step.statement)
-  }
+  claim if result { step.reason is :given(_) or entails(cited, step.statement) }
 
   stated = step.statement
   match step.reason {
@@ -164,6 +150,8 @@ fn follows(step: Step, cited: [Statement]) -> Bool {
     :points_both_ways(arrow) => stated is :impossible and parallels.points_both_ways(cited, arrow)
     :adjacent_angles => rays.is_adjacent_angles(stated, cited)
     :angles_at_a_point => rays.is_angles_at_a_point(stated, cited)
-    else => true
+    :beside_straight_angle => ways_round.is_beside_straight_angle(stated, cited)
+    :within_half_turn => ways_round.is_within_half_turn(stated, cited)
+    :no_shorter_way(needed) => ways_round.is_no_shorter_way(stated, cited, needed)
   }
 }

@@ -26,15 +26,15 @@ pub fn is_disagreement(cited: [Statement], cites: [Int], sources: Sum<Int>) -> B
 
   add_up(sources, cites, cited) is some(total)
     and total.angle_count() == 0
-    and is_ruled_out(total, none)
+    and is_ruled_out(total, Limits {})
 }
 
 pub fn is_out_of_range(cited: [Statement]) -> Bool {
   claim if result { entails(cited, :impossible) }
 
   match cited {
-    [:equation(stated)] => is_ruled_out(stated, none)
-    [:equation(stated), :triangle(triangle)] => is_ruled_out(stated, triangle)
+    [:equation(stated)] => is_ruled_out(stated, Limits {})
+    [:equation(stated), :triangle(triangle)] => is_ruled_out(stated, Limits { triangle })
     else => false
   }
 }
@@ -65,57 +65,63 @@ pub fn is_multiple(total: Equation, stated: Equation) -> Bool {
   not a.is_zero() and equation.combine(a, stated, b.neg(), total).says_nothing()
 }
 
+// What's known of the angles, besides that each is from 0° to 180°.
+pub data Limits { triangle: Triangle? = none, below_straight: Angle? = none }
+
+pub spec fn Limits.hold(self, figure: Figure) -> Bool {
+  figure.is_plane()
+    and (if @triangle is some(known) { figure.satisfies(:triangle(known)) })
+    and if @below_straight is some(angle) { figure.size_of(angle) < figure.degrees(180) }
+}
+
 // Returns true if the degrees are beyond the least or the most that the angles can add up to.
-fn is_ruled_out(stated: Equation, triangle: Triangle?) -> Bool {
+pub fn is_ruled_out(stated: Equation, limits: Limits) -> Bool {
   claim if result {
     every figure: Figure {
-      if obeys(figure, triangle) { not stated.holds(figure.measure) }
+      if limits.hold(figure) { not stated.holds(figure.measure) }
     }
   }
 
   terms = stated.angles.terms
-  var all = Span { least: Integer.from_int(0), most: Integer.from_int(0), is_open: false }
+  var all = Span { least: Integer.from_int(0), most: Integer.from_int(0) }
   for at, term in terms {
     invariant every figure: Figure {
-      if obeys(figure, triangle) {
+      if limits.hold(figure) {
         all.has(sum.total(terms[..at], figure.measure.sizes), figure.measure.degree)
       }
     }
 
-    all = all.plus(span_of(term, triangle))
+    all = all.plus(span_of(term, limits))
   }
 
   all.leaves_out(stated.degrees)
 }
 
-spec fn obeys(figure: Figure, triangle: Triangle?) -> Bool {
-  figure.is_plane() and if triangle is some(known) { figure.satisfies(:triangle(known)) }
-}
-
-// A range of degrees. An open one doesn't have its ends.
-data Span { least: Integer, most: Integer, is_open: Bool }
+// A range of degrees, which may leave out either of its ends.
+data Span { least: Integer, most: Integer, has_least: Bool = true, has_most: Bool = true }
 
 spec fn Span.has(self, size: Int, degree: Int) -> Bool {
   (least, most) = (@least.value() * degree, @most.value() * degree)
-  if @is_open { least < size < most } else { least <= size <= most }
+  least <= size <= most and (@has_least or least < size) and (@has_most or size < most)
 }
 
-fn span_of(term: Term<Angle>, triangle: Triangle?) -> Span {
+fn span_of(term: Term<Angle>, limits: Limits) -> Span {
   claim every figure: Figure {
-    if obeys(figure, triangle) {
+    if limits.hold(figure) {
       result.has(term.factor.value() * figure.size_of(term.key), figure.measure.degree)
     }
   } by {
     theorems.measured(figure, term.key)
-    if triangle is some(known) { theorems.corner_is_bent(figure, known, term.key) }
+    if limits.triangle is some(known) { theorems.corner_is_bent(figure, known, term.key) }
   }
 
   (zero, far) = (Integer.from_int(0), term.factor.mul_int(180))
-  is_open = triangle is some(known) and known.has_corner(term.key) and not far.is_zero()
+  has_zero = far.is_zero() or not (limits.triangle is some(known) and known.has_corner(term.key))
+  has_far = far.is_zero() or (has_zero and limits.below_straight != term.key)
   if far.negative {
-    Span { least: far, most: zero, is_open }
+    Span { least: far, most: zero, has_least: has_far, has_most: has_zero }
   } else {
-    Span { least: zero, most: far, is_open }
+    Span { least: zero, most: far, has_least: has_zero, has_most: has_far }
   }
 }
 
@@ -123,7 +129,8 @@ fn Span.plus(self, other: Span) -> Span {
   Span {
     least: @least.add(other.least),
     most: @most.add(other.most),
-    is_open: @is_open or other.is_open,
+    has_least: @has_least and other.has_least,
+    has_most: @has_most and other.has_most,
   }
 }
 
@@ -134,6 +141,6 @@ fn Span.leaves_out(self, degrees: Integer) -> Bool {
     }
   }
 
-  room = min(degrees.compare(@least), @most.compare(degrees))
-  room < 0 or (room == 0 and @is_open)
+  (above, below) = (degrees.compare(@least), @most.compare(degrees))
+  above < 0 or below < 0 or (above == 0 and not @has_least) or (below == 0 and not @has_most)
 }
