@@ -1,11 +1,13 @@
+import random
 import ./argument { Reason }
 import ./asking { verdict }
+import ./chase { Chase }
+import ./checks/stating { statements }
+import ./drawing { Drawing }
 import ./problem { parse }
+import ./real_figures { RealFigure }
+import ./shapes { Triangle }
 import ./sum { Sum }
-
-fn statements(text: Str) -> List<Statement> {
-  parse(text.replace(";", "\n")).facts.map(fact => fact.statements[0])
-}
 
 fn weights(first: Int, second: Int) -> Sum<Int> {
   sum.combine(Integer.from_int(first), sum.single(0), Integer.from_int(second), sum.single(1))
@@ -68,4 +70,56 @@ test "an argument rests on just the facts that lead to its last step" {
   expect lines_used(facts, [first, second, clash]) == [1, 3]
   expect lines_used(facts, [first, second, given(2, "AB = AC"), clash]) is none
   expect lines_used(facts, [first, clash, second]) is none
+}
+
+// Every reason that holds nothing, or just one of these triangles.
+fn reasons_about(named: [Triangle]) -> List<Reason> {
+  var reasons: List<Reason> = [
+    :straight_angle,
+    :same_ray,
+    :same_angle,
+    :linear_pair,
+    :vertical_angles,
+    :adjacent_angles,
+    :angles_at_a_point,
+    :beside_straight_angle,
+    :within_half_turn,
+    :not_flat,
+    :chain_of_lengths,
+    :part_equals_whole,
+    :same_direction,
+    :one_parallel,
+    :alternate_angles,
+    :co_interior_angles,
+    :corresponding_angles,
+    :out_of_range,
+  ]
+
+  for triangle in named {
+    reasons.extend([:angle_sum(triangle), :exterior_angle(triangle)])
+    reasons.extend([:base_angles(triangle), :opposite_sides(triangle)])
+  }
+
+  reasons
+}
+
+test "each finding passes the check with its own reason, and with no other" (seed: u32) {
+  var rng = random.new(seed)
+  figure = RealFigure(edit rng)
+  other = figure.disturbed(edit rng)
+  var facts = figure.facts(edit rng, 7)
+  facts += other.facts(edit rng, 1)
+  problem = parse(facts.join("\n"))
+  drawing = Drawing(problem)
+  steps = Chase(problem.facts, drawing).findings.steps
+
+  for step in steps {
+    cited = step.cites.map(at => steps[at].statement)
+    expect follows(step, cited)
+    if step.reason is :given(_) or rng.below(8) > 0 { continue }
+
+    for reason in reasons_about(drawing.triangles()) {
+      expect follows(Step { ..step, reason }, cited) == (reason == step.reason)
+    }
+  }
 }

@@ -54,6 +54,7 @@ test "real figures obey the postulates, and have the angles that their bearings 
     if not [(a, b), (b, c), (a, c)].all(pair => survey.exact.has(pair)) { continue }
 
     size = rounded(real.size_of(Angle(a, b, c)) * F64(parts_of_a_degree))
+    expect survey.exact.has((b, a))
     claim survey.figure().is_plane_between(a, b)
     claim survey.figure().is_plane_among(a, b, c)
     claim survey.figure().angle(a, b, c) == size.value()
@@ -70,6 +71,7 @@ test "a statement about shape is true for the proofs just when it's true of the 
     survey = Survey(real)
     for statement in facts.flat_map(fact => fact.statements) {
       if statement is :equation(_) { continue }  // A survey has no sizes of angles.
+      expect original.satisfies(statement)
       is_true = real.satisfies(statement)
       claim survey.figure().satisfies(statement) == is_true
     }
