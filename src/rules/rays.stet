@@ -74,9 +74,7 @@ pub fn discover(edit findings: Argument, system: System, search: Search) {
 
   ranges = known_ranges(findings)
   for run in runs {
-    is_settled =
-      [run.this_way, run.other_way].any(way => system.derive(run.sum_along(way)) is not none)
-    if is_settled { continue }
+    if run.is_settled(system) { continue }
 
     if run.total_within_half_turn(system) is some(row) {
       cites = [run.position, findings.add_row(row)]
@@ -89,6 +87,13 @@ pub fn discover(edit findings: Argument, system: System, search: Search) {
 
 // Says that the gaps along one way round add up to the whole angle.
 fn Run.sum_along(self, way: Rays) -> Equation { Equation(gaps(way), [@whole()]) }
+
+// It isn't enough that the other way round adds up to the whole angle. If that has to be 180°, this
+// way does too, and a fact that gave one equation would hide the other.
+fn Run.is_settled(self, system: System) -> Bool {
+  if @other_way.ends.size == 2 or system.derive(@sum_along(@this_way)) is not none { return true }
+  system.value_of(@whole()) is not none and system.derive(@sum_along(@other_way)) is not none
+}
 
 // Returns the row that gives the total of the run's gaps, if that's forced and at most 180°.
 fn Run.total_within_half_turn(self, system: System) -> Row? {

@@ -41,3 +41,9 @@ test "a way round is only chosen if the other is impossible" {
 test "rays at a corner don't go all the way round" {
   expect verdict("around B: A D C; ABD = 30; DBC = 40; find ABC") == "contradiction"
 }
+
+test "knowing that one way round adds up doesn't hide that the other does too" {
+  figure = "around A: C D E B; EAC + CED = 360{each("", "; rays A: C B E")}"
+  expect verdict("{figure}; find CED") == "180°"
+  expect verdict("{figure}; DEA + ECD = 90; XYZ = 5; find XYZ") == "contradiction"
+}
