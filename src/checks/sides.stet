@@ -128,8 +128,32 @@ fn find_ends(segment: Segment, points: [Point]) -> (Int, Int)? {
 pub fn is_part_equals_whole(cited: [Statement]) -> Bool {
   claim if result { entails(cited, :impossible) }
 
-  [:line(points), :equal_sides(a, b)] = cited else return false
-  is_part(a, b, points) or is_part(b, a, points)
+  match cited {
+    [:line(points), :equal_sides(a, b)] => is_part(a, b, points) or is_part(b, a, points)
+    [:line(inner), :line(outer), :equal_sides(a, b)] =>
+      is_part_of_part(a, b, inner, outer) or is_part_of_part(b, a, inner, outer)
+    else => false
+  }
+}
+
+fn is_part_of_part(piece: Segment, whole: Segment, inner: List<Point>, outer: List<Point>) -> Bool {
+  claim if result {
+    every figure: Figure {
+      if figure.is_plane() and figure.satisfies(:line(inner)) and figure.satisfies(:line(outer)) {
+        figure.length(piece.first, piece.last) < figure.length(whole.first, whole.last)
+      }
+    }
+  }
+
+  for near in [piece.first, piece.last] {
+    for far in [whole.first, whole.last] {
+      if near == far { continue }
+      between = Segment(near, far)
+      if is_part(piece, between, inner) and is_part(between, whole, outer) { return true }
+    }
+  }
+
+  false
 }
 
 fn is_part(piece: Segment, whole: Segment, points: List<Point>) -> Bool {

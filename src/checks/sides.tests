@@ -28,3 +28,8 @@ test "a part lies within its whole, and isn't all of it" {
     statements("line A B C D; {each("AC = BD", "AB = BC", "AC = AC", "AD = AP")}")
   )
 }
+
+test "a part of a part is a part" {
+  expect is_part_equals_whole(statements("line A B C; line A C D; {each("AD = BC", "BC = AD")}"))
+  expect not is_part_equals_whole(statements("line A B C; line A B D; AD = BC"))
+}

@@ -2,8 +2,8 @@
 import /src/argument { Argument }
 import /src/elimination { System }
 import /src/equation { Equation }
-import /src/shapes { Segment, Triangle }
-import ./lines { known_lines }
+import /src/shapes { Angle, Segment, Triangle }
+import ./lines { Line, known_lines, straight_angles }
 import ./links { Links }
 
 const corner_pairs = [(0, 1), (0, 2), (1, 2)]
@@ -34,8 +34,19 @@ pub fn add_equations(edit findings: Argument, triangles: [Triangle]) {
 
 // Finds the figure impossible if a segment on a line is as long as a part of itself.
 pub fn refute_equal_parts(edit findings: Argument) {
-  lengths = equal_lengths(findings)
-  for line in known_lines(findings) {
+  (lengths, lines) = (equal_lengths(findings), known_lines(findings))
+  found =
+    equal_part_on_one_line(lines, lengths) else equal_part_on_two_lines(lines, lengths) else return
+  chain = lengths.chain(found.whole, found.piece) else panic("linked segments have no chain")
+  equal = findings.add(:equal_sides(found.whole, found.piece), :chain_of_lengths, chain)
+  findings.add(:impossible, :part_equals_whole, found.lines + [equal])
+}
+
+// `lines` has the positions of the findings that put the piece within the whole.
+data EqualPart { whole: Segment, piece: Segment, lines: List<Int> }
+
+fn equal_part_on_one_line(lines: [Line], lengths: Links<Segment>) -> EqualPart? {
+  for line in lines {
     for end in 0..line.points.size {
       for start in 0..end {
         whole = Segment(line.points[start], line.points[end])
@@ -43,13 +54,30 @@ pub fn refute_equal_parts(edit findings: Argument) {
         others = lengths.linked_to(whole)
         piece = others.first_where(other => inside.has(other.first) and inside.has(other.last))
           else continue
-        chain = lengths.chain(whole, piece) else panic("linked segments have no chain")
-        equal = findings.add(:equal_sides(whole, piece), :chain_of_lengths, chain)
-        findings.add(:impossible, :part_equals_whole, [line.position, equal])
-        return
+        return EqualPart { whole, piece, lines: [line.position] }
       }
     }
   }
+
+  none
+}
+
+// Lines that overlap are joined only three points at a time. So BC is found within AD from the
+// lines ABC and ACD.
+fn equal_part_on_two_lines(lines: [Line], lengths: Links<Segment>) -> EqualPart? {
+  line_of = straight_angles(lines)
+  for straight, outer in line_of {
+    (whole, c) = (Segment(straight.first, straight.last), straight.vertex)
+    for piece in lengths.linked_to(whole) {
+      [b] = [piece.first, piece.last].filter(end => end != c) else continue
+      for a in [whole.first, whole.last].filter(end => end != b) {
+        inner = line_of.get(Angle(a, b, c)) else continue
+        return EqualPart { whole, piece, lines: [inner, outer] }
+      }
+    }
+  }
+
+  none
 }
 
 // Equal angles reveal equal sides. That needs a real triangle, since any flat one has two of 0°.
