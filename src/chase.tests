@@ -1,4 +1,5 @@
 import random
+import ./plain_chase { plain_chase }
 import ./problem { parse }
 import ./real_figures { RealFigure }
 
@@ -18,4 +19,45 @@ test "each finding is true, in any figure where the steps that it cites are" (se
       }
     }
   }
+}
+
+fn missing_from(system: System, other: System) -> List<Text> {
+  other.rows.filter_map((_, row) => if system.derive(row.equation) is none {
+    some("{row.equation}")
+  } else {
+    none
+  })
+}
+
+// Says how the chase differs from the plain one on this problem, if it does.
+fn difference(lines: [Text]) -> Text? {
+  problem = parse(lines.join("\n"))
+  chase = Chase(problem.facts, Drawing(problem))
+  what: Text = match (chase.contradiction(), plain_chase(problem)) {
+    (some(_), none) => return none
+    (some(_), some(_)) => "an extra contradiction"
+    (none, none) => "a missed contradiction"
+    (none, some(model)) => {
+      (missed, extra) =
+        (missing_from(chase.system, model.system), missing_from(model.system, chase.system))
+      if missed.is_empty() and extra.is_empty() { return none }
+      "missed {missed}, extra {extra}"
+    }
+  }
+
+  "{lines.join("; ")}: {what}"
+}
+
+// This compares every equation that follows, so a lost rule shows even if it costs no angle its
+// value.
+test "finds just the equations and contradictions that trying every rule everywhere does" (
+  seed: u32,
+) {
+  var rng = random.new(seed)
+  figure = RealFigure(edit rng)
+  other = figure.disturbed(edit rng)
+  var lines = figure.facts(edit rng, 1 + rng.below(8))
+  lines += other.facts(edit rng, rng.below(3))
+  lines += figure.questions(edit rng, rng.below(4))
+  expect difference(lines) is none
 }

@@ -1,0 +1,242 @@
+// A slow model of the chase, which tries every rule on every choice of points until nothing
+// changes. It shares no rule and no drawing with the program. It does use its algebra and ranges,
+// which have models of their own.
+import ./elimination { System }
+import ./equation { Equation }
+import ./problem { Problem }
+import ./ranges { Ranges, Search }
+import ./shapes { Angle, Point, Rays }
+import ./statement { Statement }
+
+type Pair = (Point, Point)
+
+// Pairs that are alike have the same leader.
+type Classes { leaders: Map<Pair, Pair> = Map() }
+
+fn Classes.leader(self, pair: Pair) -> Pair { @leaders.get(pair) else pair }
+
+fn Classes.are_alike(self, a: Pair, b: Pair) -> Bool { @leader(a) == @leader(b) }
+
+fn Classes.merge(edit self, a: Pair, b: Pair) {
+  (from, to) = (@leader(a), @leader(b))
+  if from == to { return }
+  for pair in @leaders.keys() + [from] {
+    if @leader(pair) == from { @leaders[pair] = to }
+  }
+}
+
+pub type PlainChase {
+  pub readonly system: System = System(),
+  drawn: Set<Pair> = Set(),
+  lengths: Classes = Classes {},
+  directions: Classes = Classes {},
+  stated_parallel: List<Pair> = [],
+  bent: Set<Angle> = Set(),  // The angles of the triangles that can't be flat.
+}
+
+data Impossible {}
+
+// Returns none if the facts contradict each other.
+pub fn plain_chase(problem: Problem) -> PlainChase? {
+  var model = PlainChase {}
+  for question in problem.questions { model.draw_arms(question.angle) }
+  model.run(problem.facts.flat_map(fact => fact.statements)) catch _ { return none }
+  model
+}
+
+fn PlainChase.run(edit self, statements: [Statement]) {
+  for statement in statements { @accept(statement) }
+
+  points = Set.of(@drawn.map(pair => pair.0)).keys()
+  loop {
+    before = @amount_known()
+    for a in points {
+      for b in points.filter(point => point != a) {
+        for c in points.filter(point => point != a and point != b) {
+          @apply_to_three(a, b, c)
+          for d in points {
+            if d != a and d != b and d != c { @apply_to_four(a, b, c, d, points) }
+          }
+        }
+
+        if @are_parallel((a, b), (b, a)) { fail Impossible {} }
+      }
+    }
+
+    if not is_possible(@system, @ranges()) { fail Impossible {} }
+    for statement in statements {
+      if statement is :around(rays) { @choose_ways_round(rays) }
+    }
+
+    if @amount_known() == before { return }
+  }
+}
+
+fn PlainChase.amount_known(self) -> Int {
+  @system.rows.size + @bent.size + @lengths.leaders.size + @directions.leaders.size
+}
+
+fn PlainChase.draw(edit self, points: [Point]) {
+  for a in points {
+    for b in points.filter(point => point != a) {
+      @drawn.add((a, b))
+      @lengths.merge((a, b), (b, a))
+    }
+  }
+}
+
+fn PlainChase.draw_arms(edit self, angle: Angle) {
+  for end in [angle.first, angle.last] { @draw([angle.vertex, end]) }
+}
+
+fn PlainChase.add(edit self, left: [Angle], right: [Angle], degrees: Int = 0) {
+  @system.add(0, Equation(left, right, degrees))
+}
+
+fn PlainChase.knows(self, left: [Angle], right: [Angle], degrees: Int = 0) -> Bool {
+  @system.derive(Equation(left, right, degrees)) is not none
+}
+
+fn PlainChase.is_straight(self, a: Point, b: Point, c: Point) -> Bool {
+  @system.value_of(Angle(a, b, c)) is not none and @knows([Angle(a, b, c)], [], 180)
+}
+
+fn PlainChase.point_one_way(edit self, a: Pair, b: Pair) {
+  @directions.merge(a, b)
+  @directions.merge((a.1, a.0), (b.1, b.0))
+}
+
+fn PlainChase.are_parallel(self, a: Pair, b: Pair) -> Bool {
+  @directions.are_alike(a, b) and @stated_parallel.any(stated => @directions.are_alike(stated, a))
+}
+
+fn in_order(points: [Point]) -> List<(Point, Point, Point)> {
+  var found = List<(Point, Point, Point)>()
+  for k in 0..points.size {
+    for j in 0..k {
+      for i in 0..j { found.push((points[i], points[j], points[k])) }
+    }
+  }
+
+  found
+}
+
+// The `count` gaps that follow the ray at `start`.
+fn gaps_from(rays: Rays, start: Int, count: Int) -> List<Angle> {
+  (ends, size) = (rays.ends, rays.ends.size)
+  List.filled_by(
+    count,
+    n => Angle(ends[(start + n) % size], rays.vertex, ends[(start + n + 1) % size]),
+  )
+}
+
+fn PlainChase.accept(edit self, statement: Statement) {
+  match statement {
+    :triangle(triangle) => {
+      @draw([triangle.a, triangle.b, triangle.c])
+      @bent.extend(triangle.angles())
+    }
+    :line(points) => {
+      @draw(points)
+      for (a, b, c) in in_order(points) { @add([Angle(a, b, c)], [], 180) }
+    }
+    :parallel(a, b) => {
+      @draw([a.from, a.to, b.from, b.to])
+      @point_one_way((a.from, a.to), (b.from, b.to))
+      @stated_parallel.extend([(a.from, a.to), (a.to, a.from)])
+    }
+    :equal_sides(a, b) => {
+      for side in [a, b] { @draw([side.first, side.last]) }
+      @lengths.merge((a.first, a.last), (b.first, b.last))
+    }
+    :fan(Rays { vertex, ends }) => {
+      for end in ends { @draw([vertex, end]) }
+      for (a, b, c) in in_order(ends) {
+        @add([Angle(a, vertex, b), Angle(b, vertex, c)], [Angle(a, vertex, c)])
+      }
+    }
+    :around(rays) => {
+      for end in rays.ends { @draw([rays.vertex, end]) }
+      @add(gaps_from(rays, 0, rays.ends.size), [], 360)
+    }
+    :equation(given) => {
+      for angle in given.angles.keys() { @draw_arms(angle) }
+      @system.add(0, given)
+    }
+    :impossible => fail Impossible {}
+  }
+}
+
+fn PlainChase.apply_to_three(edit self, a: Point, b: Point, c: Point) {
+  (at_a, at_b, at_c) = (Angle(b, a, c), Angle(a, b, c), Angle(a, c, b))
+  if @drawn.has((a, b)) and @drawn.has((b, c)) and @drawn.has((a, c)) {
+    @add([at_a, at_b, at_c], [], 180)
+    if @system.value_of(at_b) is not none and not @knows([at_b], []) and not @is_straight(a, b, c) {
+      @bent.extend([at_a, at_b, at_c])
+    }
+
+    if @lengths.are_alike((a, b), (a, c)) { @add([at_b], [at_c]) }
+    if @bent.has(at_b) and @knows([at_b], [at_c]) { @lengths.merge((a, b), (a, c)) }
+  }
+
+  if @is_straight(a, b, c) {
+    if @lengths.are_alike((a, b), (a, c)) { fail Impossible {} }
+    @add([at_a], [])
+    @point_one_way((a, b), (a, c))
+  }
+
+  // Parallels through one point are one line.
+  if @drawn.has((a, b)) and @are_parallel((b, a), (b, c)) { @add([at_b], []) }
+  if @drawn.has((a, b)) and @are_parallel((a, b), (b, c)) { @add([at_b], [], 180) }
+}
+
+fn PlainChase.apply_to_four(edit self, a: Point, b: Point, c: Point, d: Point, points: [Point]) {
+  if @is_straight(a, b, c) {
+    if @drawn.has((a, d)) { @add([Angle(d, a, b)], [Angle(d, a, c)]) }
+    if @drawn.has((b, d)) { @add([Angle(a, b, d), Angle(d, b, c)], [], 180) }
+    if @drawn.has((a, d)) and @drawn.has((b, d)) {
+      @add([Angle(b, a, d), Angle(a, d, b)], [Angle(d, b, c)])
+    }
+
+    if @is_straight(b, c, d) and @lengths.are_alike((a, d), (b, c)) { fail Impossible {} }
+
+    for e in points.filter(point => not [a, b, c, d].has(point)) {
+      if @is_straight(d, b, e) { @add([Angle(a, b, d)], [Angle(c, b, e)]) }
+      if @drawn.has((a, b)) and @drawn.has((b, c)) and @are_parallel((b, d), (c, e)) {
+        @add([Angle(a, b, d)], [Angle(a, c, e)])
+      }
+    }
+  }
+
+  // BC is a transversal.
+  if @drawn.has((b, c)) {
+    if @are_parallel((a, b), (c, d)) { @add([Angle(a, b, c)], [Angle(b, c, d)]) }
+    if @are_parallel((b, a), (c, d)) { @add([Angle(a, b, c), Angle(b, c, d)], [], 180) }
+  }
+}
+
+fn PlainChase.ranges(self) -> Ranges { Ranges { above_zero: @bent, below_straight: @bent } }
+
+fn is_possible(take system: System, ranges: Ranges, supposed: Equation = Equation([], [])) -> Bool {
+  var search = Search()
+  system.add(0, supposed) catch _ { return false }
+  search.fit(edit system, ranges) catch _ { return false }
+  true
+}
+
+// Gaps add up to the angle across them if the other way round can't be under 180°.
+fn PlainChase.choose_ways_round(edit self, rays: Rays) {
+  size = rays.ends.size
+  for start in 0..size {
+    for count in 2..size - 1 {
+      whole = Angle(rays.ends[start], rays.vertex, rays.ends[(start + count) % size])
+      var ranges = @ranges()
+      ranges.below_straight.add(whole)
+      if not is_possible(@system, ranges, Equation(gaps_from(rays, start + count, size - count), [
+        whole,
+      ])) {
+        @add(gaps_from(rays, start, count), [whole])
+      }
+    }
+  }
+}
