@@ -2,6 +2,7 @@ import random
 import ./plain_chase { plain_chase }
 import ./problem { parse }
 import ./real_figures { RealFigure }
+import ./tangles { tangle }
 
 test "each finding is true, in any figure where the steps that it cites are" (seed: u32) {
   var rng = random.new(seed)
@@ -37,6 +38,8 @@ fn difference(lines: [Text]) -> Text? {
     (some(_), none) => return none
     (some(_), some(_)) => "an extra contradiction"
     (none, none) => "a missed contradiction"
+    (none, some(model)) if triangles.known_ranges(chase.findings).above_zero != model.bent =>
+      "other triangles are known not to be flat"
     (none, some(model)) => {
       (missed, extra) =
         (missing_from(chase.system, model.system), missing_from(model.system, chase.system))
@@ -60,4 +63,9 @@ test "finds just the equations and contradictions that trying every rule everywh
   lines += other.facts(edit rng, rng.below(3))
   lines += figure.questions(edit rng, rng.below(4))
   expect difference(lines) is none
+}
+
+test "agrees with trying every rule everywhere on tangled problems too" (seed: u32) {
+  var rng = random.new(seed)
+  for _ in 0..4 { expect difference(tangle(edit rng)) is none }
 }

@@ -8,6 +8,7 @@ import ./problem { parse }
 import ./real_figures { RealFigure }
 import ./shapes { Triangle }
 import ./sum { Sum }
+import ./tangles { tangle }
 
 fn weights(first: Int, second: Int) -> Sum<Int> {
   sum.combine(Integer.from_int(first), sum.single(0), Integer.from_int(second), sum.single(1))
@@ -109,6 +110,7 @@ test "each finding passes the check with its own reason, and with no other" (see
   other = figure.disturbed(edit rng)
   var facts = figure.facts(edit rng, 7)
   facts += other.facts(edit rng, 1)
+  if each(false, true) { facts = tangle(edit rng) }
   problem = parse(facts.join("\n"))
   drawing = Drawing(problem)
   steps = Chase(problem.facts, drawing).findings.steps

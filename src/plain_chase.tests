@@ -31,7 +31,7 @@ pub type PlainChase {
   lengths: Classes = Classes {},
   directions: Classes = Classes {},
   stated_parallel: List<Pair> = [],
-  bent: Set<Angle> = Set(),  // The angles of the triangles that can't be flat.
+  pub readonly bent: Set<Angle> = Set(),  // The angles of the triangles that can't be flat.
 }
 
 data Impossible {}

@@ -1,6 +1,7 @@
 import random
 import ./problem { parse }
 import ./real_figures { RealFigure }
+import ./tangles { tangle }
 
 // Each step of the only argument, with the positions that it cites.
 fn outline(text: Str) -> List<Text> {
@@ -74,7 +75,8 @@ test "the order of the facts changes no answer" (seed: u32) {
 test "each conflict needs all its facts, and the facts outside every conflict agree" (seed: u32) {
   var rng = random.new(seed)
   figure = RealFigure(edit rng)
-  problem = parse(generated_lines(edit rng, figure, 5).join("\n"))
+  lines = if each(false, true) { tangle(edit rng) } else { generated_lines(edit rng, figure, 5) }
+  problem = parse(lines.join("\n"))
   drawing = Drawing(problem)
   :contradiction(conflicts) = solve(problem) else return
 

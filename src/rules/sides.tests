@@ -37,3 +37,11 @@ test "that's found even if the line is given in pieces" {
     == "contradiction"
   expect verdict("line A B C; line A B D; AD = BC; find ABC") == "180°"
 }
+
+test "of two segments on a line, just those that lie one within the other can't be equal" {
+  (a, c) = (each(0..4), each(0..4))
+  (b, d) = (each(a + 1..5), each(c + 1..5))
+  is_nested = ((a <= c and d <= b) or (c <= a and b <= d)) and (a, b) != (c, d)
+  expect verdict("line P0 P1 P2 P3 P4; P{a}P{b} = P{c}P{d}; find P0P1P2")
+    == if is_nested { "contradiction" } else { "180°" }
+}

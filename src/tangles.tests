@@ -1,0 +1,44 @@
+// Problems that needn't have a figure. Each lays a few motifs over the same few points, so that one
+// rule sets off another far more often than facts about a real figure make it.
+import random { Rng }
+
+const motifs: List<Text> = [
+  "triangle PQR",
+  "triangle PQR; PQR = PRQ",
+  "PQR = PRQ = 70",
+  "PQR = 50",
+  "PQR = 180",
+  "PQR + QRS = 180",
+  "PQR + QRS = 360",
+  "PQR = QRS",
+  "PQ = PR",
+  "PQ = PR; triangle PQR",
+  "PQ = RS",
+  "line P Q R",
+  "line P Q R S",
+  "line P Q R; line Q R S",
+  "PQ || RS",
+  "PQ || QR",
+  "rays P: Q R S",
+  "around P: Q R S T U V",
+  "around P: Q R S T U V; QPS = 180",
+  "find PQR",
+]
+
+// Returns the problem's lines. If there are fewer than seven points, an `around` has fewer rays.
+pub fn tangle(edit rng: Rng) -> List<Text> {
+  point_count = [4, 4, 5, 5, 6, 7][rng.below(6)]
+  var points: List<Text> = ["A", "B", "C", "D", "E", "F", "G"], lines = List<Text>()
+  points.truncate(point_count)
+  for _ in 0..2 + rng.below(4) {
+    rng.shuffle(edit points)
+    var motif = copy motifs[rng.below(motifs.size)]
+    for at, blank in ["P", "Q", "R", "S", "T", "U", "V"] {
+      motif = motif.replace(blank, points.get(at) else "")
+    }
+
+    for line in motif.split(';') { lines.push(line.trim()) }
+  }
+
+  lines
+}
