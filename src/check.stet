@@ -66,18 +66,26 @@ pub type Checked { pub readonly steps: List<Step>, pub readonly facts: List<Fact
     if describe(@facts, figure) { all_true(@steps, figure) }
   }
 
+pub spec fn Checked.rests_on(self, facts: [Fact]) -> Bool {
+  claim if result {
+    every figure: Figure {
+      if describe(facts, figure) { describe(@facts, figure) }
+    }
+  }
+
+  every fact in @facts { facts.has(fact) }
+}
+
 // Panics if the argument is faulty, which only a bug could cause.
 pub fn Checked.new(steps: [Step], facts: [Fact]) -> Checked {
   claim result.steps == steps
-  claim every fact in result.facts { facts.has(fact) }
+  claim result.rests_on(facts)
 
   check(steps, facts) else panic("an argument doesn't follow from the facts")
 }
 
 fn check(steps: [Step], facts: [Fact]) -> Checked? {
-  claim if result is some(checked) {
-    checked.steps == steps and every fact in checked.facts { facts.has(fact) }
-  }
+  claim if result is some(checked) { checked.steps == steps and checked.rests_on(facts) }
 
   quoted = facts.filter(fact => steps.any(step => quotes(step, fact)))
   for position, step in steps {

@@ -1,14 +1,16 @@
 // Finds which facts contradict each other.
 import ./argument { Step }
 import ./chase { Chase }
-import ./check { Checked }
+import ./check { Checked, describe }
 import ./drawing { Drawing }
 import ./explain { explain_finding }
+import ./geometry { Figure }
 import ./problem { Fact }
 
 // An argument which shows that its facts can't all be true.
 pub type Conflict { pub readonly argument: Checked }
   claim @argument.steps.last() is some(step) and step.statement is :impossible
+  claim every figure: Figure { not describe(@argument.facts, figure) }
 
 pub fn Conflict.facts(self) -> [Fact] { @argument.facts }
 
@@ -19,8 +21,14 @@ pub fn find_conflicts(
   take facts: List<Fact>,
   drawing: Drawing,
 ) -> List<Conflict> {
+  claim if chase.contradiction() is not none { not result.is_empty() }
+  claim every conflict in result { conflict.argument.rests_on(facts) }
+
   var conflicts = List<Conflict>()
   while chase.contradiction() is some(position) {
+    invariant every fact in facts { (old facts).has(fact) }
+    invariant every found in conflicts { found.argument.rests_on(old facts) }
+
     conflict = narrow(given_in(chase.findings.leading_to(position), facts), drawing)
     facts.retain(fact => not conflict.facts().has(fact))
     conflicts.push(conflict)
@@ -37,6 +45,8 @@ fn given_in(steps: [Step], facts: [Fact]) -> List<Fact> {
 
 // Leaves out each suspect in turn, and for good if the rest still contradict each other.
 fn narrow(suspects: [Fact], drawing: Drawing) -> Conflict {
+  claim result.argument.rests_on(suspects)
+
   var needed = copy suspects
   for suspect in reverse suspects {
     rest = needed.filter(fact => fact.line_number != suspect.line_number)

@@ -1,14 +1,20 @@
 // The reason is what a student copies out, so each one's words are pinned here, beside a step that
 // it's right for and the steps that it cites.
+import random
 import ./asking { reply }
+import ./checks/stating { stated }
+import ./real_figures { RealFigure }
+
+fn columns_of(line: Str) -> List<Str> {
+  line.split_text("  ").map(cell => cell.trim()).filter(cell => not cell.is_empty())
+}
 
 // Each printed step, as "statement: reason", and then "<- statement" for each number that it cites.
 fn printed_steps(problem: Str) -> List<Text> {
   var statements = List<Text>(), steps = List<Text>()
   text = reply(problem)
   for line in text.lines() {
-    columns = line.split_text("  ").map(cell => cell.trim()).filter(cell => not cell.is_empty())
-    [number, statement, reason] = columns else continue
+    [number, statement, reason] = columns_of(line) else continue
     if number != "{statements.size + 1}." { panic("the steps aren't numbered in order") }
 
     (name, cites) = reason.trim_suffix(")").cut_text(" (")
@@ -115,4 +121,21 @@ test "the reasons that a figure is impossible" {
 
 test "a given step names its line, counting comments and blank lines" {
   expect printed_steps("# A problem; ; find ABC; ABC = 40") == ["∠ABC = 40°: given on line 4"]
+}
+
+test "each value and equation that's printed reads back as true of a real figure" (seed: u32) {
+  var rng = random.new(seed)
+  figure = RealFigure(edit rng)
+  var lines = figure.facts(edit rng, 8)
+  lines += figure.questions(edit rng, 6)
+
+  text = reply(lines.join(";"))
+  for answer in text.lines().filter(line => line.starts_with("∠")) {
+    expect figure.satisfies(stated(answer))
+  }
+
+  for line in text.lines().filter(line => line.starts_with(" ")) {
+    statement = columns_of(line)[1]
+    if statement.contains(" = ") { expect figure.satisfies(stated(statement)) }
+  }
 }
