@@ -10,14 +10,15 @@ import ./rules/parallels
 import ./rules/rays
 import ./rules/sides
 import ./rules/triangles
+import ./solution { Solution }
 
 // `findings` has every step that was found, useful or not. `system` has its equations, numbered by
-// their positions there.
-pub data Chase { findings: Argument, system: System }
+// their positions there, and `search` has sizes that fit them.
+pub data Chase { findings: Argument, system: System, search: Search }
 
 // Stops at the first contradiction.
 pub fn Chase.new(facts: [Fact], drawing: Drawing) -> Chase {
-  var chase = Chase { findings: Argument(), system: System() }
+  var chase = Chase { findings: Argument(), system: System(), search: Search() }
   for fact in facts {
     for statement in fact.statements { chase.findings.add(statement, :given(fact.line_number), []) }
   }
@@ -29,9 +30,14 @@ pub fn Chase.new(facts: [Fact], drawing: Drawing) -> Chase {
 // Returns the position of the step that says that the figure is impossible.
 pub fn Chase.contradiction(self) -> Int? { @findings.find(:impossible) }
 
+// There mustn't be a contradiction.
+pub fn Chase.solution(self) -> Solution {
+  @search.solution(@system, triangles.known_ranges(@findings))
+}
+
 fn Chase.run(edit self, drawing: Drawing) {
   drawn = drawing.triangles()
-  var done = 0, search = Search()
+  var done = 0
   loop {
     if done == 0 or @findings.steps[done..].any(step => step.statement is :line(_)) {
       lines.add_equations(edit @findings, drawing)
@@ -45,7 +51,7 @@ fn Chase.run(edit self, drawing: Drawing) {
 
     @eliminate_from(done)
     if @contradiction() is not none { return }
-    search.fit(edit @system, triangles.known_ranges(@findings)) catch e {
+    @search.fit(edit @system, triangles.known_ranges(@findings)) catch e {
       return triangles.refute_by_range(edit @findings, e.row)
     }
 
@@ -56,7 +62,7 @@ fn Chase.run(edit self, drawing: Drawing) {
 
     // This comes last because it adds equations that the system hasn't accepted yet, and a
     // substitution can only be explained if all the equations before it agree.
-    rays.discover(edit @findings, @system, search)
+    rays.discover(edit @findings, @system, @search)
     if @findings.steps.size == done { return }
   }
 }

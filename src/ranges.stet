@@ -4,6 +4,8 @@ import big { Integer }
 import ./elimination { Row, System, Unsatisfiable }
 import ./equation { Equation }
 import ./shapes { Angle }
+import ./solution { Solution }
+import ./sum { quotient }
 
 // Every angle is from 0° to 180°, and these can't be at one end of that.
 pub data Ranges { above_zero: Set<Angle> = Set(), below_straight: Set<Angle> = Set() }
@@ -91,4 +93,42 @@ fn Search.broken_limit(self, angle: Angle, row: Row, ranges: Ranges) -> (Trial, 
   }
 
   none
+}
+
+// The sizes that `fit` found for this system, as whole numbers of a small enough unit.
+pub fn Search.solution(self, system: System, ranges: Ranges) -> Solution {
+  // A hair can be divided by any factor that a row is solved by, and no row has a degree of hairs.
+  var hair = Integer.from_int(1), most_hairs = Integer.from_int(0)
+  for angle, row in system.rows {
+    factor = row.equation.angles.factor(angle).abs()
+    hair = hair.mul(quotient(factor, factor.magnitude.gcd(hair.magnitude).to_integer()))
+    for term in row.equation.angles.terms { most_hairs = most_hairs.add(term.factor.abs()) }
+  }
+
+  var found = Solution { sizes: Map(), degree: hair.mul(most_hairs.add_int(1)) }
+  for angle, row in system.rows {
+    for free in row.equation.angles.keys().filter(key => key != angle) {
+      (degrees, hairs) = ranges.size_at(free, @trial_of(free))
+      found.sizes[free] = found.degree.mul_int(degrees).add(hair.mul_int(hairs))
+    }
+
+    found.sizes[angle] =
+      quotient(found.excess(row.equation).neg(), row.equation.angles.factor(angle))
+  }
+
+  found
+}
+
+// Adds a degree to a free angle that `angle` depends on. The result needn't be in range.
+pub fn other_solution(take known: Solution, system: System, angle: Angle) -> Solution {
+  free = system.rows.get(angle)?.equation.angles.keys().first_where(key => key != angle) else angle
+  var found = known
+  found.sizes[free] = found.size_of(free).add(found.degree)
+  for solved in system.rows_with(free) {
+    row = system.rows[solved].equation
+    found.sizes[solved] =
+      found.size_of(solved).sub(quotient(found.excess(row), row.angles.factor(solved)))
+  }
+
+  found
 }

@@ -1,4 +1,5 @@
 // Decides what a student is told about a problem.
+import ./argument { Step }
 import ./chase { Chase }
 import ./check { Checked, describe }
 import ./conflict { Conflict, find_conflicts }
@@ -6,9 +7,20 @@ import ./drawing { Drawing }
 import ./explain { explain_row }
 import ./geometry { Figure }
 import ./problem { Fact, Problem, Question }
+import ./ranges { other_solution }
+import ./solution { Solution, agree, leave_open }
 
 // The argument's last step gives the angle's value. If there's no argument, the angle is open.
 pub data Answer { question: Question, argument: Checked? }
+
+// An argument rests only on these facts, and an open angle really is left open by these findings.
+spec fn Answer.is_backed(self, facts: [Fact], findings: [Step]) -> Bool {
+  if @argument is some(checked) {
+    checked.rests_on(facts)
+  } else {
+    leave_open(findings, @question.angle)
+  }
+}
 
 pub type Outcome = answers(List<Answer>) | contradiction(List<Conflict>)
 
@@ -18,11 +30,10 @@ pub fn solve(problem: Problem) -> Outcome {
     answers.map(answer => answer.question) == problem.questions
   }
 
-  // An argument rests only on this problem's facts.
-  claim if result is :answers(answers) {
-    every answer in answers {
-      if answer.argument is some(argument) { argument.rests_on(problem.facts) }
-    }
+  // There are only answers if all the equations that were found agree.
+  claim if result is :answers(answers) and Chase(problem.facts, Drawing(problem)) returns found {
+    agree(found.findings.steps)
+      and every answer in answers { answer.is_backed(problem.facts, found.findings.steps) }
   }
 
   claim if result is :contradiction(conflicts) {
@@ -41,18 +52,32 @@ pub fn solve(problem: Problem) -> Outcome {
     return :contradiction(find_conflicts(chase, problem.facts, drawing))
   }
 
-  :answers(problem.questions.map(question => answer_to(chase, problem.facts, question)))
+  :answers(answer_all(chase, problem))
 }
 
-fn answer_to(chase: Chase, facts: [Fact], question: Question) -> Answer {
-  claim result.question == question
-  claim if result.argument is some(argument) { argument.rests_on(facts) }
+// Panics if the chase missed a contradiction or a value, which only a bug could cause.
+fn answer_all(chase: Chase, problem: Problem) -> List<Answer> {
+  claim result.map(answer => answer.question) == problem.questions
+  claim agree(chase.findings.steps)
+  claim every answer in result { answer.is_backed(problem.facts, chase.findings.steps) }
 
-  row = chase.system.value_of(question.angle)
-  Answer {
-    question,
-    argument: row.map(found => Checked(explain_row(chase.findings, found), facts)),
+  sizes = chase.solution()
+  if not sizes.shows_agreement(chase.findings.steps) { panic("a contradiction was missed") }
+  problem.questions.map(question => answer_to(question, chase, problem.facts, sizes))
+}
+
+fn answer_to(question: Question, chase: Chase, facts: [Fact], sizes: Solution) -> Answer {
+  claim result.question == question
+  claim result.is_backed(facts, chase.findings.steps)
+
+  angle = question.angle
+  if chase.system.value_of(angle) is some(row) {
+    return Answer { question, argument: Checked(explain_row(chase.findings, row), facts) }
   }
+
+  other = other_solution(sizes, chase.system, angle)
+  if not sizes.shows_open(other, chase.findings.steps, angle) { panic("a value was missed") }
+  Answer { question, argument: none }
 }
 
 // A student who measures the angle, in any figure that the facts describe, gets the value given.
