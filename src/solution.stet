@@ -61,11 +61,7 @@ pub fn Solution.excess(self, found: Equation) -> Integer {
   claim result.value() == found.excess(@measure())
 
   var left = Integer.from_int(0)
-  for at, term in found.angles.terms {
-    invariant left.value() == sum.total(found.angles.terms[..at], @measure().sizes)
-
-    left = left.add(term.factor.mul(@size_of(term.key)))
-  }
+  for term in found.angles.terms { left = left.add(term.factor.mul(@size_of(term.key))) }
 
   left.sub(found.degrees.mul(@degree))
 }

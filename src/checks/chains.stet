@@ -30,8 +30,6 @@ pub fn is_chained(groups: [List<Ends>], start: Ends, end: Ends) -> Bool {
 
     size_before = reached.size
     for group in reverse groups {
-      invariant all_chained(groups, start, reached)
-
       if group.any(member => reached.has(member)) { reached.extend(group) }
     }
   }

@@ -79,9 +79,6 @@ proof fn supplementary(a: Point, vertex: Point, b: Point, tip: Point) {
     if figure.is_plane() and is_straight(figure, a, vertex, b) {
       figure.angle(a, vertex, tip) + figure.angle(tip, vertex, b) == figure.degrees(180)
     }
-  } by {
-    theorems.both_ways(figure, a, vertex)
-    theorems.both_ways(figure, vertex, tip)
   }
 }
 

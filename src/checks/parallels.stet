@@ -35,11 +35,7 @@ fn arrows_along(points: List<Point>) -> List<Ends> {
 
   var arrows = List<Ends>()
   for j in 0..points.size {
-    invariant run_along(arrows, points)
-
     for i in 0..j {
-      invariant run_along(arrows, points)
-
       if points[i] != points[j] { arrows.push((points[i], points[j])) }
     }
   }
@@ -132,12 +128,6 @@ proof fn interior_angles(a: Point, p: Point, q: Point, b: Point) {
       (if figure.bearing(p, a) == figure.bearing(b, q) { at_p == at_q })
         and if figure.bearing(p, a) == figure.bearing(q, b) { at_p + at_q == figure.degrees(180) }
     }
-  } by {
-    theorems.both_ways(figure, p, a)
-    theorems.both_ways(figure, p, q)
-    theorems.both_ways(figure, q, b)
-    unfold figure.angle(a, p, q)
-    unfold figure.angle(p, q, b)
   }
 }
 

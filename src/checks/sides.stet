@@ -30,12 +30,10 @@ proof fn isosceles(figure: Figure, apex: Point, b: Point, c: Point) {
   claim if has_equal_legs { has_equal_angles }
   claim if has_equal_angles and is_bent(figure, apex, b, c) { has_equal_legs }
 
-  theorems.both_ways(figure, apex, b)
-  theorems.both_ways(figure, b, c)
   theorems.both_ways(figure, apex, c)
-  theorems.three_angles(figure, apex, b, c)
+
+  // This is the fourth postulate, or the second if the triangle is flat.
   theorems.postulates(figure, apex, b, c)
-  theorems.postulates(figure, apex, c, b)
 }
 
 pub fn is_base_angles(stated: Statement, cited: [Statement], triangle: Triangle) -> Bool {
@@ -103,8 +101,7 @@ proof fn longer_than_its_parts(figure: Figure, points: List<Point>, i: Int, j: I
   claim figure.length(points[i], points[k]) > figure.length(points[i], points[j])
   claim figure.length(points[i], points[k]) > figure.length(points[j], points[k])
 
-  theorems.both_ways(figure, points[i], points[j])
-  theorems.both_ways(figure, points[j], points[k])
+  // Lengths add up along a line, by the second postulate.
   theorems.postulates(figure, points[i], points[j], points[k])
 }
 

@@ -2,27 +2,16 @@
 import /src/geometry { Figure }
 import /src/shapes { Angle, Point, Triangle }
 
-pub proof fn in_range(figure: Figure, a: Point, b: Point) {
-  require figure.is_plane()
-  claim 0 <= figure.bearing(a, b) < figure.degrees(360)
-
-  unfold figure.is_plane()
-}
-
 pub proof fn both_ways(figure: Figure, a: Point, b: Point) {
   require figure.is_plane()
   claim 0 <= figure.bearing(a, b) < figure.degrees(360)
   claim 0 <= figure.bearing(b, a) < figure.degrees(360)
   claim if a != b { figure.is_plane_between(a, b) }
-
-  unfold figure.is_plane()
 }
 
 pub proof fn postulates(figure: Figure, a: Point, b: Point, c: Point) {
   require figure.is_plane(), a != b, b != c, a != c
   claim figure.is_plane_among(a, b, c)
-
-  unfold figure.is_plane()
 }
 
 pub proof fn flat_angle(a: Point, vertex: Point, b: Point) {
@@ -32,10 +21,6 @@ pub proof fn flat_angle(a: Point, vertex: Point, b: Point) {
       (size == 0) == (figure.bearing(vertex, a) == onward)
         and (size == figure.degrees(180)) == (figure.bearing(a, vertex) == onward)
     }
-  } by {
-    both_ways(figure, vertex, a)
-    both_ways(figure, vertex, b)
-    unfold figure.angle(a, vertex, b)
   }
 }
 
@@ -50,25 +35,19 @@ pub proof fn three_angles(figure: Figure, a: Point, b: Point, c: Point) {
   claim is_bent(figure, a, b, c) == is_bent(figure, b, a, c)
   claim is_bent(figure, a, b, c) == is_bent(figure, a, c, b)
 
+  // The bearings fix the sum up to whole turns, and the three corners all turn the same way.
   both_ways(figure, a, b)
   both_ways(figure, b, c)
   both_ways(figure, a, c)
   postulates(figure, a, b, c)
   postulates(figure, b, c, a)
   postulates(figure, c, a, b)
-  postulates(figure, c, b, a)
-  postulates(figure, b, a, c)
-  postulates(figure, a, c, b)
 }
 
 pub proof fn measured(figure: Figure, angle: Angle) {
   require figure.is_plane()
   claim figure.size_of(angle) == figure.angle(angle.first, angle.vertex, angle.last)
   claim 0 <= figure.size_of(angle) <= figure.degrees(180)
-
-  in_range(figure, angle.vertex, angle.first)
-  in_range(figure, angle.vertex, angle.last)
-  unfold figure.is_plane()
 }
 
 pub proof fn corner_is_bent(figure: Figure, triangle: Triangle, angle: Angle) {
@@ -76,6 +55,4 @@ pub proof fn corner_is_bent(figure: Figure, triangle: Triangle, angle: Angle) {
   claim if triangle.has_corner(angle) {
     figure.satisfies(:triangle(triangle)) == is_bent(figure, angle.first, angle.vertex, angle.last)
   }
-
-  three_angles(figure, triangle.a, triangle.b, triangle.c)
 }

@@ -36,7 +36,6 @@ pub fn is_not_flat(stated: Statement, cited: [Statement]) -> Bool {
     if figure.fits(cited) { figure.satisfies(stated) }
   } by {
     theorems.measured(figure, angle)
-    theorems.corner_is_bent(figure, triangle, angle)
   }
 
   true

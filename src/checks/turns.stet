@@ -32,11 +32,6 @@ pub proof fn angle_of_gap(figure: Figure, a: Point, vertex: Point, b: Point, is_
   claim 0 <= gap < figure.degrees(360)
   claim figure.angle(a, vertex, b) == min(gap, figure.degrees(360) - gap)
   claim figure.angle(b, vertex, a) == figure.angle(a, vertex, b)
-
-  theorems.in_range(figure, vertex, a)
-  theorems.in_range(figure, vertex, b)
-  unfold figure.angle(a, vertex, b)
-  unfold figure.angle(b, vertex, a)
 }
 
 // Going from one ray to a later one sweeps out the turn between them, until that's a full turn.
@@ -57,12 +52,7 @@ pub proof fn swept_between(
 
   claim 0 <= gap and (swept == gap or swept >= gap + figure.degrees(360))
 
-  if i < j {
-    swept_between(figure, vertex, ends, is_clockwise, i, j - 1)
-    theorems.in_range(figure, vertex, ends[i])
-    theorems.in_range(figure, vertex, ends[j - 1])
-    theorems.in_range(figure, vertex, ends[j])
-  }
+  if i < j { swept_between(figure, vertex, ends, is_clockwise, i, j - 1) }
 }
 
 // If no gap is above 180°, the first `count` of them add up to what they sweep out.
@@ -82,7 +72,6 @@ pub proof fn gaps_add_up(
 
   if count > 0 {
     gaps_add_up(figure, vertex, ends, names, is_clockwise, count - 1)
-    angle_of_gap(figure, ends[count - 1], vertex, ends[count], is_clockwise)
   }
 }
 
@@ -98,11 +87,7 @@ pub proof fn adjacent(figure: Figure, rays: Rays, i: Int, j: Int, k: Int) {
   swept_between(figure, vertex, ends, is_clockwise, 0, i)
   swept_between(figure, vertex, ends, is_clockwise, i, j)
   swept_between(figure, vertex, ends, is_clockwise, j, k)
-  swept_between(figure, vertex, ends, is_clockwise, i, k)
   swept_between(figure, vertex, ends, is_clockwise, k, ends.size - 1)
-  angle_of_gap(figure, ends[i], vertex, ends[j], is_clockwise)
-  angle_of_gap(figure, ends[j], vertex, ends[k], is_clockwise)
-  angle_of_gap(figure, ends[i], vertex, ends[k], is_clockwise)
 }
 
 // The gaps all the way round, back to the first ray.

@@ -32,15 +32,11 @@ proof fn shorter_way(figure: Figure, rays: Rays, names: [Name], i: Int, j: Int) 
 
   (vertex, round) = (rays.vertex, rays.ends + [rays.ends[0]])
   is_clockwise = figure.goes_round(vertex, rays.ends, true)
-  prove turn_one_way(figure, names, is_clockwise)
   turns.gaps_add_up(figure, vertex, round, names, is_clockwise, i)
   turns.gaps_add_up(figure, vertex, round, names, is_clockwise, j)
-  prove inner == total(figure, names[..j]) - total(figure, names[..i])
   turns.swept_between(figure, vertex, round, is_clockwise, 0, i)
   turns.swept_between(figure, vertex, round, is_clockwise, i, j)
   turns.swept_between(figure, vertex, round, is_clockwise, j, names.size)
-  prove inner <= figure.degrees(360)
-  turns.angle_of_gap(figure, rays.ends[i], vertex, rays.ends[j], is_clockwise)
 }
 
 // This way goes in the order that the rays are listed, from the first arm of `whole` to its last.
@@ -66,7 +62,6 @@ fn find_ways(rays: Rays, whole: Name) -> Ways? {
     }
   } by {
     shorter_way(figure, rays, names, i, j)
-    prove total(figure, inner) + total(figure, outer) == total(figure, names)
   }
 
   if from < to {
@@ -88,7 +83,6 @@ pub fn is_beside_straight_angle(stated: Statement, cited: [Statement]) -> Bool {
   prove every figure: Figure {
     if figure.fits(cited) { figure.satisfies(stated) }
   } by {
-    prove total(figure, names) == figure.degrees(180)
     turns.gaps_add_up(figure, run.vertex, run.ends, names, true, names.size)
     turns.gaps_add_up(figure, run.vertex, run.ends, names, false, names.size)
   }
@@ -162,6 +156,7 @@ pub fn is_no_shorter_way(stated: Statement, cited: [Statement], needed: Equation
   } by {
     theorems.measured(figure, angle)
     if not figure.satisfies(stated) {
+      // Then the other way is the whole angle, and is under 180°.
       prove supposed.holds(figure.measure)
       prove limits.hold(figure)
     }
