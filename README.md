@@ -59,22 +59,36 @@ Its rules are: a triangle's angle sum and exterior angle; angles on a straight l
 It exits with 0 if every angle is found, 1 if one is left open, 2 if the problem can't be read, 3 if the facts contradict each other, and 4 if the output can't be written.
 
 ## How far you can trust it
-**Checked on every run, by a check that's proved** (src/check.stet). If an argument failed it, the program would stop and print no answer. For an argument that passes:
-- Each step cites only earlier steps.
-- Any angles from 0° to 180° that satisfy its given facts and its steps of geometry also satisfy every substitution, and give the requested angle exactly the value that was found.
-- If it ends by saying that equations disagree, that an angle is out of range or that a triangle would be flat, no such angles exist.
+**Checked on every run, by checks that are proved** (src/check.stet and src/solution.stet). If a result failed one, the program would stop and print no answer. For a result that passes:
+- A step that's "given on line N" is a statement that was read from line N.
+- Every other step, of geometry or of algebra, is true of any figure that the steps it cites are true of. It cites only earlier steps, and every step leads to the last.
+- In any figure that your facts describe, the angle has exactly the value that was found.
+- The facts that are listed as a conflict are just those that its argument rests on, and no figure has them all. So facts that are true of some figure are never called contradictory.
+- There are answers only if some sizes from 0° to 180° satisfy all the equations that the rules found, with no known triangle flat.
+- An angle is called open only if those equations have two solutions that differ on it. The second needn't be within 0° to 180°.
 
-Those proofs are about angles that are a rational number of degrees.
+**Where those proofs stop.** To them, a figure is a bearing and a length between each two points, which obey four postulates (src/geometry.stet). The rules are proved from these, and the postulates are assumed:
+1. The way back has the same length, which isn't zero, and the opposite bearing.
+2. Going straight on keeps the bearing, and adds the lengths.
+3. If C is to the right of AB, then A is to the right of BC.
+4. In a triangle, two sides are equal just when the angles opposite them are.
+
+Bearings and lengths are whole numbers of a unit, which can be as small as you like. So the proofs say nothing directly about irrational ones.
+
+**Checked on every run, but the check is only tested:** that a step is a use of the very rule that it names, in the triangle that it names. The proof shows that the step follows, and not that its name is the right one.
 
 **Only tested:**
-- The rules of geometry. On generated figures with coordinates, each step has to be true wherever the steps that it cites are.
-- That a value which the equations force is never missed, and nor is a contradiction among them. Both are compared with textbook methods on small systems.
-- That a contradiction stops every answer, and that its list of facts has no bystander.
-- Reading the problem, and printing the steps and the value.
+- That real figures obey the postulates, and that a fact means to the proofs what it means in a figure. Both are tried on generated figures with coordinates.
+- That no rule is left unapplied, which could leave an angle open or hide a contradiction. On generated problems of up to seven points, the equations and contradictions have to be those of a slow model that tries every rule on every choice of points.
+- That the checks never stop a fair result.
+- That these rules could spare none of a conflict's facts, and that separate conflicts are all reported.
+- Reading the problem, the exit code, and printing the steps and the value. Each reason's words are pinned by an example.
 
 Facts can be impossible for a reason beyond these rules, such as the law of sines, and that isn't noticed.
 
 A textbook figure takes milliseconds, and a grid of 49 points takes under a second.
 
 ## The code
-`problem` reads the facts. `chase` applies `rules/` until nothing new turns up, with `elimination` to solve the equations and `ranges` to keep angles within 0° to 180°. `explain` picks out one argument, with the help of `shorten` and `algebra`, and `conflict` narrows down a contradiction. `check` checks the result, and `report` words it.
+`problem` reads the facts. `chase` applies `rules/` until nothing new turns up, with `elimination` to solve the equations and `ranges` to keep angles within 0° to 180°. `explain` picks out one argument, with the help of `shorten` and `algebra`, and `conflict` narrows down a contradiction. `check` checks an argument, using `checks/` for each rule, and `solution` checks that nothing more follows from the equations. `report` words the result. `geometry` says what the proofs mean by a figure.
+
+A new rule needs a check in `checks/`, a line in the model (src/plain_chase.tests) and an example of its words (src/report.tests). Keep those apart from the rule's own code, or one slip would change both.

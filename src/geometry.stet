@@ -1,4 +1,4 @@
-// What the proofs take a figure to be, and what each statement says about one. None of this runs.
+// What the proofs take a figure to be, and what each statement says about one. Only tests run this.
 // The four postulates here are all the geometry that's assumed, and every rule is proved from them.
 import big { Integer }
 import ./equation { Measure }
