@@ -64,7 +64,7 @@ It exits with 0 if every angle is found, 1 if one is left open, 2 if the problem
 - Every other step, of geometry or of algebra, is true of any figure that the steps it cites are true of. It cites only earlier steps, and every step leads to the last.
 - In any figure that your facts describe, the angle has exactly the value that was found.
 - The facts that are listed as a conflict are just those that its argument rests on, and no figure has them all. So facts that are true of some figure are never called contradictory.
-- There are answers only if some sizes from 0° to 180° satisfy all the equations that the rules found, with no known triangle flat.
+- There are answers only if the rules found no contradiction, and some sizes from 0° to 180° satisfy all the equations that they found, with no known triangle flat.
 - An angle is called open only if those equations have two solutions that differ on it. The second needn't be within 0° to 180°.
 
 **Where those proofs stop.** To them, a figure is a bearing and a length between each two points, which obey four postulates (src/geometry.stet). The rules are proved from these, and the postulates are assumed:
@@ -78,8 +78,8 @@ Bearings and lengths are whole numbers of a unit, which can be as small as you l
 **Checked on every run, but the check is only tested:** that a step is a use of the very rule that it names, in the triangle that it names. The proof shows that the step follows, and not that its name is the right one.
 
 **Only tested:**
-- That real figures obey the postulates, and that a fact means to the proofs what it means in a figure. Both are tried on generated figures with coordinates.
-- That no rule is left unapplied, which could leave an angle open or hide a contradiction. On generated problems of up to seven points, the equations and contradictions have to be those of a slow model that tries every rule on every choice of points.
+- That real figures obey the postulates, and that a fact about triangles, lines, parallels, sides or rays means to the proofs what it means in a figure. Both are tried on generated figures with coordinates.
+- That no rule is left unapplied, which could leave an angle open or hide a contradiction. On generated problems of up to seven points, the equations and contradictions have to be those of a slow model that tries every rule on every choice of points. It shares the program's algebra, but none of its rules.
 - That the checks never stop a fair result.
 - That these rules could spare none of a conflict's facts, and that separate conflicts are all reported.
 - Reading the problem, the exit code, and printing the steps and the value. Each reason's words are pinned by an example.

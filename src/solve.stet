@@ -30,9 +30,10 @@ pub fn solve(problem: Problem) -> Outcome {
     answers.map(answer => answer.question) == problem.questions
   }
 
-  // There are only answers if all the equations that were found agree.
+  // There are only answers if the rules found no contradiction, and all their equations agree.
   claim if result is :answers(answers) and Chase(problem.facts, Drawing(problem)) returns found {
-    agree(found.findings.steps)
+    found.contradiction() is none
+      and agree(found.findings.steps)
       and every answer in answers { answer.is_backed(problem.facts, found.findings.steps) }
   }
 
