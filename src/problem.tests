@@ -56,3 +56,7 @@ test "a printed equation reads back as the same equation" (x: i8, y: i8, z: i8, 
   expect parse(restated(text)).facts[0].statements[0].standard_form()
     == parse(text).facts[0].statements[0].standard_form()
 }
+
+test "two lines written side by side aren't taken for one" {
+  expect mistakes_in(each("line AEB CFD", "line A E B, C F D")).starts_with("1:6 ")
+}
