@@ -60,3 +60,25 @@ test "a printed equation reads back as the same equation" (x: i8, y: i8, z: i8, 
 test "two lines written side by side aren't taken for one" {
   expect mistakes_in(each("line AEB CFD", "line A E B, C F D")).starts_with("1:6 ")
 }
+
+// From the closest to the widest.
+const separators: List<Text> = ["", " ", ", "]
+
+// Makes a list of 2 to 4 new points for each of the sizes.
+fn point_lists(sizes: [u8]) -> List<List<Text>> {
+  List.filled_by(sizes.size, list => List.filled_by(2 + sizes[list] % 3, at => "P{list}{at}"))
+}
+
+test "one list of points is read in order, however it's spaced" (size: u8) {
+  points = point_lists([0, size])[1]
+  expect restated("line {points.join(separators[each(0..3)])}")
+    == "{points.join("")} is a straight line"
+}
+
+test "several lists of points are never read as one" (sizes: [u8; 3]) {
+  between = each(1..3)
+  within = each(0..between)
+  lists = point_lists(sizes[..each(2, 3)]).map(points => points.join(separators[within]))
+  expect mistakes_in("{each("line", "rays O:", "around O:")} {lists.join(separators[between])}")
+    != ""
+}
