@@ -131,9 +131,21 @@ fn read_points(edit scanner: Scanner) -> List<Point> {
   start = next_offset(edit scanner)
   points = read_list(edit scanner, read_point)
   if points.size < 2 { fail scanner.error("expected another point") }
+  if looks_like_several_lists(scanner.text_since(start)) {
+    fail scanner.error_at(start, "expected one list of points, evenly spaced, such as A D C")
+  }
+
   refuse_repeats(scanner, start, points)
   points
 }
+
+// `triangle ABC DEF` is two triangles, so `line ABC DEF` or `line A B C, D E F` may mean two lines.
+fn looks_like_several_lists(written: Str) -> Bool {
+  written.split(',').filter(has_several_points).size > 1
+    or written.replace(",", " ").words().filter(has_several_points).size > 1
+}
+
+fn has_several_points(written: Str) -> Bool { written.bytes.count(c => c is 'A'..='Z') > 1 }
 
 fn read_rays(edit scanner: Scanner) -> Rays {
   start = next_offset(edit scanner)
