@@ -82,3 +82,7 @@ test "several lists of points are never read as one" (sizes: [u8; 3]) {
   expect mistakes_in("{each("line", "rays O:", "around O:")} {lists.join(separators[between])}")
     != ""
 }
+
+test "P01 isn't P1" {
+  expect restated("P01QR = 40\nP1QR = 50") == "∠P01QR = 40°; ∠P1QR = 50°"
+}
