@@ -86,3 +86,11 @@ test "several lists of points are never read as one" (sizes: [u8; 3]) {
 test "P01 isn't P1" {
   expect restated("P01QR = 40\nP1QR = 50") == "∠P01QR = 40°; ∠P1QR = 50°"
 }
+
+// A name that's printed as it was written can't have been confused with another.
+test "every point keeps the name that it was given" (letter: u8, numerals: [u8; 3]) {
+  number = numerals[..each(0..=3)].map(numeral => "{numeral % 10}").join("")
+  name = "{Char('A' + letter % 24)}{number}{each("", "'", "''")}"
+  expect parse("find {name}YZ").questions[0].name == "∠{name}YZ"
+  expect restated("line {name} Y Z") == "{name}YZ is a straight line"
+}
