@@ -101,7 +101,7 @@ fn read_point(edit scanner: Scanner) -> Point {
   primes = scanner.eat_while("'").size
   if written.is_empty() { return Point { letter, primes } }
   number = written.to_u64() else fail scanner.error_at(start, "this point's number is too long")
-  Point { letter, is_numbered: true, number, primes }
+  Point { letter, width: written.size, number, primes }
 }
 
 fn read_adjacent_points(edit scanner: Scanner) -> List<Point> {

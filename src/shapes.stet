@@ -1,14 +1,15 @@
 // The parts of a figure. Points with different names are different points, and a part that can be
 // spelled in several ways, such as the angle ABC or CBA, is one value.
 
-// A capital letter, which may have a number or primes after it: A, P12, B'.
-pub data Point { letter: u8, is_numbered: Bool = false, number: u64 = 0, primes: Size = 0 }
+// A capital letter, which may have a number or primes after it: A, P12, B'. The number's
+// `width` is how many digits it's written with, so that P01 isn't P1.
+pub data Point { letter: u8, width: Size = 0, number: u64 = 0, primes: Size = 0 }
 
 Point is Ordered
 
 pub Point is Shown {
   fn text(self) -> Text {
-    number = if @is_numbered { "{@number}" } else { "" }
+    number = if @width > 0 { @number.zero_pad(@width) } else { "" }
     "{Char(@letter)}{number}{"'".repeat(@primes)}"
   }
 }
