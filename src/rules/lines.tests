@@ -31,3 +31,9 @@ test "an angle of 180° is a line" {
 test "points can't be in two orders" {
   expect verdict("line A B C; line B A C; find XYZ") == "contradiction"
 }
+
+test "a line that's given in pieces, or as a straight angle, can be a triangle's side" {
+  figure = "{each("line A B C; line B C D", "ABC = BCD = 180")}; PAB = 50; PDC = 60"
+  expect verdict("{figure}; find APD") == "70°"
+  expect verdict("{figure}; APD = 10; find APD") == "contradiction"
+}
