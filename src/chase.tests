@@ -69,3 +69,29 @@ test "agrees with trying every rule everywhere on tangled problems too" (seed: u
   var rng = random.new(seed)
   for _ in 0..4 { expect difference(tangle(edit rng)) is none }
 }
+
+// The equations that follow from these lines, or none for a contradiction.
+fn system_for(lines: [Text]) -> System? {
+  problem = parse(lines.join("\n"))
+  chase = Chase(problem.facts, Drawing(problem))
+  if chase.contradiction() is none { chase.system } else { none }
+}
+
+fn expect_same_equations(lines: [Text], other_lines: [Text]) {
+  (one, other) = (system_for(lines), system_for(other_lines))
+  expect (one is none) == (other is none)
+  if (one, other) is (some(a), some(b)) { expect missing_from(a, b) + missing_from(b, a) == [] }
+}
+
+// This needs no model, so it can't share a mistake with one.
+test "as much follows from a line in pieces, or from its straight angles, as from the whole" (
+  seed: u32,
+) {
+  var rng = random.new(seed)
+  points = rng.sample(["A", "B", "C", "D", "E", "F"], 3 + rng.below(3))
+  var others = tangle(edit rng)
+  others.push("find {rng.sample(points, 2).join("Z")}")  // This joins Z to just two of the points.
+  (start, end) = each(("line ", ""), ("", " = 180"))
+  pieces = List.filled_by(points.size - 2, at => "{start}{points[at..at + 3].join("")}{end}")
+  expect_same_equations(others + pieces, others + ["line {points.join(" ")}"])
+}
