@@ -15,7 +15,7 @@
 
 ## Other rules that a user would notice
 - Points with different names are different points. An angle is from 0° to 180°, so a reflex one is a contradiction.
-- Geometry is applied only to drawn segments: those that a fact or a question mentions, and those between the ends of two stated parallels. So adding a question can settle another angle, or expose a contradiction.
+- Geometry is applied only to drawn segments: those that a fact or a question mentions, those between the ends of two stated parallels, and those along a line that's found to be straight. So adding a question can settle another angle, or expose a contradiction.
 - Three joined points that weren't listed as a triangle become one once an angle of theirs is forced to a value other than 0° or 180°. An angle that's forced to 180° becomes a straight line.
 - Ranges can refute facts, and decide which way round a point is shorter, but give no value by themselves: `ABC + DEF = 0` leaves both open. If they show that neither way round is shorter, and each way has a ray in it, the angle is 180°.
 - A segment that's as long as a part of itself is a contradiction, even if their line is given in overlapping pieces.

@@ -10,6 +10,7 @@ import ./rules/parallels
 import ./rules/rays
 import ./rules/sides
 import ./rules/triangles
+import ./shapes { Triangle }
 import ./solution { Solution }
 
 // `findings` has every step that was found, useful or not. `system` has its equations, numbered by
@@ -35,17 +36,20 @@ pub fn Chase.solution(self) -> Solution {
   @search.solution(@system, triangles.known_ranges(@findings))
 }
 
-fn Chase.run(edit self, drawing: Drawing) {
-  drawn = drawing.triangles()
-  var done = 0
+fn Chase.run(edit self, take drawing: Drawing) {
+  var drawn = List<Triangle>(), done = 0
   loop {
-    if done == 0 or @findings.steps[done..].any(step => step.statement is :line(_)) {
+    new_lines = lines.known_lines(@findings).filter(line => line.position >= done)
+    is_redrawn = done == 0 or not new_lines.is_empty()
+    if is_redrawn {
+      for line in new_lines { drawing.join_all(line.points) }
+      drawn = drawing.triangles()
       lines.add_equations(edit @findings, drawing)
       parallels.add_equations(edit @findings, drawing)
     }
 
     rays.add_equations(edit @findings, done)
-    if done == 0 { triangles.add_angle_sums(edit @findings, drawn) }
+    if is_redrawn { triangles.add_angle_sums(edit @findings, drawn) }
     sides.add_equations(edit @findings, drawn)
     sides.refute_equal_parts(edit @findings)
 

@@ -33,7 +33,7 @@ fn Drawing.draw_segments(edit self, segments: [Segment]) {
   for segment in segments { @join_all([segment.first, segment.last]) }
 }
 
-fn Drawing.join_all(edit self, points: [Point]) {
+pub fn Drawing.join_all(edit self, points: [Point]) {
   for a in points {
     for b in points {
       if a != b { @neighbors.get_or_insert(a, Set()).add(b) }

@@ -73,7 +73,7 @@ fn PlainChase.run(edit self, statements: [Statement]) {
 }
 
 fn PlainChase.amount_known(self) -> Int {
-  @system.rows.size + @bent.size + @lengths.leaders.size + @directions.leaders.size
+  @system.rows.size + @drawn.size + @bent.size + @lengths.leaders.size + @directions.leaders.size
 }
 
 fn PlainChase.draw(edit self, points: [Point]) {
@@ -180,6 +180,7 @@ fn PlainChase.apply_to_three(edit self, a: Point, b: Point, c: Point) {
   }
 
   if @is_straight(a, b, c) {
+    @draw([a, b, c])
     if @lengths.are_alike((a, b), (a, c)) { fail Impossible {} }
     @add([at_a], [])
     @point_one_way((a, b), (a, c))
