@@ -45,3 +45,9 @@ test "of two segments on a line, just those that lie one within the other can't 
   expect verdict("line P0 P1 P2 P3 P4; P{a}P{b} = P{c}P{d}; find P0P1P2")
     == if is_nested { "contradiction" } else { "180°" }
 }
+
+test "equal angles reveal equal sides in a part of a triangle, though the part isn't listed" {
+  median = "triangle ABC; line B D C; BAD = ABD; BD = DC"
+  expect verdict("{median}; find BAC") == "90°"
+  expect verdict("{median}; BAC = 80; find BAC") == "contradiction"
+}
