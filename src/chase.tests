@@ -95,3 +95,27 @@ test "as much follows from a line in pieces, or from its straight angles, as fro
   pieces = List.filled_by(points.size - 2, at => "{start}{points[at..at + 3].join("")}{end}")
   expect_same_equations(others + pieces, others + ["line {points.join(" ")}"])
 }
+
+// Ways to add a point D to the triangle ABC, each with the triangles that it can't leave flat.
+const constructions: List<(Text, Text)> = [
+  ("line B D C", "ABD ACD"),
+  ("line B C D", "ABD ACD"),
+  ("line D B C", "ABD ACD"),
+  ("AD || BC", "ABD ACD BCD"),
+  ("rays B: A D C; ABD = DBC", "ABD BCD"),
+  ("rays B: A D C; 2 ABD = DBC", "ABD BCD"),
+]
+
+test "listing a triangle that plainly isn't flat adds nothing" (seed: u32) {
+  var rng = random.new(seed)
+  (construction, implied) = constructions[each(0..constructions.size)]
+  var lines: List<Text> = ["triangle ABC", "find ADB BDC"]  // The question joins D to each corner.
+  for line in construction.split(';') { lines.push(line) }
+  for _ in 0..1 + rng.below(2) {
+    [a, b, c, d] = rng.sample(["A", "B", "C", "D"], 4) else panic("four were asked for")
+    lines.extend(["{a}{b}{c} = {a}{c}{b}", "{a}{b} = {a}{d}"])
+  }
+
+  if rng.below(2) == 0 { lines += tangle(edit rng) }
+  expect_same_equations(lines, lines + ["triangle {implied}"])
+}
