@@ -16,7 +16,7 @@
 ## Other rules that a user would notice
 - Points with different names are different points. An angle is from 0° to 180°, so a reflex one is a contradiction.
 - Geometry is applied only to drawn segments: those that a fact or a question mentions, those between the ends of two stated parallels, and those along a line that's found to be straight. So adding a question can settle another angle, or expose a contradiction.
-- Three joined points that weren't listed as a triangle become one once an angle of theirs is forced to a value other than 0° or 180°. An angle that's forced to 180° becomes a straight line.
+- Three joined points that weren't listed as a triangle become one once an angle of theirs is kept from 0° and 180°, either by its value or by an equation between just it and an angle of a known triangle, as when it's equal to that, its supplement or half of it. An angle that's forced to 180° becomes a straight line.
 - Ranges can refute facts, and decide which way round a point is shorter, but give no value by themselves: `ABC + DEF = 0` leaves both open. If they show that neither way round is shorter, and each way has a ray in it, the angle is 180°.
 - A segment that's as long as a part of itself is a contradiction, even if their line is given in overlapping pieces.
 - A value is an exact decimal if it has one, and otherwise a fraction.

@@ -132,3 +132,20 @@ pub fn System.value_of(self, angle: Angle) -> Row? {
   row = try @rows.get(angle)
   if row.equation.angle_count() == 1 { row } else { none }
 }
+
+// The free angles that this one's size depends on, in lowest terms. Two angles that have no value
+// get the same result just if the size of either fixes the other's.
+pub fn System.dependence(self, angle: Angle) -> Sum<Angle> {
+  row = @rows.get(angle) else return sum.single(angle)
+  Equation {
+    angles: row.equation.angles.without_key(angle),
+    degrees: Integer.from_int(0),
+  }.in_lowest_terms().angles
+}
+
+// Returns a row that has just these two angles, which have no value and the same dependence.
+pub fn System.tie(self, a: Angle, b: Angle) -> Row {
+  row = @rows.get(a) else return @rows[b]
+  other = @rows.get(b) else return row
+  row.without(row.equation.angles.without_key(a).terms[0].key, other)
+}

@@ -40,6 +40,11 @@ pub fn combine(a: Integer, left: Equation, b: Integer, right: Equation) -> Equat
   }
 }
 
+// What the equation says of its other angles, if this one is so many degrees.
+pub fn Equation.with_value(self, angle: Angle, degrees: Int) -> Equation {
+  combine(Integer.from_int(1), self, @angles.factor(angle).neg(), Equation([angle], [], degrees))
+}
+
 pub fn Equation.angle_count(self) -> Size { @angles.terms.size }
 
 // Returns true for 0 = 0.

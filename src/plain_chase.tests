@@ -167,13 +167,29 @@ fn PlainChase.accept(edit self, statement: Statement) {
   }
 }
 
+// Returns true if the angle's value keeps it from 0° and 180°, or one other angle does, by having
+// to be flat or out of range at both.
+fn PlainChase.is_kept_bent(self, angle: Angle) -> Bool {
+  var culprits = @bent.keys()
+  for degrees in [0, 180] {
+    var system = copy @system
+    system.add(0, Equation([angle], [], degrees)) catch _ { continue }
+    if @system.value_of(angle) is not none { return false }
+    culprits.retain(corner => {
+      system.value_of(corner) is some(row) and @ranges().rule_out(row.equation)
+    })
+
+    if culprits.is_empty() { return false }
+  }
+
+  true
+}
+
 fn PlainChase.apply_to_three(edit self, a: Point, b: Point, c: Point) {
   (at_a, at_b, at_c) = (Angle(b, a, c), Angle(a, b, c), Angle(a, c, b))
   if @drawn.has((a, b)) and @drawn.has((b, c)) and @drawn.has((a, c)) {
     @add([at_a, at_b, at_c], [], 180)
-    if @system.value_of(at_b) is not none and not @knows([at_b], []) and not @is_straight(a, b, c) {
-      @bent.extend([at_a, at_b, at_c])
-    }
+    if not @bent.has(at_b) and @is_kept_bent(at_b) { @bent.extend([at_a, at_b, at_c]) }
 
     if @lengths.are_alike((a, b), (a, c)) { @add([at_b], [at_c]) }
     if @bent.has(at_b) and @knows([at_b], [at_c]) { @lengths.merge((a, b), (a, c)) }

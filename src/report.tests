@@ -42,6 +42,11 @@ test "the reasons about one triangle" {
     .has("∠ACB = ∠ADC + ∠CAD: exterior angle of triangle ACD <- BCD is a straight line")
 }
 
+test "the reason that a part of a triangle isn't flat" {
+  expect printed_steps("triangle ABC; line B D C; BAD = ABD; BD = DC; find BAC")
+    .has("ABD is a triangle: an angle is neither 0° nor 180° <- ABC is a triangle <- ∠ABC = ∠ABD")
+}
+
 test "the reasons about straight lines" {
   line = "ABC is a straight line"
   expect printed_steps("line A B C; find ABC").has("∠ABC = 180°: straight angle <- {line}")

@@ -1,9 +1,11 @@
 // Checks the steps about one triangle.
-import /src/equation { Equation, Measure }
+import big { Integer }
+import /src/equation { Equation }
 import /src/geometry { Figure, entails }
 import /src/shapes { Angle, Triangle }
 import /src/statement { Statement }
-import /src/sum { value_at }
+import /src/sum
+import ./algebra { Limits, is_ruled_out }
 import ./reading { Name, says }
 import ./theorems
 
@@ -24,32 +26,46 @@ pub fn is_angle_sum(stated: Statement, cited: [Statement], triangle: Triangle) -
   true
 }
 
-// The cited equation gives one of the triangle's angles a value other than 0° or 180°.
+// The cited equation keeps one of the triangle's angles from 0° and 180°, perhaps because another
+// angle in it belongs to a cited triangle.
 pub fn is_not_flat(stated: Statement, cited: [Statement]) -> Bool {
   claim if result { entails(cited, stated) }
 
-  (:triangle(triangle), [:equation(value)]) = (stated, cited) else return false
-  angle = bent_angle(value) else return false
-  if not triangle.has_corner(angle) { return false }
-
-  prove every figure: Figure {
-    if figure.fits(cited) { figure.satisfies(stated) }
-  } by {
-    theorems.measured(figure, angle)
+  (:triangle(triangle), [:equation(known), ..]) = (stated, cited) else return false
+  limits = match cited[1..] {
+    [] => Limits {}
+    [:triangle(other)] => Limits { triangle: other }
+    else => return false
   }
 
-  true
-}
+  for angle in known.angles.keys() {
+    if triangle.has_corner(angle)
+        and rules_out_size(known, limits, angle, 0)
+        and rules_out_size(known, limits, angle, 180) {
+      prove every figure: Figure {
+        if figure.fits(cited) { figure.satisfies(stated) }
+      } by {
+        theorems.measured(figure, angle)
+        theorems.corner_is_bent(figure, triangle, angle)
+      }
 
-fn bent_angle(value: Equation) -> Angle? {
-  claim if result is some(angle) {
-    every measure: Measure {
-      size = value_at(measure.sizes, angle)
-      if measure.degree > 0 and value.holds(measure) { size != 0 and size != 180 * measure.degree }
+      return true
     }
   }
 
-  [term] = value.angles.terms else return none
-  is_flat = value.degrees.is_zero() or value.degrees.sub(term.factor.mul_int(180)).is_zero()
-  if is_flat { none } else { term.key }
+  false
+}
+
+fn rules_out_size(known: Equation, limits: Limits, angle: Angle, degrees: Int) -> Bool {
+  claim if result {
+    every figure: Figure {
+      if limits.hold(figure) and known.holds(figure.measure) {
+        figure.size_of(angle) != figure.degrees(degrees)
+      }
+    }
+  }
+
+  supposed = Equation { angles: sum.single(angle), degrees: Integer.from_int(degrees) }
+  factor = known.angles.factor(angle).neg()
+  is_ruled_out(equation.combine(Integer.from_int(1), known, factor, supposed), limits)
 }

@@ -17,3 +17,23 @@ test "a triangle is shown not to be flat by a value of one of its own angles" {
     statements(each("ABC = 0", "180 = ABC", "ABD = 50", "ABC + BCA = 50")),
   )
 }
+
+test "or by a tie to another triangle's angle, if that keeps it from both 0° and 180°" {
+  ties = ["ABD = ABC", "ABD + ABC = 180", "2 ABD = ABC", "2 ABD = ABC + 180"]
+  expect is_not_flat(stated("triangle ABD"), statements("{ties[each(0..4)]}; triangle ABC"))
+}
+
+test "a tie shows nothing without its triangle, or if it lets the angle be 0° or 180°" {
+  expect not is_not_flat(
+    stated("triangle ABD"),
+    statements(
+      each(
+        "ABD = ABC",
+        "ABD = ABC; triangle ACD",
+        "ABE = ABC; triangle ABC",
+        "ABD = 2 ABC; triangle ABC",
+        "ABD = ABC - 1; triangle ABC",
+      )
+    ),
+  )
+}
