@@ -30,8 +30,6 @@ proof fn isosceles(figure: Figure, apex: Point, b: Point, c: Point) {
   claim if has_equal_legs { has_equal_angles }
   claim if has_equal_angles and is_bent(figure, apex, b, c) { has_equal_legs }
 
-  theorems.both_ways(figure, apex, c)
-
   // This is the fourth postulate, or the second if the triangle is flat.
   theorems.postulates(figure, apex, b, c)
 }
