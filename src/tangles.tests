@@ -22,6 +22,9 @@ const motifs: List<Text> = [
   "rays P: Q R S",
   "around P: Q R S T U V",
   "around P: Q R S T U V; QPS = 180",
+  "triangle PQR PQS PRS",
+  "PQ = QR = RS = SP",
+  "PQR = QRS = RSP = SPQ",
   "find PQR",
 ]
 
