@@ -3,7 +3,10 @@
 ## Open questions about the spec
 - **What does "the order of rays around each point" tell us?** A circular order doesn't say which gap, if any, is more than 180°, and the equations depend on that. So there are two facts: `rays` for rays within half a turn, and `around` for rays that go all the way round with no gap above 180°.
 - **Which way do parallels point?** Whether two angles are equal or add up to 180° depends on it. `AB || DC` is taken to say that A to B and D to C point the same way.
-- **Does a triangle have to be listed to be used?** Here it doesn't: any three points that are joined to each other have an angle sum, so that a forgotten triangle can't hide a contradiction. Listing one says that it isn't flat.
+- **Does a triangle have to be listed to be used?** Here it doesn't: any three points that are joined to each other have an angle sum, so that a forgotten triangle can't hide a contradiction. Listing one says that it isn't flat, which the program can't always work out: `triangle PQR` and `ABC = ACB = 2 PQR` don't give AB = AC.
+- **Should an angle's range count as forcing its value?** Here it doesn't, so `ABC + DEF = 0` leaves both open. That can hide a contradiction: `ABC + DEF = 360`, `ABP = 30`, `PBC = 40` is answered, though ABC has to be straight. The alternative is one more rule, that such angles are 0° or 180°.
+- **Should an angle of 0° make its arms one ray?** Here only a line does. So `AB || AC` and `PAB = 30` leave ∠PAC open, and adding `PAC = 40` isn't seen as a contradiction. The alternative is one more rule.
+- **How many contradictory facts have to be "reported together"?** Here it's enough of them to clash, so of `ABC = 10`, `ABC = 20` and `ABC = 30`, just two are shown. The alternative is every line that's in any conflict, which can take a very long search.
 
 ## Rules that must always hold
 1. Every step I'm shown follows exactly from my facts or from earlier steps, and names its reason.
@@ -17,11 +20,12 @@
 - Points with different names are different points. An angle is from 0° to 180°, so a reflex one is a contradiction.
 - Geometry is applied only to drawn segments: those that a fact or a question mentions, those between the ends of two stated parallels, and those along a line that's found to be straight. So adding a question can settle another angle, or expose a contradiction.
 - Three joined points that weren't listed as a triangle become one once an angle of theirs is kept from 0° and 180°, either by its value or by an equation between just it and an angle of a known triangle, as when it's equal to that, its supplement or half of it. An angle that's forced to 180° becomes a straight line.
-- Ranges can refute facts, and decide which way round a point is shorter, but give no value by themselves: `ABC + DEF = 0` leaves both open. If they show that neither way round is shorter, and each way has a ray in it, the angle is 180°.
+- Ranges can refute facts, and decide which way round a point is shorter, but give no value by themselves. If they show that neither way round is shorter, and each way has a ray in it, the angle is 180°.
 - A segment that's as long as a part of itself is a contradiction, even if their line is given in overlapping pieces.
 - A value is an exact decimal if it has one, and otherwise a fraction.
 - The answer's first line spells the angle as it was asked for. Steps put its arms in alphabetical order, and may rearrange a given equation.
 - An argument is short, but not always the shortest. Each question gets a whole argument of its own.
 - A conflict is a set of input lines, none of which these rules could spare. Conflicts that share no line are all reported. Of several that overlap, one is, and another may show once it's mended.
+- `ABC = 40 DEF = 50` is one chain, in which ∠ABC is 40 times ∠DEF, and not two facts.
 - `line`, `rays` and `around` each take one list of points. What could be several, such as `line ABC DEF` or `line A B C, D E F`, is refused.
 - A problem with no `find` line is refused.

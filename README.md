@@ -56,7 +56,7 @@ Write one fact or question on each line, in any order. `#` starts a comment. A p
 
 Its rules are: a triangle's angle sum and exterior angle; angles on a straight line, vertically opposite, adjacent and round a point; alternate, corresponding and co-interior angles; and equal sides giving equal angles, and the reverse. It doesn't know about congruence, similarity or circles.
 
-It exits with 0 if every angle is found, 1 if one is left open, 2 if the problem can't be read, 3 if the facts contradict each other, and 4 if the output can't be written.
+It exits with 0 if every angle is found, 1 if one is left open, 2 if the problem can't be read, 3 if the facts contradict each other, and 4 if the output can't be written. A closed pipe ends it quietly with 141.
 
 ## How far you can trust it
 **Checked on every run, by checks that are proved** (src/check.stet and src/solution.stet). If a result failed one, the program would stop and print no answer. For a result that passes:
@@ -79,14 +79,14 @@ Bearings and lengths are whole numbers of a unit, which can be as small as you l
 
 **Only tested:**
 - That real figures obey the postulates, and that a fact about triangles, lines, parallels, sides or rays means to the proofs what it means in a figure. Both are tried on generated figures with coordinates.
-- That no rule is left unapplied, which could leave an angle open or hide a contradiction. On generated problems of up to seven points, the equations and contradictions have to be those of a slow model that tries every rule on every choice of points. It shares the program's algebra, but none of its rules.
+- That no fact is left out and no rule left unapplied, which could leave an angle open or hide a contradiction. On generated problems of up to seven points, the equations and contradictions have to be those of a slow model that tries every rule on every choice of points. It shares the program's algebra, but none of its rules.
 - That the checks never stop a fair result.
 - That these rules could spare none of a conflict's facts, and that separate conflicts are all reported.
 - Reading the problem, the exit code, and printing the steps and the value. Each reason's words are pinned by an example.
 
-Facts can be impossible for a reason beyond these rules, such as the law of sines, and that isn't noticed.
+Facts can be impossible for a reason beyond these rules, such as the law of sines, and that isn't noticed. Nor are two rays treated as one just because their angle is 0°, so say it with `line`.
 
-A textbook figure takes milliseconds, and a grid of 49 points takes under a second.
+A textbook figure takes milliseconds, and a grid of 49 points about a second. The time grows steeply if every point is joined to every other: a regular polygon with all its diagonals takes 3 seconds with 12 corners, and a minute with 18.
 
 ## The code
 `problem` reads the facts. `chase` applies `rules/` until nothing new turns up, with `elimination` to solve the equations and `ranges` to keep angles within 0° to 180°. `explain` picks out one argument, with the help of `shorten` and `algebra`, and `conflict` narrows down a contradiction. `check` checks an argument, using `checks/` for each rule, and `solution` checks that nothing more follows from the equations. `report` words the result. `geometry` says what the proofs mean by a figure.
