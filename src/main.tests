@@ -56,6 +56,16 @@ test "a problem that can't be read exits with 2" with scenarios {
   })
 }
 
+test "two facts on one line are refused" with scenarios {
+  advice = "write one fact on each line, or put * between a number and its angle"
+  with_tool(() => {
+    expect run_command("", input: "triangle ABC\nABC = 40 ACB = 50\nfind BAC\n")
+      == refusal("line 2, column 10: {advice}")
+    expect run_command("", input: "ABC = BAC + 10 angle ACB = 50\nfind BAC\n")
+      == refusal("line 1, column 16: {advice}")
+  })
+}
+
 test "a reader that goes away ends the tool with 141" with scenarios {
   with_tool(() => {
     process = start_command("in")
