@@ -1,3 +1,5 @@
+import random { Rng }
+
 // What the facts say, in the program's words.
 fn restated(text: Str) -> Text {
   parse(text).facts.flat_map(fact => fact.statements.map(each => "{each}")).join("; ")
@@ -93,4 +95,44 @@ test "every point keeps the name that it was given" (letter: u8, numerals: [u8; 
   name = "{Char('A' + letter % 24)}{number}{each("", "'", "''")}"
   expect parse("find {name}YZ").questions[0].name == "∠{name}YZ"
   expect restated("line {name} Y Z") == "{name}YZ is a straight line"
+}
+
+const blanks: List<Text> = [" ", "   ", "\t", "\r", "\u{c}"]
+const numbers: List<Text> = ["40", "0", "22.5", "180/7", "1 / 2"]
+const angles: List<Text> = ["ACB", "∠ACB", "∠ P1QR", "angle A'CB"]
+
+fn any_of(edit rng: Rng, choices: [Text]) -> Text { choices[rng.below(choices.size)] }
+
+// Up to two more terms for a side of an equation, each with its sign before it.
+fn more_terms(edit rng: Rng) -> Text {
+  List
+    .filled_by(rng.below(3), _ => {
+      term = any_of(edit rng, ["DEF", "2DEF", "3 * ∠GHI", "10", "7.5°"])
+      " {any_of(edit rng, ["+", "-"])} {term}"
+    })
+    .join("")
+}
+
+test "a fact that ends with a number never runs into one that begins with an angle" (seed: u32) {
+  var rng = random.new(seed)
+  start =
+    any_of(edit rng, ["ABC = ", "2 ∠ABC=", "ABC = XYZ = ", "ABC = XYZ{more_terms(edit rng)} - "])
+  first = start + any_of(edit rng, numbers) + any_of(edit rng, blanks)
+  second = "{any_of(edit rng, angles)}{more_terms(edit rng)}{any_of(edit rng, ["=", " = "])}50"
+  expect mistakes_in("{first}\n{second}") == ""
+  expect mistakes_in(first + second).starts_with("1:{first.char_count() + 1} write one fact")
+}
+
+test "any other number before an angle multiplies it" (seed: u32) {
+  var rng = random.new(seed)
+  (number, angle) = (any_of(edit rng, numbers), any_of(edit rng, angles))
+  rest = more_terms(edit rng)
+  starred = "{number} * {angle}{rest}"
+  expect restated("ABC = {number}{each("", "*", " *", "* ")}{angle}{rest} = 80")
+    == restated("ABC = {starred} = 80")
+
+  spaced = "{number}{any_of(edit rng, blanks)}{angle}{rest}"
+  for chain in ["_ = ABC = 80", "ABC = 80 = _", "ABC = _ # = 80"] {
+    expect restated(chain.replace("_", spaced)) == restated(chain.replace("_", starred))
+  }
 }
