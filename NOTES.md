@@ -15,6 +15,7 @@
 4. If the rules show that my facts contradict each other, I get no answer at all.
 5. The facts that I'm told contradict each other really do, and none of them is a bystander.
 6. Two sides are called equal because of equal angles only in a triangle that can't be flat.
+7. If I end one fact with a number, leave a space and begin another with an angle, they're never answered as if they were one.
 
 ## Other rules that a user would notice
 - Points with different names are different points. An angle is from 0° to 180°, so a reflex one is a contradiction.
@@ -26,6 +27,5 @@
 - The answer's first line spells the angle as it was asked for. Steps put its arms in alphabetical order, and may rearrange a given equation.
 - An argument is short, but not always the shortest. Each question gets a whole argument of its own.
 - A conflict is a set of input lines, none of which these rules could spare. Conflicts that share no line are all reported. Of several that overlap, one is, and another may show once it's mended.
-- `ABC = 40 DEF = 50` is one chain, in which ∠ABC is 40 times ∠DEF, and not two facts.
 - `line`, `rays` and `around` each take one list of points. What could be several, such as `line ABC DEF` or `line A B C, D E F`, is refused.
 - A problem with no `find` line is refused.

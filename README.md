@@ -52,7 +52,9 @@ Write one fact or question on each line, in any order. `#` starts a comment. A p
 | `ABC = 40` | The angle at B is 40°. Any linear equation will do, such as `ABD = DBC`, `ABC = 2 ACB - 7.5` or `∠ABC + angle ACB = 180/7°`. |
 | `find BDC` | Work out this angle. You can ask for several. |
 
-`=` and `||` can be chained, as in `AB = BC = CA`. Rays can be listed clockwise or counterclockwise. The program can't see your drawing, so if an angle is left open, first check that you've said which rays lie between which.
+`=` and `||` can be chained, as in `AB = BC = CA`. Between two `=` signs, a number may not be followed by white space and then an angle, since `ABC = 40 ACB = 50` could be two facts. So write `ABC = 2 * ACB = 80` or `ABC = 2ACB = 80`. Before the first `=` and after the last, `2 ACB` is fine. The rule goes by the white space alone, so `ABC=40ACB=50` is still a chain, in which ∠ABC is 40 times ∠ACB.
+
+Rays can be listed clockwise or counterclockwise. The program can't see your drawing, so if an angle is left open, first check that you've said which rays lie between which.
 
 Its rules are: a triangle's angle sum and exterior angle; angles on a straight line, vertically opposite, adjacent and round a point; alternate, corresponding and co-interior angles; and equal sides giving equal angles, and the reverse. It doesn't know about congruence, similarity or circles.
 

@@ -66,6 +66,38 @@ test "two facts on one line are refused" with scenarios {
   })
 }
 
+test "a number can still multiply an angle in a chain" with scenarios {
+  with_tool(() => {
+    expect run_command("", input: "ABC = 2 * ACB = 80\nfind BAC\n") == CommandResult {
+      stdout: """
+        ∠BAC = 60°
+
+          1.  ∠ACB = 40°                 given on line 1
+          2.  ∠ABC = 2∠ACB               given on line 1
+          3.  ∠ABC = 80°                 substitute (1) into (2)
+          4.  ∠ABC + ∠ACB + ∠BAC = 180°  angle sum of triangle ABC
+          5.  ∠BAC = 60°                 substitute (1, 3) into (4)
+
+        """,
+    }
+
+    expect run_command("", input: "2 ABC = 2ACB = 4 BAC\nfind BAC\n") == CommandResult {
+      stdout: """
+        ∠BAC = 36°
+
+          1.  ∠ABC = ∠ACB                given on line 1
+          2.  ∠ACB = 2∠BAC               given on line 1
+          3.  ∠ABC = 2∠BAC               substitute (1) into (2)
+          4.  ∠ABC + ∠ACB + ∠BAC = 180°  angle sum of triangle ABC
+          5.  ∠ABC = 72°                 substitute (1, 3) into (4)
+          6.  ∠ACB = 72°                 substitute (5) into (1)
+          7.  ∠BAC = 36°                 substitute (6) into (2)
+
+        """,
+    }
+  })
+}
+
 test "a reader that goes away ends the tool with 141" with scenarios {
   with_tool(() => {
     process = start_command("in")

@@ -212,10 +212,10 @@ fn Expression.plus(self, sign: Int, other: Expression) -> Expression {
 
 // Reads ABC = 40, or ABD = DBC = 2 BAC - 10.
 fn read_equations(edit scanner: Scanner) -> List<Statement> {
-  var statements = List<Statement>(), left = read_expression(edit scanner)
+  var statements = List<Statement>(), left = read_expression(edit scanner, is_mid_chain: false)
   while statements.is_empty() or scanner.skip_to_token() is not none {
     scanner.expect_token("=")
-    right = read_expression(edit scanner)
+    right = read_expression(edit scanner, is_mid_chain: scanner.rest.has('='))
     statements.push(:equation(left.plus(-1, right).top))
     left = right
   }
@@ -228,21 +228,33 @@ fn eat_sign(edit scanner: Scanner) -> Int? {
   if scanner.eat_token("-") or scanner.eat_token("−") { -1 } else { none }
 }
 
-fn read_expression(edit scanner: Scanner) -> Expression {
+// `is_mid_chain` says that there's an = on both sides of it.
+fn read_expression(edit scanner: Scanner, is_mid_chain: Bool) -> Expression {
   var total = Expression { top: Equation([], []), bottom: Integer.from_int(1) }
   var sign = eat_sign(edit scanner) else 1
   loop {
-    total = total.plus(sign, read_term(edit scanner))
+    total = total.plus(sign, read_term(edit scanner, is_mid_chain))
     sign = eat_sign(edit scanner) else return total
   }
 }
 
 // Reads ABC, 2 ABC, 1/2 * ABC or 40°.
-fn read_term(edit scanner: Scanner) -> Expression {
+fn read_term(edit scanner: Scanner, is_mid_chain: Bool) -> Expression {
   one = Integer.from_int(1)
+  start = next_offset(edit scanner)
   (top, bottom) = if is_at_angle(scanner) { (one, one) } else { read_fraction(edit scanner) }
-  if scanner.eat_token("*") or is_at_angle(scanner) {
+  has_star = scanner.eat_token("*")
+  if has_star or is_at_angle(scanner) {
+    angle_start = next_offset(edit scanner)
+    is_spaced = not has_star and scanner.text_since(start).bytes.last()?.is_space() == true
     angles = sum.single(read_question(edit scanner).angle, top)
+
+    // ABC = 40 ACB = 50 may be meant as two facts.
+    if is_mid_chain and is_spaced {
+      advice = "write one fact on each line, or put * between a number and its angle"
+      fail scanner.error_at(angle_start, advice)
+    }
+
     return Expression { top: Equation { angles, degrees: Integer.from_int(0) }, bottom }
   }
 
