@@ -1,7 +1,9 @@
 import random
+import ./equation { Equation }
 import ./plain_chase { plain_chase }
 import ./problem { parse }
 import ./real_figures { RealFigure }
+import ./shapes { Angle }
 import ./tangles { tangle }
 
 test "each finding is true, in any figure where the steps that it cites are" (seed: u32) {
@@ -94,6 +96,31 @@ test "as much follows from a line in pieces, or from its straight angles, as fro
   (start, end) = each(("line ", ""), ("", " = 180"))
   pieces = List.filled_by(points.size - 2, at => "{start}{points[at..at + 3].join("")}{end}")
   expect_same_equations(others + pieces, others + ["line {points.join(" ")}"])
+}
+
+// This needs no model either. The last spelling leaves the 0° to be worked out.
+test "as much follows from an angle of 0° as from parallels through its vertex" (seed: u32) {
+  var rng = random.new(seed)
+  figure = RealFigure(edit rng)
+  others = if each(false, true) { tangle(edit rng) } else { figure.facts(edit rng, 4) }
+  [a, b, c] = rng.sample(["A", "B", "C", "D", "E"], 3) else panic("three were asked for")
+  zero = "{b}{a}{c}"
+  spelling = each("{zero} = 0", "{zero} + XYZ = 50")
+  expect_same_equations(others + ["XYZ = 50", spelling], others + ["XYZ = 50", "{a}{b} || {a}{c}"])
+}
+
+test "an angle from the ray of any 0° that's found has one size by either name" (seed: u32) {
+  var rng = random.new(seed)
+  system = system_for(tangle(edit rng)) else return
+  angles = Set.of(system.rows.values().flat_map(row => row.equation.angles.keys())).keys()
+  for zero in angles.filter(angle => system.derive(Equation([angle], [])) is not none) {
+    for other in angles.filter(angle => angle.vertex == zero.vertex) {
+      for tip in [other.first, other.last].filter(end => end != zero.first and end != zero.last) {
+        names = [zero.first, zero.last].map(end => Angle(tip, zero.vertex, end))
+        expect system.derive(Equation(names[..1], names[1..])) is not none
+      }
+    }
+  }
 }
 
 // Ways to add a point D to the triangle ABC, each with the triangles that it can't leave flat.

@@ -30,7 +30,7 @@ pub type PlainChase {
   drawn: Set<Pair> = Set(),
   lengths: Classes = Classes {},
   directions: Classes = Classes {},
-  stated_parallel: List<Pair> = [],
+  stated_parallel: Set<Pair> = Set(),  // An angle of 0° counts as stating one.
   pub readonly bent: Set<Angle> = Set(),  // The angles of the triangles that can't be flat.
 }
 
@@ -73,7 +73,7 @@ fn PlainChase.run(edit self, statements: [Statement]) {
 }
 
 fn PlainChase.amount_known(self) -> Int {
-  @system.rows.size + @drawn.size + @bent.size + @lengths.leaders.size + @directions.leaders.size
+  @system.rows.size + @drawn.size + @bent.size + @lengths.leaders.size + @directions.leaders.size + @stated_parallel.size
 }
 
 fn PlainChase.draw(edit self, points: [Point]) {
@@ -99,6 +99,10 @@ fn PlainChase.knows(self, left: [Angle], right: [Angle], degrees: Int = 0) -> Bo
 
 fn PlainChase.is_straight(self, a: Point, b: Point, c: Point) -> Bool {
   @system.value_of(Angle(a, b, c)) is not none and @knows([Angle(a, b, c)], [], 180)
+}
+
+fn PlainChase.is_zero(self, angle: Angle) -> Bool {
+  @system.value_of(angle) is not none and @knows([angle], [])
 }
 
 fn PlainChase.point_one_way(edit self, a: Pair, b: Pair) {
@@ -202,14 +206,21 @@ fn PlainChase.apply_to_three(edit self, a: Point, b: Point, c: Point) {
     @point_one_way((a, b), (a, c))
   }
 
+  if @is_zero(at_a) {
+    @draw([b, c])
+    @point_one_way((a, b), (a, c))
+    @stated_parallel.extend([(a, b), (b, a)])
+  }
+
   // Parallels through one point are one line.
   if @drawn.has((a, b)) and @are_parallel((b, a), (b, c)) { @add([at_b], []) }
   if @drawn.has((a, b)) and @are_parallel((a, b), (b, c)) { @add([at_b], [], 180) }
 }
 
 fn PlainChase.apply_to_four(edit self, a: Point, b: Point, c: Point, d: Point, points: [Point]) {
+  if @is_zero(Angle(b, a, c)) and @drawn.has((a, d)) { @add([Angle(d, a, b)], [Angle(d, a, c)]) }
+
   if @is_straight(a, b, c) {
-    if @drawn.has((a, d)) { @add([Angle(d, a, b)], [Angle(d, a, c)]) }
     if @drawn.has((b, d)) { @add([Angle(a, b, d), Angle(d, b, c)], [], 180) }
     if @drawn.has((a, d)) and @drawn.has((b, d)) {
       @add([Angle(b, a, d), Angle(a, d, b)], [Angle(d, b, c)])

@@ -7,6 +7,7 @@ const motifs: List<Text> = [
   "triangle PQR; PQR = PRQ",
   "PQR = PRQ = 70",
   "PQR = 50",
+  "PQR = 0",
   "PQR = 180",
   "PQR + QRS = 180",
   "PQR + QRS = 360",
@@ -19,6 +20,7 @@ const motifs: List<Text> = [
   "line P Q R; line Q R S",
   "PQ || RS",
   "PQ || QR",
+  "PQ || PR",
   "rays P: Q R S",
   "around P: Q R S T U V",
   "around P: Q R S T U V; QPS = 180",
