@@ -56,7 +56,7 @@ Write one fact or question on each line, in any order. `#` starts a comment. A p
 
 Rays can be listed clockwise or counterclockwise. The program can't see your drawing, so if an angle is left open, first check that you've said which rays lie between which.
 
-Its rules are: a triangle's angle sum and exterior angle; angles on a straight line, vertically opposite, adjacent and round a point; alternate, corresponding and co-interior angles; and equal sides giving equal angles, and the reverse. It doesn't know about congruence, similarity or circles.
+Its rules are: a triangle's angle sum and exterior angle; angles on a straight line, vertically opposite, adjacent and round a point; alternate, corresponding and co-interior angles; and equal sides giving equal angles, and the reverse. An angle of 180° makes a straight line, and one of 0° has both arms on one ray, so `BAC = 0` says the same as `AB || AC`. It doesn't know about congruence, similarity or circles.
 
 It exits with 0 if every angle is found, 1 if one is left open, 2 if the problem can't be read, 3 if the facts contradict each other, and 4 if the output can't be written. A closed pipe ends it quietly with 141.
 
@@ -82,11 +82,12 @@ Bearings and lengths are whole numbers of a unit, which can be as small as you l
 **Only tested:**
 - That real figures obey the postulates, and that a fact about triangles, lines, parallels, sides or rays means to the proofs what it means in a figure. Both are tried on generated figures with coordinates.
 - That no fact is left out and no rule left unapplied, which could leave an angle open or hide a contradiction. On generated problems of up to seven points, the equations and contradictions have to be those of a slow model that tries every rule on every choice of points. It shares the program's algebra, but none of its rules.
+- That as much follows from `BAC = 0` as from `AB || AC`, on generated problems.
 - That the checks never stop a fair result.
 - That these rules could spare none of a conflict's facts, and that separate conflicts are all reported.
 - Reading the problem, the exit code, and printing the steps and the value. Each reason's words are pinned by an example.
 
-Facts can be impossible for a reason beyond these rules, such as the law of sines, and that isn't noticed. Nor are two rays treated as one just because their angle is 0°, so say it with `line`.
+Facts can be impossible for a reason beyond these rules, such as the law of sines, and that isn't noticed.
 
 A textbook figure takes milliseconds, and a grid of 49 points about a second. The time grows steeply if every point is joined to every other: a regular polygon with all its diagonals takes 3 seconds with 12 corners, and a minute with 18.
 

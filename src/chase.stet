@@ -10,6 +10,7 @@ import ./rules/parallels
 import ./rules/rays
 import ./rules/sides
 import ./rules/triangles
+import ./rules/zero_angles
 import ./shapes { Triangle }
 import ./solution { Solution }
 
@@ -37,10 +38,10 @@ pub fn Chase.solution(self) -> Solution {
 }
 
 fn Chase.run(edit self, take drawing: Drawing) {
-  var drawn = List<Triangle>(), done = 0
+  var drawn = List<Triangle>(), done = 0, is_redrawn = true
   loop {
     new_lines = lines.known_lines(@findings).filter(line => line.position >= done)
-    is_redrawn = done == 0 or not new_lines.is_empty()
+    is_redrawn = is_redrawn or not new_lines.is_empty()
     if is_redrawn {
       for line in new_lines { drawing.join_all(line.points) }
       drawn = drawing.triangles()
@@ -64,10 +65,14 @@ fn Chase.run(edit self, take drawing: Drawing) {
     triangles.discover(edit @findings, @system, drawn)
     sides.discover(edit @findings, @system, drawn)
 
-    // This comes last because it adds equations that the system hasn't accepted yet, and a
+    // This comes after those because it adds equations that the system hasn't accepted yet, and a
     // substitution can only be explained if all the equations before it agree.
     rays.discover(edit @findings, @system, @search)
-    if @findings.steps.size == done { return }
+
+    // Angles of 0° wait until nothing else turns up, as a straight line is the plainer reason.
+    is_redrawn =
+      @findings.steps.size == done and zero_angles.discover(edit @findings, edit drawing, @system)
+    if @findings.steps.size == done and not is_redrawn { return }
   }
 }
 

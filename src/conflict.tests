@@ -35,6 +35,8 @@ test "separate conflicts are all reported" {
 
 test "the two facts that are easiest to miswrite come with a reminder" {
   expect reply("AB || CD; AD || BC; DAB = 70; find BCD").contains("Remember: AB || DC")
+  expect reply("AB || AC; BAC = 180; find BAC").contains("Remember: AB || DC")
+  expect reply("AB || XY || AC; PAB = 30; PAC = 40; find PAB").contains("Remember: AB || DC")
   expect reply("around B: A D C; ABD = 30; DBC = 40; find ABC").contains("Remember: `around`")
 }
 

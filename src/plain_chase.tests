@@ -30,7 +30,7 @@ pub type PlainChase {
   drawn: Set<Pair> = Set(),
   lengths: Classes = Classes {},
   directions: Classes = Classes {},
-  stated_parallel: Set<Pair> = Set(),  // An angle of 0° counts as stating one.
+  stated_parallel: Set<Pair> = Set(),     // An angle of 0° counts as stating one.
   pub readonly bent: Set<Angle> = Set(),  // The angles of the triangles that can't be flat.
 }
 
@@ -73,7 +73,12 @@ fn PlainChase.run(edit self, statements: [Statement]) {
 }
 
 fn PlainChase.amount_known(self) -> Int {
-  @system.rows.size + @drawn.size + @bent.size + @lengths.leaders.size + @directions.leaders.size + @stated_parallel.size
+  @system.rows.size
+    + @drawn.size
+    + @bent.size
+    + @lengths.leaders.size
+    + @directions.leaders.size
+    + @stated_parallel.size
 }
 
 fn PlainChase.draw(edit self, points: [Point]) {

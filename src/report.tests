@@ -61,6 +61,11 @@ test "the reasons about straight lines" {
   expect steps.has("∠ABD + ∠CBD = 180°: angles on a straight line <- {line}")
 }
 
+test "the reason that the arms of 0° point the same way" {
+  expect printed_steps("BAC = 0; AB || DE; ACD = 40; find CDE")
+    .has("AB ∥ AC, pointing the same way: both arms are one ray <- ∠BAC = 0°")
+}
+
 test "the reasons about parallels" {
   way = "pointing the same way"
   expect printed_steps("AB || CD; ABC = 70; find BCD")

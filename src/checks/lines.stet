@@ -1,4 +1,4 @@
-// Checks the steps about straight lines.
+// Checks the steps about straight lines, and about angles of 0°.
 import /src/geometry { Figure, entails }
 import /src/shapes { Point, Triangle }
 import /src/statement { Statement }
@@ -47,12 +47,31 @@ pub fn is_straight_angle(stated: Statement, cited: [Statement]) -> Bool {
   has_between(premise, a, b, c) and says(stated, [(a, b, c)], [], 180)
 }
 
+// Returns true if the statement says that the angle is 0°.
+fn says_zero(statement: Statement, a: Point, vertex: Point, b: Point) -> Bool {
+  claim if result {
+    every figure: Figure {
+      if figure.is_plane() and figure.satisfies(statement) {
+        figure.bearing(vertex, a) == figure.bearing(vertex, b)
+      }
+    }
+  }
+
+  proof theorems.flat_angle(a, vertex, b)
+  says(statement, [(a, vertex, b)], [])
+}
+
+// This goes from a line to an angle of 0°, or from such an angle to its arms' one direction.
 pub fn is_same_ray(stated: Statement, cited: [Statement]) -> Bool {
   claim if result { entails(cited, stated) }
 
-  [line] = cited else return false
+  [premise] = cited else return false
+  if stated is :parallel(one, other) {
+    return one.from == other.from and says_zero(premise, one.to, one.from, other.to)
+  }
+
   for (a, vertex, b) in names_in(stated) {
-    if has_between(line, vertex, a, b) { return says(stated, [(a, vertex, b)], []) }
+    if has_between(premise, vertex, a, b) { return says(stated, [(a, vertex, b)], []) }
   }
 
   false
@@ -61,12 +80,11 @@ pub fn is_same_ray(stated: Statement, cited: [Statement]) -> Bool {
 pub fn is_same_angle(stated: Statement, cited: [Statement]) -> Bool {
   claim if result { entails(cited, stated) }
 
-  [line] = cited else return false
+  [premise] = cited else return false
   for (tip, vertex, a) in names_in(stated) {
     for b in ends_in(stated) {
-      if has_between(line, vertex, a, b) and says(stated, [(tip, vertex, a)], [(tip, vertex, b)]) {
-        return true
-      }
+      is_one_ray = has_between(premise, vertex, a, b) or says_zero(premise, a, vertex, b)
+      if is_one_ray and says(stated, [(tip, vertex, a)], [(tip, vertex, b)]) { return true }
     }
   }
 

@@ -19,6 +19,15 @@ test "two angles beside a line are one angle or a pair, and never both" {
   expect not is_linear_pair(stated(each("PBC + PBD = 180", "PBA + QBD = 180")), line)
 }
 
+test "only an angle of 0° makes one ray, and only at its own vertex" {
+  (zero, other) = (statements("BAC = 0"), statements(each("BAC = 180", "BAC = 1", "ABC = 0")))
+  expect is_same_angle(stated("PAB = PAC"), zero) and is_same_ray(stated("AB || AC"), zero)
+  expect not is_same_angle(stated("PAB = PAC"), other)
+    and not is_same_ray(stated("AB || AC"), other)
+  expect not is_same_angle(stated(each("PAB = QAC", "PBA = PBC")), zero)
+  expect not is_same_ray(stated(each("AB || CA", "AB || BC", "AB || PC")), zero)
+}
+
 test "an exterior angle isn't put down to the triangle on the other side of its vertex" {
   (step, line) = (stated("ABC + BAC = ACD"), statements("line B C D"))
   expect is_exterior_angle(step, line, triangle("ABC"))

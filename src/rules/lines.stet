@@ -36,14 +36,17 @@ fn Line.branches_at(self, vertex: Point, drawing: Drawing) -> List<Point> {
   drawing.neighbors_of(vertex).filter(point => not @points.has(point))
 }
 
-// Both arms of `flat` are the same ray, so an angle on that ray has two names.
 fn add_along_one_ray(edit findings: Argument, drawing: Drawing, line: Line, flat: Angle) {
-  (a, vertex, b) = (flat.first, flat.vertex, flat.last)
-  cites = [line.position]
-  findings.add_equation(Equation([flat], []), :same_ray, cites)
-  for tip in line.branches_at(vertex, drawing) {
-    same = Equation([Angle(tip, vertex, a)], [Angle(tip, vertex, b)])
-    findings.add_equation(same, :same_angle, cites)
+  findings.add_equation(Equation([flat], []), :same_ray, [line.position])
+  add_two_names(edit findings, flat, line.branches_at(flat.vertex, drawing), line.position)
+}
+
+// The finding at `cited` makes both arms of `flat` one ray, so the angle from that ray to each tip
+// has two names.
+pub fn add_two_names(edit findings: Argument, flat: Angle, tips: [Point], cited: Int) {
+  for tip in tips {
+    same = Equation([Angle(tip, flat.vertex, flat.first)], [Angle(tip, flat.vertex, flat.last)])
+    findings.add_equation(same, :same_angle, [cited])
   }
 }
 

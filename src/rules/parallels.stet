@@ -15,16 +15,16 @@ pub fn add_equations(edit findings: Argument, drawing: Drawing) {
   var directions = links.new<Arrow>()
   for line in all_lines { link_along(edit directions, line) }
 
-  var given = Set<Arrow>()
+  var stated = Set<Arrow>()
   for position, step in findings.steps {
-    if step.statement is :parallel(a, b) and step.reason is :given(_) {
+    if step.statement is :parallel(a, b) and step.reason is not :same_direction {
       link_both_ways(edit directions, a, b, position)
-      given.extend([a, b, a.reversed(), b.reversed()])
+      stated.extend([a, b, a.reversed(), b.reversed()])
     }
   }
 
-  var arrows = copy given
-  for arrow in given {
+  var arrows = copy stated
+  for arrow in stated {
     if directions.chain(arrow, arrow.reversed()) is some(chain) {
       findings.add(:impossible, :points_both_ways(arrow), chain)
       return
