@@ -40,6 +40,12 @@ test "the two facts that are easiest to miswrite come with a reminder" {
   expect reply("around B: A D C; ABD = 30; DBC = 40; find ABC").contains("Remember: `around`")
 }
 
+test "a conflict may use a segment that's only drawn by a fact outside it" {
+  text = reply("FE = FA; BE = BA; line B A F; ECA = {each(0, 180)}; find XYZ")
+  expect text.lines().filter(line => line.starts_with("  line"))
+    == ["  line 1: FE = FA", "  line 2: BE = BA", "  line 3: line B A F"]
+}
+
 test "two contradictions can turn up in the same round" {
   angles = "around O: A B C D; AOB = 30; BOC = 40; AOC = 100"
   sides = "triangle PQR; PQR = AOB + BOC; PRQ = AOC - 30; line T U V; TV = PQ; TU = PR"
