@@ -92,6 +92,34 @@ test "each conflict needs all its facts, and the facts outside every conflict ag
   expect Chase(rest, drawing).contradiction() is none
 }
 
+// None of these mentions AB, though its triangles make many of them clash. Every three are tried.
+const facts_beside_ab: List<Text> = [
+  "CA = CB",
+  "DA = DB",
+  "CA = DA",
+  "line C A D",
+  "line A C D",
+  "line C B D",
+  "ACB = 60",
+  "ADB = 100",
+  "ACB = ADB",
+  "CAD = CBD",
+]
+
+test "a contradiction is reported however its segments came to be drawn" {
+  for k in 0..facts_beside_ab.size {
+    for j in 0..k {
+      for i in 0..j {
+        lines = [i, j, k].map(at => facts_beside_ab[at])
+        if conclusions(lines + ["find ABZ"]) is not none { continue }
+        for drawn_by in ["AZB = 180", "AZB = 0", "AZ || XY || ZB", "ZA || XY || ZB"] {
+          expect conclusions(lines + [drawn_by]) is none
+        }
+      }
+    }
+  }
+}
+
 test "a mistyped problem is refused or solved, and never crashes" (position: u16, typo: u8) {
   var text = copy "triangle ABC\nline A D C\nrays B: A D C\naround D: A B C E\nAB || ED\nAB = AC\nBAC = 2 ABD - 7.5\nfind BDC".bytes
   keys = "ABCDE019 =+-*/.,:|#'\n"
