@@ -28,6 +28,6 @@
 - A value is an exact decimal if it has one, and otherwise a fraction.
 - The answer's first line spells the angle as it was asked for. Steps put its arms in alphabetical order, and may rearrange a given equation.
 - An argument is short, but not always the shortest. Each question gets a whole argument of its own.
-- A conflict is a set of input lines, none of which these rules could spare. Conflicts that share no line are all reported. Of several that overlap, one is, and another may show once it's mended.
+- A conflict is a set of input lines, none of which these rules could spare. A line that only draws a segment for it needn't be listed. Conflicts that share no line are all reported. Of several that overlap, one is, and another may show once it's mended.
 - `line`, `rays` and `around` each take one list of points. What could be several, such as `line ABC DEF` or `line A B C, D E F`, is refused.
 - A problem with no `find` line is refused.

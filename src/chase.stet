@@ -15,17 +15,18 @@ import ./shapes { Triangle }
 import ./solution { Solution }
 
 // `findings` has every step that was found, useful or not. `system` has its equations, numbered by
-// their positions there, and `search` has sizes that fit them.
-pub data Chase { findings: Argument, system: System, search: Search }
+// their positions there, and `search` has sizes that fit them. `drawing` includes the segments that
+// were drawn along the way.
+pub data Chase { findings: Argument, system: System, search: Search, drawing: Drawing }
 
 // Stops at the first contradiction.
 pub fn Chase.new(facts: [Fact], drawing: Drawing) -> Chase {
-  var chase = Chase { findings: Argument(), system: System(), search: Search() }
+  var chase = Chase { findings: Argument(), system: System(), search: Search(), drawing }
   for fact in facts {
     for statement in fact.statements { chase.findings.add(statement, :given(fact.line_number), []) }
   }
 
-  chase.run(drawing)
+  chase.run()
   chase
 }
 
@@ -37,16 +38,16 @@ pub fn Chase.solution(self) -> Solution {
   @search.solution(@system, triangles.known_ranges(@findings))
 }
 
-fn Chase.run(edit self, take drawing: Drawing) {
+fn Chase.run(edit self) {
   var drawn = List<Triangle>(), done = 0, is_redrawn = true
   loop {
     new_lines = lines.known_lines(@findings).filter(line => line.position >= done)
     is_redrawn = is_redrawn or not new_lines.is_empty()
     if is_redrawn {
-      for line in new_lines { drawing.join_all(line.points) }
-      drawn = drawing.triangles()
-      lines.add_equations(edit @findings, drawing)
-      parallels.add_equations(edit @findings, drawing)
+      for line in new_lines { @drawing.join_all(line.points) }
+      drawn = @drawing.triangles()
+      lines.add_equations(edit @findings, @drawing)
+      parallels.add_equations(edit @findings, @drawing)
     }
 
     rays.add_equations(edit @findings, done)
@@ -71,7 +72,7 @@ fn Chase.run(edit self, take drawing: Drawing) {
 
     // Angles of 0° wait until nothing else turns up, as a straight line is the plainer reason.
     is_redrawn =
-      @findings.steps.size == done and zero_angles.discover(edit @findings, edit drawing, @system)
+      @findings.steps.size == done and zero_angles.discover(edit @findings, edit @drawing, @system)
     if @findings.steps.size == done and not is_redrawn { return }
   }
 }

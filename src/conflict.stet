@@ -29,7 +29,10 @@ pub fn find_conflicts(
     invariant every fact in facts { (old facts).has(fact) }
     invariant every found in conflicts { found.argument.rests_on(old facts) }
 
-    conflict = narrow(given_in(chase.findings.leading_to(position), facts), drawing)
+    // A step needn't cite the fact that drew its segments, so the suspects may need the chase's.
+    suspects = given_in(chase.findings.leading_to(position), facts)
+    needs_segments = Chase(suspects, drawing).contradiction() is none
+    conflict = narrow(suspects, if needs_segments { chase.drawing } else { drawing })
     facts.retain(fact => not conflict.facts().has(fact))
     conflicts.push(conflict)
     chase = Chase(facts, drawing)
