@@ -46,6 +46,11 @@ test "a conflict may use a segment that's only drawn by a fact outside it" {
     == ["  line 1: FE = FA", "  line 2: BE = BA", "  line 3: line B A F"]
 }
 
+test "an angle of 0° that's in one conflict hides no other, just as its parallels don't" {
+  text = reply("{each("BAC = 0", "AB || AC")}; BAC = 10; FB = FC; DB = DC; line D B F; find XYZ")
+  expect text.count("These facts can't all be true:") == 2
+}
+
 test "two contradictions can turn up in the same round" {
   angles = "around O: A B C D; AOB = 30; BOC = 40; AOC = 100"
   sides = "triangle PQR; PQR = AOB + BOC; PRQ = AOC - 30; line T U V; TV = PQ; TU = PR"
