@@ -1,12 +1,7 @@
 # Notes
 
 ## Open questions about the spec
-- **What does "the order of rays around each point" tell us?** A circular order doesn't say which gap, if any, is more than 180°, and the equations depend on that. So there are two facts: `rays` for rays within half a turn, and `around` for rays that go all the way round with no gap above 180°.
-- **Which way do parallels point?** Whether two angles are equal or add up to 180° depends on it. `AB || DC` is taken to say that A to B and D to C point the same way.
-- **Does a triangle have to be listed to be used?** Here it doesn't: any three points that are joined to each other have an angle sum, so that a forgotten triangle can't hide a contradiction. Listing one says that it isn't flat, which the program can't always work out: `triangle PQR` and `ABC = ACB = 2 PQR` don't give AB = AC.
-- **Should an angle's range count as forcing its value?** Here it doesn't, so `ABC + DEF = 0` leaves both open. That can hide a contradiction: `ABC + DEF = 360`, `ABP = 30`, `PBC = 40` is answered, though ABC has to be straight. The alternative is one more rule, that such angles are 0° or 180°.
 - **Should a conflict that rests on `AB || AC` end with the reminder of which way parallels point?** The ticket's case (`AB || AC`, `PAB = 30`, `PAC = 40`) has none, though its words don't take the reminder away. So it's left out just where every parallel in the conflict has one starting point, as there, and the argument gives an angle two names by a 0° that comes straight from parallels. Any other conflict with a parallel has it. The alternative is to show it always, which is simpler, and would help a student who meant `AB || CA`.
-- **How many contradictory facts have to be "reported together"?** Here it's enough of them to clash, so of `ABC = 10`, `ABC = 20` and `ABC = 30`, just two are shown. The alternative is every line that's in any conflict, which can take a very long search.
 
 ## Rules that must always hold
 1. Every step I'm shown follows exactly from my facts or from earlier steps, and names its reason.
@@ -20,14 +15,17 @@
 
 ## Other rules that a user would notice
 - Points with different names are different points. An angle is from 0° to 180°, so a reflex one is a contradiction.
+- The order of rays is given by two facts: `rays` for rays within half a turn, and `around` for rays that go all the way round with no gap above 180°.
+- `AB || DC` says that A to B and D to C point the same way.
+- A triangle needn't be listed: any three points that are joined to each other have an angle sum. Listing one says that it isn't flat, which the program can't always work out, so a few must be: `triangle PQR` and `ABC = ACB = 2 PQR` don't give AB = AC.
 - Geometry is applied only to drawn segments: those that a fact or a question mentions, those between the ends of two stated parallels, those along a line that's found to be straight, and the one between the ends of the arms of an angle of 0°. So adding a question can settle another angle, or expose a contradiction.
 - Three joined points that weren't listed as a triangle become one once an angle of theirs is kept from 0° and 180°, either by its value or by an equation between just it and an angle of a known triangle, as when it's equal to that, its supplement or half of it. An angle that's forced to 180° becomes a straight line.
 - An angle that's given or forced to be 0° has both arms on one ray, though that doesn't say which end is nearer. The arms point the same way, and an angle from that ray is the same by either name. That step cites the 0°, unless a straight line already gives it.
-- Ranges can refute facts, and decide which way round a point is shorter, but give no value by themselves. If they show that neither way round is shorter, and each way has a ray in it, the angle is 180°.
+- Ranges can refute facts, and decide which way round a point is shorter, but give no value by themselves. So `ABC + DEF = 0` leaves both open, and `ABC + DEF = 360`, `ABP = 30`, `PBC = 40` is answered, though ABC has to be straight. If ranges show that neither way round is shorter, and each way has a ray in it, the angle is 180°.
 - A segment that's as long as a part of itself is a contradiction, even if their line is given in overlapping pieces.
 - A value is an exact decimal if it has one, and otherwise a fraction.
 - The answer's first line spells the angle as it was asked for. Steps put its arms in alphabetical order, and may rearrange a given equation.
 - An argument is short, but not always the shortest. Each question gets a whole argument of its own.
-- A conflict is a set of input lines, none of which these rules could spare. A line that only draws a segment for it needn't be listed. Conflicts that share no line are all reported. Of several that overlap, one is, and another may show once it's mended.
+- A conflict is a set of input lines, none of which these rules could spare. A line that only draws a segment for it needn't be listed. Conflicts that share no line are all reported. Of several that overlap, one is, and another may show once it's mended: of `ABC = 10`, `ABC = 20` and `ABC = 30`, just two are shown.
 - `line`, `rays` and `around` each take one list of points. What could be several, such as `line ABC DEF` or `line A B C, D E F`, is refused.
 - A problem with no `find` line is refused.

@@ -87,7 +87,7 @@ Bearings and lengths are whole numbers of a unit, which can be as small as you l
 - That these rules could spare none of a conflict's facts, and that separate conflicts are all reported.
 - Reading the problem, the exit code, and printing the steps and the value. Each reason's words are pinned by an example.
 
-Facts can be impossible for a reason beyond these rules, such as the law of sines, and that isn't noticed.
+Facts can be impossible for a reason beyond these rules, such as the law of sines, and that isn't noticed. Every angle is from 0° to 180°, but that range alone gives no value, so `ABC + DEF = 360` isn't seen to make both angles straight.
 
 A textbook figure takes milliseconds, and a grid of 49 points about a second. The time grows steeply if every point is joined to every other: a regular polygon with all its diagonals takes 3 seconds with 12 corners, and a minute with 18.
 
