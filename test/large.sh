@@ -22,3 +22,11 @@ grep -qx '∠P76P77P67 = 70°' out
 } > zigzag
 "$PROGRAM" zigzag > out
 grep -qx '∠P1OP2 = 180/49°' out
+
+# One ray that's given as 24 angles of 0°, which joins every two of its 25 points.
+{
+  for i in $(seq 1 24); do echo "P${i}OP$((i + 1)) = 0"; done
+  printf 'ZOP1 = 30\nfind ZOP25\n'
+} > ray
+"$PROGRAM" ray > out
+grep -qx '∠ZOP25 = 30°' out
