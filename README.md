@@ -89,7 +89,7 @@ Bearings and lengths are whole numbers of a unit, which can be as small as you l
 
 Facts can be impossible for a reason beyond these rules, such as the law of sines, and that isn't noticed. Every angle is from 0° to 180°, but that range alone gives no value, so `ABC + DEF = 360` isn't seen to make both angles straight.
 
-A textbook figure takes milliseconds, and a grid of 49 points about a second. The time grows steeply if every point is joined to every other: a regular polygon with all its diagonals takes 3 seconds with 12 corners, and a minute with 18.
+A textbook figure takes milliseconds, and a grid of 49 points about a second. The time grows steeply if every point is joined to every other: a regular polygon with all its diagonals takes 3 seconds with 12 corners, and a minute with 18. Angles of 0° join points too: two lines that run along one ray take a second with 12 points each, and up to 20 seconds with 20.
 
 ## The code
 `problem` reads the facts. `chase` applies `rules/` until nothing new turns up, with `elimination` to solve the equations and `ranges` to keep angles within 0° to 180°. `explain` picks out one argument, with the help of `shorten` and `algebra`, and `conflict` narrows down a contradiction. `check` checks an argument, using `checks/` for each rule, and `solution` checks that nothing more follows from the equations. `report` words the result. `geometry` says what the proofs mean by a figure.
