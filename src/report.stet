@@ -4,7 +4,6 @@ import ./argument { Step }
 import ./conflict { Conflict }
 import ./equation { degrees_text }
 import ./solve { Answer, Outcome }
-import ./statement { Statement }
 
 pub fn report(outcome: Outcome) -> Text {
   match outcome {
@@ -25,7 +24,7 @@ fn conflict_text(conflict: Conflict) -> Text {
   text += "\n{argument_text(conflict.argument.steps)}"
 
   statements = conflict.facts().flat_map(fact => fact.statements)
-  if statements.any(statement => needs_parallel_reminder(statement, conflict.argument.steps)) {
+  if statements.any(statement => statement is :parallel(_, _)) {
     text += "\nRemember: AB || DC also says that A to B and D to C point the same way.\n"
   }
 
@@ -34,15 +33,6 @@ fn conflict_text(conflict: Conflict) -> Text {
   }
 
   text
-}
-
-// AB || AC gets no reminder where the argument uses it as one ray with two names.
-fn needs_parallel_reminder(fact: Statement, steps: [Step]) -> Bool {
-  :parallel(a, b) = fact else return false
-  a.from != b.from
-    or not steps.any(
-      step => step.reason is :same_angle and steps[step.cites[0]].reason is :one_parallel
-    )
 }
 
 fn answer_text(answer: Answer) -> Text {

@@ -42,6 +42,8 @@ test "the two names can't have different sizes" {
       6.  ∠CAP = 30°                      substitute (2) into (5)
       7.  This is impossible              the equations disagree (3, 6)
 
+    Remember: AB || DC also says that A to B and D to C point the same way.
+
     """
 }
 
