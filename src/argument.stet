@@ -31,6 +31,9 @@ pub type Reason =
   | co_interior_angles
   | corresponding_angles
   | points_both_ways(Arrow)
+  | inscribed_triangle
+  | order_of_chords
+  | equal_radii
   | out_of_range            // It cites an equation, and then a triangle if that matters.
   | substitution(Sum<Int>)  // These multiples of the cited equations add up to this one.
   | disagreement(Sum<Int>)  // They add up to something like 0° = 10°.

@@ -5,6 +5,7 @@ import ./drawing { Drawing }
 import ./elimination { System }
 import ./problem { Fact }
 import ./ranges { Search }
+import ./rules/circles
 import ./rules/lines
 import ./rules/parallels
 import ./rules/rays
@@ -40,6 +41,7 @@ pub fn Chase.solution(self) -> Solution {
 
 fn Chase.run(edit self) {
   var drawn = List<Triangle>(), done = 0, is_redrawn = true
+  circles.add_consequences(edit @findings)
   loop {
     new_lines = lines.known_lines(@findings).filter(line => line.position >= done)
     is_redrawn = is_redrawn or not new_lines.is_empty()

@@ -3,6 +3,7 @@
 import big { Integer, Nat }
 import ./argument { Step }
 import ./checks/algebra
+import ./checks/circles
 import ./checks/lines
 import ./checks/parallels
 import ./checks/rays
@@ -161,5 +162,8 @@ fn follows(step: Step, cited: [Statement]) -> Bool {
     :beside_straight_angle => ways_round.is_beside_straight_angle(stated, cited)
     :within_half_turn => ways_round.is_within_half_turn(stated, cited)
     :no_shorter_way(needed) => ways_round.is_no_shorter_way(stated, cited, needed)
+    :inscribed_triangle => circles.is_inscribed_triangle(stated, cited)
+    :order_of_chords => circles.is_order_of_chords(stated, cited)
+    :equal_radii => circles.is_equal_radii(stated, cited)
   }
 }

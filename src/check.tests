@@ -94,6 +94,9 @@ fn reasons_about(named: [Triangle]) -> List<Reason> {
     :co_interior_angles,
     :corresponding_angles,
     :out_of_range,
+    :inscribed_triangle,
+    :order_of_chords,
+    :equal_radii,
   ]
 
   for triangle in named {

@@ -40,6 +40,13 @@ test "the two facts that are easiest to miswrite come with a reminder" {
   expect reply("around B: A D C; ABD = 30; DBC = 40; find ABC").contains("Remember: `around`")
 }
 
+test "a conflict that lists a circle ends with its reminder, after any other" {
+  reminder = "\nRemember: `circle` lists its points in their order round it.\n"
+  expect reply("circle A B C; AB || AC; find ABC").ends_with("point the same way.\n{reminder}")
+  expect reply("circle A B C D; around A: B C D; find ABC").ends_with("use `rays`.\n{reminder}")
+  expect not reply("circle A B C; ABC = 10; ABC = 20; find ABC").contains("Remember")
+}
+
 test "a conflict may use a segment that's only drawn by a fact outside it" {
   text = reply("FE = FA; BE = BA; line B A F; ECA = {each(0, 180)}; find XYZ")
   expect text.lines().filter(line => line.starts_with("  line"))

@@ -24,6 +24,10 @@ fn Drawing.draw(edit self, statement: Statement) {
     :parallel(a, b) => @join_all([a.from, a.to, b.from, b.to])
     :equal_sides(a, b) => @draw_segments([a, b])
     :fan(rays) | :around(rays) => for end in rays.ends { @join_all([rays.vertex, end]) }
+    :circle(circle) => {
+      @join_all(circle.points)
+      if circle.center is some(center) { @join_all(circle.points + [center]) }
+    }
     // BAC = 0 draws what AB || AC does, which stays drawn if the fact is set aside in a conflict.
     :equation(equation) if equation.angles.terms is [term] and equation.degrees.is_zero() =>
       @draw_segments(term.key.triangle().sides())

@@ -2,15 +2,17 @@
 // The four postulates here are all the geometry that's assumed, and every rule is proved from them.
 import big { Integer }
 import ./equation { Measure }
-import ./shapes { Angle, Point }
+import ./shapes { Angle, Circle, Point }
 import ./statement { Statement }
 import ./sum { value_at }
 
 // The bearing and the length from each point to each other, and the sizes that those give angles.
+// A circle that's given without a center still has one, which `centers` names.
 pub spec data Figure {
   bearings: SpecMap<(Point, Point), Integer>,
   lengths: SpecMap<(Point, Point), Integer>,
   measure: Measure,
+  centers: SpecMap<List<Point>, Point>,
 }
 
 // So many degrees, in the unit that the figure's bearings and angles are counted in.
@@ -100,6 +102,23 @@ pub spec fn Figure.goes_round(self, vertex: Point, ends: [Point], is_clockwise: 
   }
 }
 
+pub spec fn Figure.center_of(self, circle: Circle) -> Point {
+  circle.center else @centers.get(circle.points) else Point { letter: 'O' }
+}
+
+// The points are equally far from the center, and each is further round it than the one before.
+pub spec fn Figure.is_round(self, circle: Circle, is_clockwise: Bool) -> Bool {
+  (center, points) = (@center_of(circle), circle.points)
+  every j in 0..points.size {
+    points[j] != center
+      and @length(center, points[j]) == @length(center, points[0])
+      and every i in 0..j {
+        @gap(points[0], center, points[i], is_clockwise)
+          < @gap(points[0], center, points[j], is_clockwise)
+      }
+  }
+}
+
 pub spec fn Figure.satisfies(self, statement: Statement) -> Bool {
   match statement {
     :triangle(triangle) => 0 < @angle(triangle.a, triangle.b, triangle.c) < @degrees(180)
@@ -114,6 +133,7 @@ pub spec fn Figure.satisfies(self, statement: Statement) -> Bool {
       or @sweep(rays.vertex, rays.ends, false) <= @degrees(180)
     :around(rays) =>
       @goes_round(rays.vertex, rays.ends, true) or @goes_round(rays.vertex, rays.ends, false)
+    :circle(circle) => @is_round(circle, true) or @is_round(circle, false)
     :equation(stated) => stated.holds(@measure)
     :impossible => false
   }

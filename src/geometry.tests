@@ -41,6 +41,7 @@ spec fn Survey.figure(self) -> Figure {
     bearings: SpecMap.of(@bearings),
     lengths: SpecMap.of(@lengths),
     measure: Measure { sizes: SpecMap<Angle, Integer>(), degree: parts_of_a_degree },
+    centers: SpecMap<List<Point>, Point>(),
   }
 }
 

@@ -5,7 +5,7 @@ import ./elimination { System }
 import ./equation { Equation }
 import ./problem { Problem }
 import ./ranges { Ranges, Search }
-import ./shapes { Angle, Point, Rays }
+import ./shapes { Angle, Circle, Point, Rays }
 import ./statement { Statement }
 
 type Pair = (Point, Point)
@@ -168,11 +168,30 @@ fn PlainChase.accept(edit self, statement: Statement) {
       for end in rays.ends { @draw([rays.vertex, end]) }
       @add(gaps_from(rays, 0, rays.ends.size), [], 360)
     }
+    :circle(circle) => @accept_circle(circle)
     :equation(given) => {
       for angle in given.angles.keys() { @draw_arms(angle) }
       @system.add(0, given)
     }
     :impossible => fail Impossible {}
+  }
+}
+
+fn PlainChase.accept_circle(edit self, circle: Circle) {
+  points = circle.points
+  @draw(points)
+  for (a, b, c) in in_order(points) {
+    @bent.extend([Angle(b, a, c), Angle(a, b, c), Angle(a, c, b)])
+  }
+
+  for at, vertex in points {
+    for (b, c, d) in in_order((points + points)[at + 1..at + points.size]) {
+      @add([Angle(b, vertex, c), Angle(c, vertex, d)], [Angle(b, vertex, d)])
+    }
+
+    center = circle.center else continue
+    @draw([center, vertex])
+    @lengths.merge((center, vertex), (center, points[0]))
   }
 }
 

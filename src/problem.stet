@@ -2,7 +2,7 @@
 import big { Integer, Nat }
 import scan { Scanner }
 import ./equation { Equation }
-import ./shapes { Angle, Arrow, Point, Rays, Segment, Triangle }
+import ./shapes { Angle, Arrow, Circle, Point, Rays, Segment, Triangle }
 import ./statement { Statement }
 import ./sum
 
@@ -52,6 +52,7 @@ fn Problem.add_line(edit self, line_number: Int, content: Str) {
 fn read_statements(edit scanner: Scanner) -> List<Statement> {
   if scanner.eat_keyword("triangle", lower_case) { return read_list(edit scanner, read_triangle) }
   if scanner.eat_keyword("line", lower_case) { return [:line(read_points(edit scanner))] }
+  if scanner.eat_keyword("circle", lower_case) { return [:circle(read_circle(edit scanner))] }
   if scanner.eat_keyword("rays", lower_case) { return [:fan(read_rays(edit scanner))] }
   if scanner.eat_keyword("around", lower_case) {
     rays = read_rays(edit scanner)
@@ -66,7 +67,8 @@ fn read_statements(edit scanner: Scanner) -> List<Statement> {
   word = ahead.eat_word(lower_case)
   if word != "" and word != "angle" {
     fail scanner.error(
-      "expected triangle, line, rays, around, find, or a fact like AB = AC, AB || DC or ABC = 40"
+      "expected triangle, line, rays, around, circle, find, "
+        + "or a fact like AB = AC, AB || DC or ABC = 40"
     )
   }
 
@@ -127,10 +129,10 @@ fn read_name(edit scanner: Scanner, size: Int, expected: Str) -> List<Point> {
   points
 }
 
-fn read_points(edit scanner: Scanner) -> List<Point> {
+fn read_points(edit scanner: Scanner, fewest: Int = 2) -> List<Point> {
   start = next_offset(edit scanner)
   points = read_list(edit scanner, read_point)
-  if points.size < 2 { fail scanner.error("expected another point") }
+  if points.size < fewest { fail scanner.error("expected another point") }
   if looks_like_several_lists(scanner.text_since(start)) {
     fail scanner.error_at(start, "expected one list of points, evenly spaced, such as A D C")
   }
@@ -147,13 +149,23 @@ fn looks_like_several_lists(written: Str) -> Bool {
 
 fn has_several_points(written: Str) -> Bool { written.bytes.count(c => c is 'A'..='Z') > 1 }
 
-fn read_rays(edit scanner: Scanner) -> Rays {
+fn read_rays(edit scanner: Scanner, fewest: Int = 2) -> Rays {
   start = next_offset(edit scanner)
   vertex = read_point(edit scanner)
   scanner.expect_token(":")
-  ends = read_points(edit scanner)
+  ends = read_points(edit scanner, fewest)
   refuse_repeats(scanner, start, ends + [vertex])
   Rays { vertex, ends }
+}
+
+// Reads A B C, or O: A B C.
+fn read_circle(edit scanner: Scanner) -> Circle {
+  if not scanner.rest.has(':') {
+    return Circle { center: none, points: read_points(edit scanner, fewest: 3) }
+  }
+
+  radii = read_rays(edit scanner, fewest: 1)
+  Circle { center: radii.vertex, points: radii.ends }
 }
 
 fn read_triangle(edit scanner: Scanner) -> Statement {

@@ -49,7 +49,18 @@ test "each line's mistake is reported with its place" {
   expect mistakes_in("ABC = 1.") == "1:9 expected a digit"
   expect mistakes_in("ABC = x") == "1:7 expected a number or an angle, such as 40 or ABC"
   expect mistakes_in("line A99999999999999999999 B") == "1:6 this point's number is too long"
-  expect mistakes_in("circle ABC").starts_with("1:1 expected triangle, line, rays")
+  expect mistakes_in("square ABCD").starts_with("1:1 expected triangle, line, rays")
+}
+
+test "a circle has three points or more, or a center and one or more" {
+  expect restated(each("circle C A B", "circle CAB", "circle C, A, B"))
+    == "C, A, B are in order on a circle"
+  expect restated("circle O1: A B C") == "A, B, C are in order on a circle with center O1"
+  expect restated("circle O:A") == "A is on a circle with center O"
+  expect mistakes_in("circle A B") == "1:11 expected another point"
+  expect mistakes_in("circle O:") == "1:10 expected a point, such as A, P1 or B'"
+  expect mistakes_in("circle O P: A") == "1:10 expected `:`"
+  expect mistakes_in(each("circle A B A", "circle A: B A")) == "1:8 A is named twice"
 }
 
 test "a printed equation reads back as the same equation" (x: i8, y: i8, z: i8, degrees: i16) {
@@ -81,8 +92,8 @@ test "several lists of points are never read as one" (sizes: [u8; 3]) {
   between = each(1..3)
   within = each(0..between)
   lists = point_lists(sizes[..each(2, 3)]).map(points => points.join(separators[within]))
-  expect mistakes_in("{each("line", "rays O:", "around O:")} {lists.join(separators[between])}")
-    != ""
+  start = each("line", "rays O:", "around O:", "circle", "circle O:")
+  expect mistakes_in("{start} {lists.join(separators[between])}") != ""
 }
 
 test "P01 isn't P1" {

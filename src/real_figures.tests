@@ -1,7 +1,7 @@
 // Figures with coordinates, which say what's true without using any of the program's rules.
 import math { tau }
 import random { Rng }
-import ./shapes { Angle, Arrow, Point, Rays, Segment, Triangle }
+import ./shapes { Angle, Arrow, Circle, Point, Rays, Segment, Triangle }
 import ./statement { Statement }
 
 data Spot { x: F64, y: F64 }
@@ -40,10 +40,11 @@ pub fn RealFigure.disturbed(self, edit rng: Rng) -> RealFigure {
 
 fn is_near(a: F64, b: F64) -> Bool { (a - b).abs() < 1e-7 }
 
-fn RealFigure.offset(self, from: Point, to: Point) -> Spot {
-  (a, b) = (@spots[from.letter - 'A'], @spots[to.letter - 'A'])
-  Spot { x: b.x - a.x, y: b.y - a.y }
-}
+fn Spot.way_to(self, other: Spot) -> Spot { Spot { x: other.x - @x, y: other.y - @y } }
+
+fn Spot.size(self) -> F64 { @x.hypot(@y) }
+
+fn RealFigure.offset(self, from: Point, to: Point) -> Spot { @spot(from).way_to(@spot(to)) }
 
 // The counterclockwise turn from one direction to another, from 0° to just under 360°.
 fn turn(a: Spot, b: Spot) -> F64 {
@@ -62,12 +63,37 @@ pub fn RealFigure.bearing(self, from: Point, to: Point) -> F64 {
 }
 
 pub fn RealFigure.length(self, segment: Segment) -> F64 {
-  offset = @offset(segment.first, segment.last)
-  offset.x.hypot(offset.y)
+  @offset(segment.first, segment.last).size()
 }
 
 fn RealFigure.gaps(self, vertex: Point, ends: [Point]) -> List<F64> {
   List.filled_by(ends.size - 1, n => turn(@offset(vertex, ends[n]), @offset(vertex, ends[n + 1])))
+}
+
+fn RealFigure.spot(self, point: Point) -> Spot { @spots[point.letter - 'A'] }
+
+// Returns none if the circle has no named center, and its first three points are on a line.
+fn RealFigure.center_of(self, circle: Circle) -> Spot? {
+  if circle.center is some(named) { return @spot(named) }
+
+  start = circle.points[0]
+  (b, c) = (@offset(start, circle.points[1]), @offset(start, circle.points[2]))
+  (bb, cc, area) = (b.x * b.x + b.y * b.y, c.x * c.x + c.y * c.y, 2.0 * (b.x * c.y - b.y * c.x))
+  if is_near(area, 0.0) { return none }
+  Spot {
+    x: @spot(start).x + (c.y * bb - b.y * cc) / area,
+    y: @spot(start).y + (b.x * cc - c.x * bb) / area,
+  }
+}
+
+fn RealFigure.has_circle(self, circle: Circle) -> Bool {
+  center = @center_of(circle) else return false
+  radii = circle.points.map(point => center.way_to(@spot(point)))
+  turns = List.filled_by(radii.size, n => turn(radii[n], radii[(n + 1) % radii.size]))
+
+  // Listed clockwise, each turn is a whole one less its gap.
+  radii.all(radius => is_near(radius.size(), radii[0].size()))
+    and [1, radii.size - 1].any(count => is_near(turns.sum(), 360.0 * F64(count)))
 }
 
 pub fn RealFigure.satisfies(self, statement: Statement) -> Bool {
@@ -84,6 +110,7 @@ pub fn RealFigure.satisfies(self, statement: Statement) -> Bool {
       gaps = @gaps(rays.vertex, ends + [ends[0]])
       is_near(gaps.sum(), 360.0) and gaps.all(gap => gap < 180.001)
     })
+    :circle(circle) => @has_circle(circle)
     :equation(equation) => is_near(
       equation.angles.terms.sum(
         term => (term.factor.to_float() else panic("huge")) * @size_of(term.key)

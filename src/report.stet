@@ -32,6 +32,10 @@ fn conflict_text(conflict: Conflict) -> Text {
     text += "\nRemember: `around` says that no gap is more than 180°. At a corner, use `rays`.\n"
   }
 
+  if statements.any(statement => statement is :circle(_)) {
+    text += "\nRemember: `circle` lists its points in their order round it.\n"
+  }
+
   text
 }
 
@@ -79,6 +83,9 @@ fn reason_text(step: Step) -> Text {
     :co_interior_angles => "co-interior angles"
     :corresponding_angles => "corresponding angles"
     :points_both_ways(arrow) => "{arrow} would point the same way as {arrow.reversed()}"
+    :inscribed_triangle => "three points on a circle"
+    :order_of_chords => "chords come in the circle's order"
+    :equal_radii => "radii of one circle"
     :out_of_range if cites.size == 1 => "every angle is from 0° to 180°"
     :out_of_range => "the triangle would be flat"
     :substitution(_) =>

@@ -112,6 +112,16 @@ test "the reasons about equal sides" {
   expect steps.has("∠ACD = ∠ADC: base angles of isosceles triangle ACD <- AC = AD")
 }
 
+test "the reasons that a circle gives by itself" {
+  circle = "A, B, C, D are in order on a circle"
+  expect printed_steps("circle A B C D; ABC = 0; find ABC")
+    .has("ABC is a triangle: three points on a circle <- {circle}")
+  expect printed_steps("circle A B C D; BCA = 20; ACD = 30; find BCD")
+    .has("CD, CA, CB are in order within 180°: chords come in the circle's order <- {circle}")
+  expect printed_steps("circle O: A B C D; AOB = 100; find OAB")
+    .has("AO = BO: radii of one circle <- {circle} with center O")
+}
+
 // Why the last step says that the facts are impossible.
 fn why_not(facts: Str) -> Text {
   steps = printed_steps("{facts}; find XYZ")

@@ -93,6 +93,9 @@ pub Rays is Shown {
   fn text(self) -> Text { @ends.map(end => "{@vertex}{end}").join(", ") }
 }
 
+// The points are in their order round the circle, either way. The center needn't have a name.
+pub data Circle { center: Point?, points: List<Point> }
+
 // Every choice of three of the points, each in the order that they're listed.
 pub fn triples(points: [Point]) -> List<(Point, Point, Point)> {
   var found = List<(Point, Point, Point)>()

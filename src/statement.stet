@@ -1,6 +1,6 @@
 // What can be said about a figure, whether a student gives it or a step concludes it.
 import ./equation { Equation }
-import ./shapes { Arrow, Point, Rays, Segment, Triangle }
+import ./shapes { Arrow, Circle, Point, Rays, Segment, Triangle }
 
 pub type Statement =
   | triangle(Triangle)      // Its corners aren't on one line.
@@ -9,6 +9,7 @@ pub type Statement =
   | equal_sides(Segment, Segment)
   | fan(Rays)     // The turn from the first ray to the last is at most 180°.
   | around(Rays)  // The rays go once round, and no gap is more than 180°.
+  | circle(Circle)
   | equation(Equation)
   | impossible  // There's no such figure.
 
@@ -23,7 +24,7 @@ pub fn Statement.standard_form(self) -> Statement {
     }
     :equal_sides(a, b) => :equal_sides(min(a, b), max(a, b))
     :equation(equation) => :equation(equation.in_lowest_terms())
-    :triangle(_) | :fan(_) | :around(_) | :impossible => self
+    :triangle(_) | :fan(_) | :around(_) | :circle(_) | :impossible => self
   }
 }
 
@@ -36,8 +37,16 @@ pub Statement is Shown {
       :equal_sides(a, b) => "{a} = {b}"
       :fan(rays) => "{rays} are in order within 180°"
       :around(rays) => "{rays} are in order all round {rays.vertex}"
+      :circle(circle) => circle_text(circle)
       :equation(equation) => "{equation}"
       :impossible => "This is impossible"
     }
   }
+}
+
+fn circle_text(circle: Circle) -> Text {
+  points = circle.points.map(point => "{point}").join(", ")
+  verb = if circle.points.size == 1 { "is" } else { "are in order" }
+  center: Text = if circle.center is some(named) { " with center {named}" } else { "" }
+  "{points} {verb} on a circle{center}"
 }
