@@ -3,13 +3,26 @@ import ./equation { Equation }
 import ./plain_chase { plain_chase }
 import ./problem { parse }
 import ./real_figures { RealFigure }
-import ./shapes { Angle }
+import ./round_figures { RoundFigure, circle_line, relisted }
+import ./shapes { Angle, Circle }
 import ./tangles { tangle }
 
 test "each finding is true, in any figure where the steps that it cites are" (seed: u32) {
   var rng = random.new(seed)
   figure = RealFigure(edit rng)
-  problem = parse(figure.facts(edit rng, 12).join("\n"))
+  facts = figure.facts(edit rng, 12)
+  expect_true_findings(edit rng, figure, facts)
+}
+
+test "so is each finding about a circle" (seed: u32) {
+  var rng = random.new(seed)
+  figure = RoundFigure(edit rng)
+  lines = figure.problem(edit rng, is_true: true)
+  expect_true_findings(edit rng, figure.real, lines)
+}
+
+fn expect_true_findings(edit rng: random.Rng, figure: RealFigure, lines: [Text]) {
+  problem = parse(lines.join("\n"))
   steps = Chase(problem.facts, Drawing(problem)).findings.steps
   for step in steps { expect figure.satisfies(step.statement) }
 
@@ -72,6 +85,12 @@ test "agrees with trying every rule everywhere on tangled problems too" (seed: u
   for _ in 0..4 { expect difference(tangle(edit rng)) is none }
 }
 
+test "agrees with trying every rule everywhere on circles too" (seed: u32) {
+  var rng = random.new(seed)
+  figure = RoundFigure(edit rng)
+  expect difference(figure.problem(edit rng, is_true: seed % 2 == 0)) is none
+}
+
 // The equations that follow from these lines, or none for a contradiction.
 fn system_for(lines: [Text]) -> System? {
   problem = parse(lines.join("\n"))
@@ -107,6 +126,22 @@ test "as much follows from an angle of 0° as from parallels through its vertex"
   zero = "{b}{a}{c}"
   spelling = each("{zero} = 0", "{zero} + XYZ = 50")
   expect_same_equations(others + ["XYZ = 50", spelling], others + ["XYZ = 50", "{a}{b} || {a}{c}"])
+}
+
+test "as much follows from a circle's list, wherever it starts and whichever way it goes" (
+  seed: u32,
+) {
+  var rng = random.new(seed)
+  figure = RoundFigure(edit rng)
+  lines = figure.problem(edit rng, is_true: seed % 2 == 0)
+  var other_lines = copy lines
+  for fact in parse(lines.join("\n")).facts {
+    [:circle(circle)] = fact.statements else continue
+    other_lines[fact.line_number - 1] =
+      circle_line(Circle { ..circle, points: relisted(edit rng, circle.points) })
+  }
+
+  expect_same_equations(lines, other_lines)
 }
 
 test "an angle from the ray of any 0° that's found has one size by either name" (seed: u32) {

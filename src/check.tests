@@ -6,6 +6,7 @@ import ./checks/stating { statements }
 import ./drawing { Drawing }
 import ./problem { parse }
 import ./real_figures { RealFigure }
+import ./round_figures { RoundFigure }
 import ./shapes { Triangle }
 import ./sum { Sum }
 import ./tangles { tangle }
@@ -114,6 +115,17 @@ test "each finding passes the check with its own reason, and with no other" (see
   var facts = figure.facts(edit rng, 7)
   facts += other.facts(edit rng, 1)
   if each(false, true) { facts = tangle(edit rng) }
+  expect_own_reasons(edit rng, facts)
+}
+
+test "so does each finding about a circle" (seed: u32) {
+  var rng = random.new(seed)
+  figure = RoundFigure(edit rng)
+  lines = figure.problem(edit rng, is_true: seed % 2 == 0)
+  expect_own_reasons(edit rng, lines)
+}
+
+fn expect_own_reasons(edit rng: random.Rng, facts: [Text]) {
   problem = parse(facts.join("\n"))
   drawing = Drawing(problem)
   steps = Chase(problem.facts, drawing).findings.steps

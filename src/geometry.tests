@@ -3,6 +3,7 @@
 import random
 import ./problem { parse }
 import ./real_figures { RealFigure }
+import ./round_figures { RoundFigure }
 
 // Every bearing in a regular polygon of 6 to 12 corners is a whole number of these.
 const parts_of_a_degree = 308
@@ -73,6 +74,25 @@ test "a statement about shape is true for the proofs just when it's true of the 
     for statement in facts.flat_map(fact => fact.statements) {
       if statement is :equation(_) { continue }  // A survey has no sizes of angles.
       expect original.satisfies(statement)
+      is_true = real.satisfies(statement)
+      claim survey.figure().satisfies(statement) == is_true
+    }
+  }
+}
+
+test "so is a statement about a circle" (seed: u32) {
+  var rng = random.new(seed)
+  round = RoundFigure(edit rng)
+  shuffled = Circle {
+    ..round.circle,
+    points: rng.sample(round.circle.points, round.circle.points.size),
+  }
+
+  statements: List<Statement> = [:circle(round.circle), :circle(shuffled)]
+  expect round.real.satisfies(statements[0])
+  for real in [round.real, round.real.disturbed(edit rng)] {
+    survey = Survey(real)
+    for statement in statements {
       is_true = real.satisfies(statement)
       claim survey.figure().satisfies(statement) == is_true
     }

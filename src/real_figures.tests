@@ -4,17 +4,17 @@ import random { Rng }
 import ./shapes { Angle, Arrow, Circle, Point, Rays, Segment, Triangle }
 import ./statement { Statement }
 
-data Spot { x: F64, y: F64 }
+pub data Spot { x: F64, y: F64 }
 
 // Each point is on its own spot. The spots are chosen to make many lines, parallels and equal
 // sides.
-pub type RealFigure { pub readonly points: List<Point>, spots: List<Spot> }
+pub data RealFigure { points: List<Point>, spots: List<Spot> }
 
 fn lattice(slant: F64, height: F64) -> List<Spot> {
   List.filled_by(12, n => Spot { x: F64(n % 4) + slant * F64(n / 4), y: height * F64(n / 4) })
 }
 
-fn polygon_and_center(corners: Int) -> List<Spot> {
+pub fn polygon_and_center(corners: Int) -> List<Spot> {
   turn = tau / F64(corners)
   List.filled_by(corners, n => Spot { x: (turn * F64(n)).cos(), y: (turn * F64(n)).sin() })
     + [Spot { x: 0.0, y: 0.0 }]
@@ -40,9 +40,9 @@ pub fn RealFigure.disturbed(self, edit rng: Rng) -> RealFigure {
 
 fn is_near(a: F64, b: F64) -> Bool { (a - b).abs() < 1e-7 }
 
-fn Spot.way_to(self, other: Spot) -> Spot { Spot { x: other.x - @x, y: other.y - @y } }
+pub fn Spot.way_to(self, other: Spot) -> Spot { Spot { x: other.x - @x, y: other.y - @y } }
 
-fn Spot.size(self) -> F64 { @x.hypot(@y) }
+pub fn Spot.size(self) -> F64 { @x.hypot(@y) }
 
 fn RealFigure.offset(self, from: Point, to: Point) -> Spot { @spot(from).way_to(@spot(to)) }
 

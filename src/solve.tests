@@ -1,6 +1,7 @@
 import random
 import ./problem { parse }
 import ./real_figures { RealFigure }
+import ./round_figures { RoundFigure }
 import ./tangles { tangle }
 
 // Each step of the only argument, with the positions that it cites.
@@ -56,7 +57,17 @@ test "facts about a real figure never clash, and every step that's shown is true
 ) {
   var rng = random.new(seed)
   figure = RealFigure(edit rng)
-  outcome = solve(parse(generated_lines(edit rng, figure, 0).join("\n")))
+  expect_true_steps(figure, generated_lines(edit rng, figure, 0))
+}
+
+test "nor do facts about a real circle, and its steps are true too" (seed: u32) {
+  var rng = random.new(seed)
+  figure = RoundFigure(edit rng)
+  expect_true_steps(figure.real, figure.problem(edit rng, is_true: true))
+}
+
+fn expect_true_steps(figure: RealFigure, lines: [Text]) {
+  outcome = solve(parse(lines.join("\n")))
   :answers(answers) = outcome else panic("true facts were called contradictory")
   for answer in answers {
     for step in answer.argument?.steps else [] { expect figure.satisfies(step.statement) }
@@ -76,6 +87,16 @@ test "each conflict needs all its facts, and the facts outside every conflict ag
   var rng = random.new(seed)
   figure = RealFigure(edit rng)
   lines = if each(false, true) { tangle(edit rng) } else { generated_lines(edit rng, figure, 5) }
+  expect_least_conflicts(lines)
+}
+
+test "so does each conflict about a circle" (seed: u32) {
+  var rng = random.new(seed)
+  figure = RoundFigure(edit rng)
+  expect_least_conflicts(figure.problem(edit rng, is_true: false))
+}
+
+fn expect_least_conflicts(lines: [Text]) {
   problem = parse(lines.join("\n"))
   drawing = Drawing(problem)
   :contradiction(conflicts) = solve(problem) else return
