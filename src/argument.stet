@@ -34,6 +34,9 @@ pub type Reason =
   | inscribed_triangle
   | order_of_chords
   | equal_radii
+  | same_segment
+  | cyclic_quadrilateral
+  | semicircle
   | out_of_range            // It cites an equation, and then a triangle if that matters.
   | substitution(Sum<Int>)  // These multiples of the cited equations add up to this one.
   | disagreement(Sum<Int>)  // They add up to something like 0° = 10°.

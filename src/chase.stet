@@ -48,6 +48,7 @@ fn Chase.run(edit self) {
     if is_redrawn {
       for line in new_lines { @drawing.join_all(line.points) }
       drawn = @drawing.triangles()
+      circles.add_semicircles(edit @findings)
       lines.add_equations(edit @findings, @drawing)
       parallels.add_equations(edit @findings, @drawing)
     }

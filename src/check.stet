@@ -165,5 +165,8 @@ fn follows(step: Step, cited: [Statement]) -> Bool {
     :inscribed_triangle => circles.is_inscribed_triangle(stated, cited)
     :order_of_chords => circles.is_order_of_chords(stated, cited)
     :equal_radii => circles.is_equal_radii(stated, cited)
+    :same_segment => circles.is_same_segment(stated, cited)
+    :cyclic_quadrilateral => circles.is_cyclic_quadrilateral(stated, cited)
+    :semicircle => circles.is_semicircle(stated, cited)
   }
 }

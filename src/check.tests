@@ -98,6 +98,9 @@ fn reasons_about(named: [Triangle]) -> List<Reason> {
     :inscribed_triangle,
     :order_of_chords,
     :equal_radii,
+    :same_segment,
+    :cyclic_quadrilateral,
+    :semicircle,
   ]
 
   for triangle in named {

@@ -66,6 +66,7 @@ fn PlainChase.run(edit self, statements: [Statement]) {
     if not is_possible(@system, @ranges()) { fail Impossible {} }
     for statement in statements {
       if statement is :around(rays) { @choose_ways_round(rays) }
+      if statement is :circle(circle) { @apply_to_circle(circle) }
     }
 
     if @amount_known() == before { return }
@@ -192,6 +193,27 @@ fn PlainChase.accept_circle(edit self, circle: Circle) {
     center = circle.center else continue
     @draw([center, vertex])
     @lengths.merge((center, vertex), (center, points[0]))
+  }
+}
+
+fn PlainChase.apply_to_circle(edit self, circle: Circle) {
+  points = circle.points
+  for j, b in points {
+    for i, a in points[..j] {
+      (one_side, other_side) = (points[i + 1..j], points[..i] + points[j + 1..])
+      for c in one_side + other_side {
+        for d in one_side + other_side {
+          if one_side.has(c) == one_side.has(d) {
+            @add([Angle(a, c, b)], [Angle(a, d, b)])
+          } else {
+            @add([Angle(a, c, b), Angle(a, d, b)], [], 180)
+          }
+        }
+
+        center = circle.center else continue
+        if @is_straight(a, center, b) { @add([Angle(a, c, b)], [], 90) }
+      }
+    }
   }
 }
 

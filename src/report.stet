@@ -86,6 +86,9 @@ fn reason_text(step: Step) -> Text {
     :inscribed_triangle => "three points on a circle"
     :order_of_chords => "chords come in the circle's order"
     :equal_radii => "radii of one circle"
+    :same_segment => "angles in the same segment"
+    :cyclic_quadrilateral => "opposite angles of a cyclic quadrilateral"
+    :semicircle => "angle in a semicircle"
     :out_of_range if cites.size == 1 => "every angle is from 0° to 180°"
     :out_of_range => "the triangle would be flat"
     :substitution(_) =>

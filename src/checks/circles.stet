@@ -2,6 +2,8 @@
 import /src/geometry { entails }
 import /src/shapes { Circle, Point, Rays, Segment }
 import /src/statement { Statement }
+import ./lines { has_between }
+import ./reading { names_in, says }
 
 // Returns true if all three are on the circle, and its list leads from `a` to `b` before `c`.
 pub fn is_in_order(circle: Circle, a: Point, b: Point, c: Point) -> Bool {
@@ -41,4 +43,34 @@ pub fn is_equal_radii(stated: Statement, cited: [Statement]) -> Bool {
 fn is_radius(circle: Circle, segment: Segment) -> Bool {
   (circle.center == segment.first and circle.points.has(segment.last))
     or (circle.center == segment.last and circle.points.has(segment.first))
+}
+
+pub fn is_same_segment(stated: Statement, cited: [Statement]) -> Bool {
+  claim if result { entails(cited, stated) }
+
+  ([:circle(circle)], [(a, c, b), _, (_, d, _), _]) = (cited, names_in(stated)) else return false
+  has_three(circle, a, b, c)
+    and has_three(circle, a, b, d)
+    and is_in_order(circle, a, b, c) == is_in_order(circle, a, b, d)
+    and says(stated, [(a, c, b)], [(a, d, b)])
+}
+
+pub fn is_cyclic_quadrilateral(stated: Statement, cited: [Statement]) -> Bool {
+  claim if result { entails(cited, stated) }
+
+  ([:circle(circle)], [(a, c, b), _, (_, d, _), _]) = (cited, names_in(stated)) else return false
+  has_three(circle, a, b, c)
+    and has_three(circle, a, b, d)
+    and is_in_order(circle, a, b, c) != is_in_order(circle, a, b, d)
+    and says(stated, [(a, c, b), (a, d, b)], [], 180)
+}
+
+pub fn is_semicircle(stated: Statement, cited: [Statement]) -> Bool {
+  claim if result { entails(cited, stated) }
+
+  ([:circle(circle), line], [(a, c, b), _]) = (cited, names_in(stated)) else return false
+  center = circle.center else return false
+  has_three(circle, a, b, c)
+    and has_between(line, a, center, b)
+    and says(stated, [(a, c, b)], [], 90)
 }

@@ -10,3 +10,20 @@ test "a triangle, a chord or a radius has to be on the circle" {
   expect not is_equal_radii(stated(each("OA = OP", "OA = AB")), circle)
   expect not is_equal_radii(stated("OA = OB"), statements("circle A B C"))
 }
+
+test "two angles on a chord are equal on one side of it, and total 180° across it" {
+  circle = statements("circle A B C D")
+  expect is_same_segment(stated(each("ACB = ADB", "ABD = ACD")), circle)
+  expect not is_same_segment(stated(each("ABC = ADC", "ACB = APB", "ACB = BDC")), circle)
+  expect is_cyclic_quadrilateral(stated("ABC + ADC = 180"), circle)
+  expect not is_cyclic_quadrilateral(stated(each("ACB + ADB = 180", "ABC + APC = 180")), circle)
+}
+
+test "a semicircle's chord goes through the center" {
+  expect is_semicircle(stated("ABC = 90"), statements("circle O: A B C; line A O C"))
+  expect not is_semicircle(stated("ABC = 90"), statements("circle O: A B C; line A P C"))
+  expect not is_semicircle(
+    stated(each("ACB = 90", "APC = 90")),
+    statements("circle O: A B C; line A O C"),
+  )
+}
