@@ -69,9 +69,13 @@ fn Chase.run(edit self) {
     triangles.discover(edit @findings, @system, drawn)
     sides.discover(edit @findings, @system, drawn)
 
-    // This comes after those because it adds equations that the system hasn't accepted yet, and a
+    // These come after those because they add equations that the system hasn't accepted yet, and a
     // substitution can only be explained if all the equations before it agree.
-    rays.discover(edit @findings, @system, @search)
+    size_before = @findings.steps.size
+    circles.discover(edit @findings, @system)
+
+    // Trying both ways round a point is slow, and a circle's new equations often settle it.
+    if @findings.steps.size == size_before { rays.discover(edit @findings, @system, @search) }
 
     // Angles of 0° wait until nothing else turns up, as a straight line is the plainer reason.
     is_redrawn =

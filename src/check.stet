@@ -168,5 +168,6 @@ fn follows(step: Step, cited: [Statement]) -> Bool {
     :same_segment => circles.is_same_segment(stated, cited)
     :cyclic_quadrilateral => circles.is_cyclic_quadrilateral(stated, cited)
     :semicircle => circles.is_semicircle(stated, cited)
+    :angle_at_center => circles.is_angle_at_center(stated, cited)
   }
 }

@@ -101,6 +101,7 @@ fn reasons_about(named: [Triangle]) -> List<Reason> {
     :same_segment,
     :cyclic_quadrilateral,
     :semicircle,
+    :angle_at_center,
   ]
 
   for triangle in named {

@@ -66,7 +66,7 @@ fn PlainChase.run(edit self, statements: [Statement]) {
     if not is_possible(@system, @ranges()) { fail Impossible {} }
     for statement in statements {
       if statement is :around(rays) { @choose_ways_round(rays) }
-      if statement is :circle(circle) { @apply_to_circle(circle) }
+      if statement is :circle(circle) { @apply_to_circle(circle, statements) }
     }
 
     if @amount_known() == before { return }
@@ -196,7 +196,7 @@ fn PlainChase.accept_circle(edit self, circle: Circle) {
   }
 }
 
-fn PlainChase.apply_to_circle(edit self, circle: Circle) {
+fn PlainChase.apply_to_circle(edit self, circle: Circle, statements: [Statement]) {
   points = circle.points
   for j, b in points {
     for i, a in points[..j] {
@@ -212,9 +212,71 @@ fn PlainChase.apply_to_circle(edit self, circle: Circle) {
 
         center = circle.center else continue
         if @is_straight(a, center, b) { @add([Angle(a, c, b)], [], 90) }
+        @apply_at_center(center, a, b, c, statements)
       }
     }
   }
+}
+
+fn PlainChase.apply_at_center(
+  edit self,
+  o: Point,
+  a: Point,
+  b: Point,
+  c: Point,
+  statements: [Statement],
+) {
+  (central, inscribed) = (Angle(a, o, b), Angle(a, c, b))
+  var is_longer = false, is_shorter = false
+  if @system.value_of(inscribed) is some(row) {
+    degrees = (row.equation.degrees.to_float() else panic("huge"))
+      / (row.equation.angles.factor(inscribed).to_float() else panic("huge"))
+    (is_longer, is_shorter) = (degrees <= 90.0, degrees >= 90.0)
+  }
+
+  for statement in statements {
+    if @is_listed_after(statement, o, a, b, c) or @is_listed_after(statement, o, b, a, c) {
+      is_longer = true
+    }
+
+    // Then the shorter arc is the two of AC and CB.
+    if @is_listed_after(statement, o, a, c, b)
+        and @knows([Angle(a, o, c), Angle(c, o, b)], [central]) {
+      is_shorter = true
+    }
+  }
+
+  if is_longer { @add([central], [inscribed, inscribed]) }
+  if is_shorter { @add([central, inscribed, inscribed], [], 360) }
+}
+
+// Returns true if the fact lists the rays in this order, and is within 180° from `a` to `b`.
+fn PlainChase.is_listed_after(
+  self,
+  fact: Statement,
+  vertex: Point,
+  a: Point,
+  b: Point,
+  c: Point,
+) -> Bool {
+  (:fan(rays) | :around(rays)) = fact else return false
+  if rays.vertex != vertex { return false }
+  for ends in [rays.ends, rays.ends.reversed()] {
+    (some(i), some(j), some(k)) = (ends.find(a), ends.find(b), ends.find(c)) else return false
+    (to_b, to_c) = ((j - i).floor_mod(ends.size), (k - i).floor_mod(ends.size))
+    if fact is :fan(_) {
+      if i < j < k { return true }
+    } else if to_b < to_c and @knows_short(Rays { vertex, ends }, i, to_b) {
+      return true
+    }
+  }
+
+  false
+}
+
+fn PlainChase.knows_short(self, rays: Rays, start: Int, count: Int) -> Bool {
+  whole = Angle(rays.ends[start], rays.vertex, rays.ends[(start + count) % rays.ends.size])
+  count == 1 or @knows(gaps_from(rays, start, count), [whole])
 }
 
 // Returns true if the angle's value keeps it from 0° and 180°, or one other angle does, by having

@@ -89,6 +89,7 @@ fn reason_text(step: Step) -> Text {
     :same_segment => "angles in the same segment"
     :cyclic_quadrilateral => "opposite angles of a cyclic quadrilateral"
     :semicircle => "angle in a semicircle"
+    :angle_at_center => "angle at the center"
     :out_of_range if cites.size == 1 => "every angle is from 0° to 180°"
     :out_of_range => "the triangle would be flat"
     :substitution(_) =>

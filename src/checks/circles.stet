@@ -1,8 +1,9 @@
 // Checks the steps about the points on a circle.
-import /src/geometry { entails }
-import /src/shapes { Circle, Point, Rays, Segment }
+import /src/geometry { Figure, entails }
+import /src/shapes { Angle, Circle, Point, Rays, Segment }
 import /src/statement { Statement }
 import ./lines { has_between }
+import ./orders { shows_inside, shows_outside }
 import ./reading { names_in, says }
 
 // Returns true if all three are on the circle, and its list leads from `a` to `b` before `c`.
@@ -73,4 +74,41 @@ pub fn is_semicircle(stated: Statement, cited: [Statement]) -> Bool {
   has_three(circle, a, b, c)
     and has_between(line, a, center, b)
     and says(stated, [(a, c, b)], [], 90)
+}
+
+// After the circle, the step cites the order of the radii or the inscribed angle's value.
+pub fn is_angle_at_center(stated: Statement, cited: [Statement]) -> Bool {
+  claim if result { entails(cited, stated) }
+
+  [:circle(circle), ..] = cited else return false
+  center = circle.center else return false
+  for (a, c, b) in names_in(stated) {
+    if not has_three(circle, a, b, c) { continue }
+
+    size = compare_to_right_angle(cited[1..], Angle(a, c, b))
+    if says(stated, [(a, center, b)], [(a, c, b), (a, c, b)]) {
+      return size is some(-1 | 0) or shows_outside(cited[1..], a, center, b, c)
+    }
+
+    if says(stated, [(a, center, b), (a, c, b), (a, c, b)], [], 360) {
+      return size is some(0 | 1) or shows_inside(cited[1..], a, center, b, c)
+    }
+  }
+
+  false
+}
+
+// Returns -1, 0 or 1 if the one cited step makes the angle acute, right or obtuse.
+fn compare_to_right_angle(cited: [Statement], angle: Angle) -> Int? {
+  claim if result is some(sign) {
+    every figure: Figure {
+      if figure.fits(cited) { (figure.size_of(angle) - figure.degrees(90)).sign() == sign }
+    }
+  }
+
+  [:equation(known)] = cited else return none
+  [term] = known.angles.terms else return none
+  if term.key != angle or term.factor.is_zero() { return none }
+  excess = known.degrees.sub(term.factor.mul_int(90)).sign()
+  if term.factor.negative { -excess } else { excess }
 }

@@ -27,3 +27,24 @@ test "a semicircle's chord goes through the center" {
     statements("circle O: A B C; line A O C"),
   )
 }
+
+// Says whether these steps put C on the longer arc AB, and whether they put it on the shorter.
+fn arcs_shown(evidence: Str) -> (Bool, Bool) {
+  cited = statements("circle O: A B C; {evidence}")
+  (
+    is_angle_at_center(stated("AOB = 2 ACB"), cited),
+    is_angle_at_center(stated("AOB + 2 ACB = 360"), cited),
+  )
+}
+
+test "the angle at the center needs a step that shows the arc" {
+  expect arcs_shown(each("rays O: A B C", "rays O: C A P B", "around O: B A P C", "2 ACB = 179"))
+    == (true, false)
+  expect arcs_shown(each("rays O: A C B", "91 = ACB")) == (false, true)
+  expect arcs_shown("ACB = 90") == (true, true)
+  expect arcs_shown(each("", "rays P: A B C", "rays O: A B P", "around O: A P B C", "ABC = 50"))
+    == (false, false)
+
+  expect arcs_shown("around O: A P B C; AOP + POB = AOB") == (true, false)
+  expect arcs_shown("around O: A P B C; AOC + COB = AOB") == (false, true)
+}

@@ -10,10 +10,10 @@ import ./theorems
 import ./turns { are_gaps, gaps, gaps_round, turn_one_way }
 
 // The gaps that lead from one ray to another, and those that go on round to the first.
-data Ways { this_way: List<Name>, other_way: List<Name> }
+pub data Ways { this_way: List<Name>, other_way: List<Name> }
 
 // The two ways make a full turn, and the angle between the rays is the shorter.
-spec fn Ways.go_round(self, figure: Figure, whole: Name) -> Bool {
+pub spec fn Ways.go_round(self, figure: Figure, whole: Name) -> Bool {
   (this, other) = (total(figure, @this_way), total(figure, @other_way))
   this + other == figure.degrees(360)
     and figure.angle(whole.0, whole.1, whole.2) == min(this, other)
@@ -40,7 +40,7 @@ proof fn shorter_way(figure: Figure, rays: Rays, names: [Name], i: Int, j: Int) 
 }
 
 // This way goes in the order that the rays are listed, from the first arm of `whole` to its last.
-fn find_ways(rays: Rays, whole: Name) -> Ways? {
+pub fn find_ways(rays: Rays, whole: Name) -> Ways? {
   claim if result is some(ways) {
     every figure: Figure {
       if figure.is_plane() and figure.satisfies(:around(rays)) {

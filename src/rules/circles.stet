@@ -1,8 +1,10 @@
 // The rules about the points on a circle.
 import /src/argument { Argument }
+import /src/elimination { System }
 import /src/equation { Equation }
 import /src/shapes { Angle, Circle, Point, Rays, Segment, Triangle, triples }
 import ./lines { known_lines, straight_angles }
+import ./orders { wedges_among }
 
 // A circle, and the position of the fact that gives it. No other finding is a circle.
 pub data KnownCircle { position: Int, circle: Circle }
@@ -56,15 +58,55 @@ fn add_quadrilaterals(edit findings: Argument, chords: Rays, circle: Int) {
   }
 }
 
+fn inscribed_angles(circle: Circle) -> List<Angle> {
+  triples(circle.points).flat_map(((a, b, c)) => copy Triangle(a, b, c).angles()[..])
+}
+
 pub fn add_semicircles(edit findings: Argument) {
   for known in known_circles(findings) {
     center = known.circle.center else continue
     line_of = straight_angles(known_lines(findings))
-    for (a, b, c) in triples(known.circle.points) {
-      for corner in Triangle(a, b, c).angles() {
-        diameter = line_of.get(Angle(corner.first, center, corner.last)) else continue
-        findings.add_equation(Equation([corner], [], 90), :semicircle, [known.position, diameter])
+    for inscribed in inscribed_angles(known.circle) {
+      diameter = line_of.get(Angle(inscribed.first, center, inscribed.last)) else continue
+      findings.add_equation(Equation([inscribed], [], 90), :semicircle, [known.position, diameter])
+    }
+  }
+}
+
+// Which arc of its chord the vertex of an inscribed angle is on. A diameter's arcs count as either.
+type Arc = longer | shorter
+
+// The angle at the center depends on the arc, which the circle's list doesn't give. It's shown by
+// the order of the radii, or by the inscribed angle's value.
+pub fn discover(edit findings: Argument, system: System) {
+  for known in known_circles(findings) {
+    center = known.circle.center else continue
+    for wedge in wedges_among(edit findings, system, center, known.circle.points) {
+      cites = [known.position] + wedge.cites
+      for (arc, vertices) in [(Arc.longer, wedge.beyond), (Arc.shorter, wedge.inside)] {
+        for vertex in vertices {
+          found = at_center(center, Angle(wedge.from, vertex, wedge.to), arc)
+          findings.add(:equation(found), :angle_at_center, cites)
+        }
       }
     }
+
+    for inscribed in inscribed_angles(known.circle) {
+      row = system.value_of(inscribed) else continue
+      value = row.equation.in_lowest_terms()
+      is_obtuse = value.degrees.compare(value.angles.factor(inscribed).mul_int(90)) > 0
+      found = at_center(center, inscribed, if is_obtuse { :shorter } else { :longer })
+      cites = [known.position, findings.add_row(row)]
+      findings.add(:equation(found), :angle_at_center, cites)
+    }
+  }
+}
+
+// This is added as it's written, with the angle at the center on the left.
+fn at_center(center: Point, inscribed: Angle, arc: Arc) -> Equation {
+  central = Angle(inscribed.first, center, inscribed.last)
+  match arc {
+    :longer => Equation([central], [inscribed, inscribed])
+    :shorter => Equation([central, inscribed, inscribed], [], 360)
   }
 }

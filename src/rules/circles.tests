@@ -45,3 +45,48 @@ test "a diameter may be given or found" {
   expect reply("circle O: A B C; {diameter}; find ABC").contains("angle in a semicircle")
   expect verdict("circle O: A B C; {diameter}; find ABC") == "90°"
 }
+
+test "the order of the radii gives the angle at the center" {
+  expect reply("circle O: A B C; around O: A B C; AOB = 100; find ACB") == """
+    ∠ACB = 50°
+
+      1.  A, B, C are in order on a circle with center O  given on line 1
+      2.  OA, OB, OC are in order all round O             given on line 2
+      3.  ∠AOB = 100°                                     given on line 3
+      4.  ∠AOB = 2∠ACB                                    angle at the center (1, 2)
+      5.  ∠ACB = 50°                                      substitute (3) into (4)
+
+    """
+
+  figure = "circle O: A B C; AOB = 100; find ACB"
+  expect verdict("{figure}; {each("rays O: A B C", "rays O: B P A C", "around O: C B A P")}")
+    == "50°"
+  expect verdict("{figure}; rays O: A C B") == "130°"
+}
+
+test "so does the inscribed angle's value" {
+  expect reply("circle O: A B C; ACB = 130; find AOB") == """
+    ∠AOB = 100°
+
+      1.  A, B, C are in order on a circle with center O  given on line 1
+      2.  ∠ACB = 130°                                     given on line 2
+      3.  2∠ACB + ∠AOB = 360°                             angle at the center (1, 2)
+      4.  ∠AOB = 100°                                     substitute (2) into (3)
+
+    """
+
+  expect verdict("circle O: A B C; ABC = 60; BAC = 70; find AOB") == "100°"
+  expect verdict("circle O: A B C; ACB = 90; find AOB") == "180°"
+}
+
+test "which side of a chord the center is on isn't guessed" {
+  figure = "circle O: A B C; AOB = 100; find ACB"
+  expect verdict("{figure}; {each("", "rays O: A B P", "around O: A P B C")}") == "open"
+  expect verdict("{figure}; around O: A P B C; AOP = 30") == "50°"
+  expect verdict("{figure}; around O: A P B C; AOP = 130") == "130°"
+}
+
+test "the radii can't come in another order than the circle's" {
+  expect verdict("circle O: A B C D; {each("rays", "around")} O: A C B D; find ABC")
+    == "contradiction"
+}

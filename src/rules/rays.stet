@@ -25,7 +25,7 @@ pub fn add_equations(edit findings: Argument, start: Int) {
 }
 
 // The angle between each ray and the next.
-fn gaps(rays: Rays) -> List<Angle> {
+pub fn gaps(rays: Rays) -> List<Angle> {
   List.filled_by(rays.ends.size - 1, at => Angle(rays.ends[at], rays.vertex, rays.ends[at + 1]))
 }
 

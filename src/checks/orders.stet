@@ -1,0 +1,123 @@
+// Checks what cited steps show of the order of three rays.
+import /src/geometry { Figure }
+import /src/shapes { Point, Rays }
+import /src/statement { Statement }
+import ./reading { Name, says, total }
+import ./ways_round { Ways, find_ways }
+
+// The ray through `c` is inside the angle from `a` to `b`.
+pub spec fn is_inside(figure: Figure, a: Point, vertex: Point, b: Point, c: Point) -> Bool {
+  figure.angle(a, vertex, c) + figure.angle(c, vertex, b) == figure.angle(a, vertex, b)
+}
+
+// Either another of the three rays is the middle one, or no half turn holds them all.
+pub spec fn is_outside(figure: Figure, a: Point, vertex: Point, b: Point, c: Point) -> Bool {
+  all_round = figure.angle(a, vertex, b) + figure.angle(b, vertex, c) + figure.angle(c, vertex, a)
+  is_inside(figure, a, vertex, c, b)
+    or is_inside(figure, c, vertex, b, a)
+    or all_round == figure.degrees(360)
+}
+
+pub fn shows_inside(cited: [Statement], a: Point, vertex: Point, b: Point, c: Point) -> Bool {
+  claim if result {
+    every figure: Figure {
+      if figure.fits(cited) { is_inside(figure, a, vertex, b, c) }
+    }
+  }
+
+  if cited is [:fan(rays)] {
+    return rays.vertex == vertex and (has_in_order(rays, a, c, b) or has_in_order(rays, b, c, a))
+  }
+
+  is_on_the_way(cited, a, vertex, b, c) or is_on_the_way(cited, b, vertex, a, c)
+}
+
+pub fn shows_outside(cited: [Statement], a: Point, vertex: Point, b: Point, c: Point) -> Bool {
+  claim if result {
+    every figure: Figure {
+      if figure.fits(cited) { is_outside(figure, a, vertex, b, c) }
+    }
+  }
+
+  shows_inside(cited, a, vertex, c, b)
+    or shows_inside(cited, c, vertex, b, a)
+    or is_on_the_way_back(cited, a, vertex, b, c)
+    or is_on_the_way_back(cited, b, vertex, a, c)
+}
+
+fn has_in_order(rays: Rays, a: Point, c: Point, b: Point) -> Bool {
+  claim if result {
+    every figure: Figure {
+      if figure.is_plane() and figure.satisfies(:fan(rays)) {
+        is_inside(figure, a, rays.vertex, b, c)
+      }
+    }
+  }
+
+  ends = rays.ends
+  (some(i), some(j), some(k)) = (ends.find(a), ends.find(c), ends.find(b)) else return false
+  i < j < k
+}
+
+// Returns both ways round if `this_way` is at most 180°. It is if it's one gap of the cited
+// `around`, or if a cited equation says that its gaps add up to the whole angle.
+fn short_way(cited: [Statement], whole: Name) -> Ways? {
+  claim if result is some(ways) {
+    every figure: Figure {
+      if figure.fits(cited) {
+        ways.go_round(figure, whole) and total(figure, ways.this_way) <= figure.degrees(180)
+      }
+    }
+  }
+
+  [:around(rays), ..] = cited else return none
+  ways = try find_ways(rays, whole)
+  is_short = match cited[1..] {
+    [] => ways.this_way.size == 1
+    [known] => says(known, ways.this_way, [whole])
+    else => false
+  }
+
+  if is_short { ways } else { none }
+}
+
+// Returns true if these gaps of the cited `around` are those from `a` to `c`, and then on to `b`.
+fn passes(gaps: [Name], cited: [Statement], a: Point, vertex: Point, b: Point, c: Point) -> Bool {
+  claim if result {
+    every figure: Figure {
+      if figure.fits(cited) {
+        (first, second) = (figure.angle(a, vertex, c), figure.angle(c, vertex, b))
+        turn = total(figure, gaps)
+        first + second == turn
+          or figure.degrees(360) - first + second == turn
+          or figure.degrees(360) + first - second == turn
+          or figure.degrees(720) - first - second == turn
+      }
+    }
+  }
+
+  [:around(rays), ..] = cited else return false
+  first = find_ways(rays, (a, vertex, c)) else return false
+  second = find_ways(rays, (c, vertex, b)) else return false
+  gaps == first.this_way + second.this_way
+}
+
+fn is_on_the_way(cited: [Statement], a: Point, vertex: Point, b: Point, c: Point) -> Bool {
+  claim if result {
+    every figure: Figure {
+      if figure.fits(cited) { is_inside(figure, a, vertex, b, c) }
+    }
+  }
+
+  short_way(cited, (a, vertex, b)) is some(ways) and passes(ways.this_way, cited, a, vertex, b, c)
+}
+
+fn is_on_the_way_back(cited: [Statement], a: Point, vertex: Point, b: Point, c: Point) -> Bool {
+  claim if result {
+    every figure: Figure {
+      if figure.fits(cited) { is_outside(figure, a, vertex, b, c) }
+    }
+  }
+
+  short_way(cited, (a, vertex, b)) is some(ways) and passes(ways.other_way, cited, b, vertex, a, c)
+}
