@@ -3,7 +3,10 @@ import ./problem { parse }
 import ./report { report }
 import ./solve { solve }
 
-pub fn reply(problem: Str) -> Text { report(solve(parse(problem.replace(";", "\n")))) }
+pub fn reply(problem: Str) -> Text {
+  stated = parse(problem.replace(";", "\n"))
+  report(stated, solve(stated))
+}
 
 // Returns the first angle's value, or "open", or "contradiction".
 pub fn verdict(problem: Str) -> Text {

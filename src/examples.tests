@@ -8,7 +8,10 @@ const square: [u8] = embed "../examples/square.txt"
 const parallelogram: [u8] = embed "../examples/parallelogram.txt"
 const langley: [u8] = embed "../examples/langley.txt"
 
-fn solved(example: [u8]) -> Text { report(solve(parse(example.utf8_lossy()))) }
+fn solved(example: [u8]) -> Text {
+  problem = parse(example.utf8_lossy())
+  report(problem, solve(problem))
+}
 
 expect solved(bisector).starts_with("∠BDC = 75°\n")
 expect solved(square).starts_with("∠DEC = 150°\n")

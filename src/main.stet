@@ -65,7 +65,7 @@ fn main() -> u8 {
   }
 
   outcome = solve(stated)
-  io.with_stdout(print => print(report(outcome))) catch e {
+  io.with_stdout(print => print(report(stated, outcome))) catch e {
     return complain(:output_lost, "the output is incomplete: {e}")
   }
 

@@ -3,14 +3,35 @@ import unicode
 import ./argument { Step }
 import ./conflict { Conflict }
 import ./equation { degrees_text }
+import ./problem { Problem }
+import ./shapes { Point }
 import ./solve { Answer, Outcome }
 
-pub fn report(outcome: Outcome) -> Text {
+pub fn report(problem: Problem, outcome: Outcome) -> Text {
   match outcome {
-    :answers(answers) => answers.map(answer_text).join("\n")
+    :answers(answers) if answers.all(answer => answer.argument is not none) =>
+      answers.map(answer_text).join("\n")
+    :answers(answers) => (answers.map(answer_text) + hints(problem)).join("\n")
     :contradiction(conflicts) => "The facts contradict each other, so no angle is worked out.\n\n"
       + conflicts.map(conflict_text).join("\n")
   }
+}
+
+// One for each center where the order of the radii could have given an angle.
+fn hints(problem: Problem) -> List<Text> {
+  var centers = Set<Point>(), ordered = Set<Point>()
+  for statement in problem.facts.flat_map(fact => fact.statements) {
+    match statement {
+      :circle(circle) if circle.points.size >= 3 and circle.center is some(center) =>
+        centers.add(center)
+      :fan(rays) | :around(rays) => ordered.add(rays.vertex)
+      else => {}
+    }
+  }
+
+  centers.difference(ordered).map(center => {
+    "Hint: the order of the radii isn't given. Try `around {center}:` or `rays {center}:`.\n"
+  })
 }
 
 fn conflict_text(conflict: Conflict) -> Text {

@@ -139,6 +139,23 @@ test "the reasons that a figure is impossible" {
   expect why_not("ABC = 1; ABC = 2") == "the equations disagree <- ∠ABC = 1° <- ∠ABC = 2°"
 }
 
+fn hint(center: Str) -> Text {
+  "\nHint: the order of the radii isn't given. Try `around {center}:` or `rays {center}:`.\n"
+}
+
+test "an open angle gets a hint for each center whose radii have no order" {
+  open = "These rules leave ∠ACB open: the equations don't force a value.\n"
+  figure = "circle O: A B C; AOB = 100; find ACB"
+  expect reply(figure) == open + hint("O")
+  expect reply("{figure}; circle O: D E F; rays A: B O C") == open + hint("O")
+  expect reply("{figure}; circle P1: D E F") == open + hint("O") + hint("P1")
+  expect reply("{figure} AOB").ends_with("given on line 2\n{hint("O")}")
+
+  expect reply("{figure}; {each("rays O: X Y", "around O: X Y Z")}") == open
+  expect reply("{each("circle A B C", "circle O: A B; circle O: C")}; find ACB") == open
+  expect not reply("circle O: A B C; AOB = 100; find OAB").contains("Hint")
+}
+
 test "a given step names its line, counting comments and blank lines" {
   expect printed_steps("# A problem; ; find ABC; ABC = 40") == ["∠ABC = 40°: given on line 4"]
 }
