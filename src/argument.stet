@@ -38,6 +38,8 @@ pub type Reason =
   | cyclic_quadrilateral
   | semicircle
   | angle_at_center
+  | tangent_meets_radius
+  | two_tangents
   | out_of_range            // It cites an equation, and then a triangle if that matters.
   | substitution(Sum<Int>)  // These multiples of the cited equations add up to this one.
   | disagreement(Sum<Int>)  // They add up to something like 0° = 10°.

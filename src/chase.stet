@@ -10,6 +10,7 @@ import ./rules/lines
 import ./rules/parallels
 import ./rules/rays
 import ./rules/sides
+import ./rules/tangents
 import ./rules/triangles
 import ./rules/zero_angles
 import ./shapes { Triangle }
@@ -49,6 +50,7 @@ fn Chase.run(edit self) {
       for line in new_lines { @drawing.join_all(line.points) }
       drawn = @drawing.triangles()
       circles.add_semicircles(edit @findings)
+      tangents.add_equations(edit @findings)
       lines.add_equations(edit @findings, @drawing)
       parallels.add_equations(edit @findings, @drawing)
     }

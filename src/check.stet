@@ -8,6 +8,7 @@ import ./checks/lines
 import ./checks/parallels
 import ./checks/rays
 import ./checks/sides
+import ./checks/tangents
 import ./checks/triangles
 import ./checks/ways_round
 import ./geometry { Figure, entails }
@@ -169,5 +170,7 @@ fn follows(step: Step, cited: [Statement]) -> Bool {
     :cyclic_quadrilateral => circles.is_cyclic_quadrilateral(stated, cited)
     :semicircle => circles.is_semicircle(stated, cited)
     :angle_at_center => circles.is_angle_at_center(stated, cited)
+    :tangent_meets_radius => tangents.is_tangent_meets_radius(stated, cited)
+    :two_tangents => tangents.is_two_tangents(stated, cited)
   }
 }

@@ -102,6 +102,8 @@ fn reasons_about(named: [Triangle]) -> List<Reason> {
     :cyclic_quadrilateral,
     :semicircle,
     :angle_at_center,
+    :tangent_meets_radius,
+    :two_tangents,
   ]
 
   for triangle in named {

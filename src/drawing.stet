@@ -1,7 +1,7 @@
 // Which points are joined. The rules would hold for any points, but they're only applied to these
 // segments, so that an argument stays within the student's figure.
 import ./problem { Problem }
-import ./shapes { Angle, Point, Segment, Triangle }
+import ./shapes { Angle, Point, Segment, Tangent, Triangle }
 import ./statement { Statement }
 
 pub type Drawing { neighbors: Map<Point, Set<Point>> }
@@ -28,12 +28,18 @@ fn Drawing.draw(edit self, statement: Statement) {
       @join_all(circle.points)
       if circle.center is some(center) { @join_all(circle.points + [center]) }
     }
+    :tangent(tangent) => @draw_tangent(tangent)
     // BAC = 0 draws what AB || AC does, which stays drawn if the fact is set aside in a conflict.
     :equation(equation) if equation.angles.terms is [term] and equation.degrees.is_zero() =>
       @draw_segments(term.key.triangle().sides())
     :equation(equation) => for angle in equation.angles.keys() { @draw_segments(angle.arms()) }
     :impossible => {}
   }
+}
+
+pub fn Drawing.draw_tangent(edit self, tangent: Tangent) {
+  @join_all([tangent.from, tangent.at])
+  if tangent.circle.center is some(center) { @join_all([tangent.from, center]) }
 }
 
 fn Drawing.draw_segments(edit self, segments: [Segment]) {

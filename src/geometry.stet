@@ -1,5 +1,5 @@
 // What the proofs take a figure to be, and what each statement says about one. Only tests run this.
-// The four postulates here are all the geometry that's assumed, and every rule is proved from them.
+// The five postulates here are all the geometry that's assumed, and every rule is proved from them.
 import big { Integer }
 import ./equation { Measure }
 import ./shapes { Angle, Circle, Point }
@@ -37,7 +37,7 @@ pub spec fn Figure.angle(self, a: Point, vertex: Point, b: Point) -> Int {
 
 pub spec fn Figure.size_of(self, angle: Angle) -> Int { value_at(@measure.sizes, angle) }
 
-// The postulates, for two different points and for three.
+// The postulates, for two different points, for three and for four.
 pub spec fn Figure.is_plane_between(self, a: Point, b: Point) -> Bool {
   // 1. The way back has the same length, which isn't zero, and the opposite bearing.
   @length(a, b) == @length(b, a)
@@ -63,6 +63,13 @@ pub spec fn Figure.is_plane_among(self, a: Point, b: Point, c: Point) -> Bool {
   goes_straight and turns_one_way and is_symmetric
 }
 
+pub spec fn Figure.is_plane_across(self, a: Point, b: Point, p: Point, q: Point) -> Bool {
+  // 5. If P and Q are each as far from A as from B, then PQ makes equal angles with PA and PB.
+  if @length(p, a) == @length(p, b) and @length(q, a) == @length(q, b) {
+    @angle(a, p, q) == @angle(b, p, q)
+  }
+}
+
 pub spec fn Figure.is_plane(self) -> Bool {
   opaque
 
@@ -78,6 +85,9 @@ pub spec fn Figure.is_plane(self) -> Bool {
     })
     and (every a: Point, b: Point, c: Point {
       if a != b and b != c and a != c { @is_plane_among(a, b, c) }
+    })
+    and (every a: Point, b: Point, p: Point, q: Point {
+      if p != q and a != p and a != q and b != p and b != q { @is_plane_across(a, b, p, q) }
     })
 }
 
@@ -134,6 +144,8 @@ pub spec fn Figure.satisfies(self, statement: Statement) -> Bool {
     :around(rays) =>
       @goes_round(rays.vertex, rays.ends, true) or @goes_round(rays.vertex, rays.ends, false)
     :circle(circle) => @is_round(circle, true) or @is_round(circle, false)
+    :tangent(tangent) =>
+      @angle(tangent.from, tangent.at, @center_of(tangent.circle)) == @degrees(90)
     :equation(stated) => stated.holds(@measure)
     :impossible => false
   }

@@ -63,6 +63,21 @@ test "real figures obey the postulates, and have the angles that their bearings 
   }
 }
 
+test "real kites obey the fifth postulate" (seed: u32) {
+  var rng = random.new(seed)
+  real = if each(false, true) { RealFigure(edit rng) } else { RoundFigure(edit rng).real }
+  survey = Survey(real)
+  for (p, q), _ in survey.bearings {
+    others = real.points.filter(point => point != p and point != q)
+    for (a, b) in survey.exact {
+      is_exact = [(p, q), (p, a), (p, b)].all(pair => survey.exact.has(pair))
+      if is_exact and others.has(a) and others.has(b) {
+        claim survey.figure().is_plane_across(a, b, p, q)
+      }
+    }
+  }
+}
+
 test "a statement about shape is true for the proofs just when it's true of the coordinates" (
   seed: u32,
 ) {
@@ -88,7 +103,8 @@ test "so is a statement about a circle" (seed: u32) {
     points: rng.sample(round.circle.points, round.circle.points.size),
   }
 
-  statements: List<Statement> = [:circle(round.circle), :circle(shuffled)]
+  var statements: List<Statement> = [:circle(round.circle), :circle(shuffled)]
+  for tangent in round.tangents() { statements.push(:tangent(tangent)) }
   expect round.real.satisfies(statements[0])
   for real in [round.real, round.real.disturbed(edit rng)] {
     survey = Survey(real)

@@ -15,6 +15,7 @@ import ./solve { Outcome, solve }
 //   rays B: A D C      the rays BA, BD and BC in order, within 180°
 //   around P: A B C    rays in order all the way round P, with no gap above 180°
 //   circle A B C D     points on a circle, in order. With its center, circle O: A B C D
+//   tangent TA         the line TA touches a circle at A
 //   ABC = 40           the angle at B, in degrees. Also ABD = DBC, or ABC = 2 ACB + 10
 //   find BDC           the angle to work out
 //

@@ -66,6 +66,13 @@ test "two facts on one line are refused" with scenarios {
   })
 }
 
+test "a tangent that's written from its circle is refused" with scenarios {
+  with_tool(() => {
+    expect run_command("", input: "circle O: A B C\ntangent AT\nfind TAO\n")
+      == refusal("line 2, column 9: a tangent's second point must be on exactly one circle")
+  })
+}
+
 test "a number can still multiply an angle in a chain" with scenarios {
   with_tool(() => {
     expect run_command("", input: "ABC = 2 * ACB = 80\nfind BAC\n") == CommandResult {

@@ -5,7 +5,7 @@ import ./elimination { System }
 import ./equation { Equation }
 import ./problem { Problem }
 import ./ranges { Ranges, Search }
-import ./shapes { Angle, Circle, Point, Rays }
+import ./shapes { Angle, Circle, Point, Rays, Tangent }
 import ./statement { Statement }
 
 type Pair = (Point, Point)
@@ -30,7 +30,8 @@ pub type PlainChase {
   drawn: Set<Pair> = Set(),
   lengths: Classes = Classes {},
   directions: Classes = Classes {},
-  stated_parallel: Set<Pair> = Set(),     // An angle of 0° counts as stating one.
+  stated_parallel: Set<Pair> = Set(),  // An angle of 0° counts as stating one.
+  tangents: Set<Tangent> = Set(),
   pub readonly bent: Set<Angle> = Set(),  // The angles of the triangles that can't be flat.
 }
 
@@ -69,6 +70,7 @@ fn PlainChase.run(edit self, statements: [Statement]) {
       if statement is :circle(circle) { @apply_to_circle(circle, statements) }
     }
 
+    for tangent in @tangents.keys() { @apply_to_tangent(tangent) }
     if @amount_known() == before { return }
   }
 }
@@ -170,6 +172,10 @@ fn PlainChase.accept(edit self, statement: Statement) {
       @add(gaps_from(rays, 0, rays.ends.size), [], 360)
     }
     :circle(circle) => @accept_circle(circle)
+    :tangent(tangent) => {
+      @draw([tangent.from, tangent.at])
+      @tangents.add(tangent)
+    }
     :equation(given) => {
       for angle in given.angles.keys() { @draw_arms(angle) }
       @system.add(0, given)
@@ -277,6 +283,22 @@ fn PlainChase.is_listed_after(
 fn PlainChase.knows_short(self, rays: Rays, start: Int, count: Int) -> Bool {
   whole = Angle(rays.ends[start], rays.vertex, rays.ends[(start + count) % rays.ends.size])
   count == 1 or @knows(gaps_from(rays, start, count), [whole])
+}
+
+fn PlainChase.apply_to_tangent(edit self, tangent: Tangent) {
+  (t, a, circle) = (tangent.from, tangent.at, tangent.circle)
+  if circle.center is some(o) {
+    @draw([t, o])
+    @add([Angle(t, a, o)], [], 90)
+  }
+
+  for b in circle.points.filter(point => point != a) {
+    if not @tangents.has(Tangent { ..tangent, at: b }) { continue }
+    @lengths.merge((t, a), (t, b))
+    o = circle.center else continue
+    @add([Angle(a, t, b)], [Angle(a, t, o), Angle(a, t, o)])
+    @add([Angle(a, o, b)], [Angle(a, o, t), Angle(a, o, t)])
+  }
 }
 
 // Returns true if the angle's value keeps it from 0° and 180°, or one other angle does, by having

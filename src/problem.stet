@@ -2,7 +2,7 @@
 import big { Integer, Nat }
 import scan { Scanner }
 import ./equation { Equation }
-import ./shapes { Angle, Arrow, Circle, Point, Rays, Segment, Triangle }
+import ./shapes { Angle, Arrow, Circle, Point, Rays, Segment, Tangent, Triangle }
 import ./statement { Statement }
 import ./sum
 
@@ -22,11 +22,12 @@ const lower_case = ascii_set_where(c => c is 'a'..='z')
 
 // Fails with the first mistake on each line that has any.
 pub fn parse(text: Str) -> Problem {
+  lines = text.trim_prefix("\u{feff}").lines().map(line => line.cut('#').0)
+  circles = lines.filter_map(circle_on)  // A tangent may come before its circle.
   var problem = Problem {}, mistakes = List<Mistake>()
-  for index, line in text.trim_prefix("\u{feff}").lines() {
+  for index, content in lines {
     line_number = index + 1
-    (content, _) = line.cut('#')
-    problem.add_line(line_number, content) catch e {
+    problem.add_line(line_number, content, circles) catch e {
       mistakes.push(Mistake { line_number, column: e.column, message: e.message })
     }
   }
@@ -35,24 +36,35 @@ pub fn parse(text: Str) -> Problem {
   problem
 }
 
-fn Problem.add_line(edit self, line_number: Int, content: Str) {
+// A mistake is passed over here, and reported when the line is read in its turn.
+fn circle_on(content: Str) -> Circle? {
+  var scanner = scan.new(content)
+  if not scanner.eat_keyword("circle", lower_case) { return none }
+  read_circle(edit scanner) catch _ { return none }
+}
+
+fn Problem.add_line(edit self, line_number: Int, content: Str, circles: [Circle]) {
   var scanner = scan.new(content)
   if scanner.skip_to_token() is none { return }
 
   if scanner.eat_keyword("find", lower_case) {
     @questions.append(read_list(edit scanner, read_question))
   } else {
-    statements = read_statements(edit scanner)
+    statements = read_statements(edit scanner, circles)
     @facts.push(Fact { line_number, text: content.trim(), statements })
   }
 
   if scanner.skip_to_token() is not none { fail scanner.error("expected the end of the line") }
 }
 
-fn read_statements(edit scanner: Scanner) -> List<Statement> {
+fn read_statements(edit scanner: Scanner, circles: [Circle]) -> List<Statement> {
   if scanner.eat_keyword("triangle", lower_case) { return read_list(edit scanner, read_triangle) }
   if scanner.eat_keyword("line", lower_case) { return [:line(read_points(edit scanner))] }
   if scanner.eat_keyword("circle", lower_case) { return [:circle(read_circle(edit scanner))] }
+  if scanner.eat_keyword("tangent", lower_case) {
+    return read_list(edit scanner, (edit rest) => read_tangent(edit rest, circles))
+  }
+
   if scanner.eat_keyword("rays", lower_case) { return [:fan(read_rays(edit scanner))] }
   if scanner.eat_keyword("around", lower_case) {
     rays = read_rays(edit scanner)
@@ -67,7 +79,7 @@ fn read_statements(edit scanner: Scanner) -> List<Statement> {
   word = ahead.eat_word(lower_case)
   if word != "" and word != "angle" {
     fail scanner.error(
-      "expected triangle, line, rays, around, circle, find, "
+      "expected triangle, line, rays, around, circle, tangent, find, "
         + "or a fact like AB = AC, AB || DC or ABC = 40"
     )
   }
@@ -166,6 +178,19 @@ fn read_circle(edit scanner: Scanner) -> Circle {
 
   radii = read_rays(edit scanner, fewest: 1)
   Circle { center: radii.vertex, points: radii.ends }
+}
+
+fn read_tangent(edit scanner: Scanner, circles: [Circle]) -> Statement {
+  start = next_offset(edit scanner)
+  ends = read_name(edit scanner, 2, "a tangent, such as TA")
+  (from, at) = (ends[0], ends[1])
+  [circle] = circles.filter(each => each.points.has(at))
+    else fail scanner.error_at(start, "a tangent's second point must be on exactly one circle")
+  if circle.names(from) {
+    fail scanner.error_at(start, "a tangent's first point can't be on its circle or be the center")
+  }
+
+  :tangent(Tangent { from, at, circle })
 }
 
 fn read_triangle(edit scanner: Scanner) -> Statement {

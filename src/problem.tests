@@ -63,6 +63,19 @@ test "a circle has three points or more, or a center and one or more" {
   expect mistakes_in(each("circle A B A", "circle A: B A")) == "1:8 A is named twice"
 }
 
+test "a tangent touches the one circle that has its second point, on whichever line that is" {
+  expect restated("tangent TA, P1B\ncircle O: A B")
+    .starts_with("TA is a tangent at A; P1B is a tangent at B")
+  expect mistakes_in("circle O: A\ncircle P: B\ntangent BA PA") == ""
+
+  second = "a tangent's second point must be on exactly one circle"
+  expect mistakes_in("tangent TA\n{each("", "circle A: B", "circle O: A\ncircle A B C")}")
+    == "1:9 {second}"
+  expect mistakes_in("circle O: A B\ntangent TA {each("BA", "OA")}")
+    == "2:12 a tangent's first point can't be on its circle or be the center"
+  expect mistakes_in("tangent TAB") == "1:9 expected a tangent, such as TA"
+}
+
 test "a printed equation reads back as the same equation" (x: i8, y: i8, z: i8, degrees: i16) {
   if x == 0 and y == 0 and z == 0 { return }
   text = "{x} ABC + {y} BCA + {z} CAB = {degrees}".replace("+ -", "- ")

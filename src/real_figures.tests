@@ -111,6 +111,11 @@ pub fn RealFigure.satisfies(self, statement: Statement) -> Bool {
       is_near(gaps.sum(), 360.0) and gaps.all(gap => gap < 180.001)
     })
     :circle(circle) => @has_circle(circle)
+    :tangent(tangent) => {
+      center = @center_of(tangent.circle) else return false
+      (along, radius) = (@offset(tangent.at, tangent.from), center.way_to(@spot(tangent.at)))
+      is_near(along.x * radius.x + along.y * radius.y, 0.0)
+    }
     :equation(equation) => is_near(
       equation.angles.terms.sum(
         term => (term.factor.to_float() else panic("huge")) * @size_of(term.key)

@@ -111,6 +111,8 @@ fn reason_text(step: Step) -> Text {
     :cyclic_quadrilateral => "opposite angles of a cyclic quadrilateral"
     :semicircle => "angle in a semicircle"
     :angle_at_center => "angle at the center"
+    :tangent_meets_radius => "tangent meets radius"
+    :two_tangents => "two tangents from one point"
     :out_of_range if cites.size == 1 => "every angle is from 0° to 180°"
     :out_of_range => "the triangle would be flat"
     :substitution(_) =>

@@ -1,7 +1,7 @@
 // Real figures that are built on one circle, and problems about them.
 import random { Rng }
 import ./real_figures { RealFigure, Spot, polygon_and_center }
-import ./shapes { Angle, Circle, Point, Rays }
+import ./shapes { Angle, Circle, Point, Rays, Tangent }
 
 // `circle` has the center, which is the last of the figure's points.
 pub data RoundFigure { real: RealFigure, circle: Circle }
@@ -63,6 +63,13 @@ pub fn circle_line(circle: Circle) -> Text {
   "circle {center}{spaced(circle.points)}"
 }
 
+// Every tangent that could be stated, whether it's true or not.
+pub fn RoundFigure.tangents(self) -> List<Tangent> {
+  @real.points.filter(point => not @circle.names(point)).flat_map(from => {
+    @circle.points.map(at => Tangent { from, at, circle: @circle })
+  })
+}
+
 // Returns lines that are true of the figure. The first is its circle.
 pub fn RoundFigure.facts(self, edit rng: Rng) -> List<Text> {
   points = relisted(edit rng, @circle.points)
@@ -70,12 +77,19 @@ pub fn RoundFigure.facts(self, edit rng: Rng) -> List<Text> {
   var lines: List<Text> = [circle_line(Circle { center, points })]
 
   second = Circle { center: none, points: rng.sample(@real.points, 3) }
-  if rng.below(6) == 0 and @real.satisfies(:circle(second)) { lines.push(circle_line(second)) }
+  has_second = rng.below(6) == 0 and @real.satisfies(:circle(second))
+  if has_second { lines.push(circle_line(second)) }
 
+  tangents = @tangents().filter(tangent => {
+    @real.satisfies(:tangent(tangent))
+      and not (has_second and second.points.has(tangent.at))
+      and rng.below(4) > 0
+  })
+
+  for tangent in tangents { lines.push("tangent {tangent.from}{tangent.at}") }
   for vertex in @real.points {
-    if rng.below(if vertex == center { 2 } else { 5 }) == 0 {
-      lines.append(@order_at(edit rng, vertex))
-    }
+    is_central = vertex == center or tangents.any(tangent => tangent.at == vertex)
+    if rng.below(if is_central { 2 } else { 6 }) == 0 { lines.append(@order_at(edit rng, vertex)) }
   }
 
   for _ in 0..30 {

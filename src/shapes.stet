@@ -96,6 +96,12 @@ pub Rays is Shown {
 // The points are in their order round the circle, either way. The center needn't have a name.
 pub data Circle { center: Point?, points: List<Point> }
 
+// Returns true if the point is on the circle, or is its center.
+pub fn Circle.names(self, point: Point) -> Bool { @points.has(point) or @center == point }
+
+// The line through `from` that touches the circle at `at`.
+pub data Tangent { from: Point, at: Point, circle: Circle } where from != at
+
 // Every choice of three of the points, each in the order that they're listed.
 pub fn triples(points: [Point]) -> List<(Point, Point, Point)> {
   var found = List<(Point, Point, Point)>()

@@ -1,6 +1,6 @@
 // What can be said about a figure, whether a student gives it or a step concludes it.
 import ./equation { Equation }
-import ./shapes { Arrow, Circle, Point, Rays, Segment, Triangle }
+import ./shapes { Arrow, Circle, Point, Rays, Segment, Tangent, Triangle }
 
 pub type Statement =
   | triangle(Triangle)      // Its corners aren't on one line.
@@ -10,6 +10,7 @@ pub type Statement =
   | fan(Rays)     // The turn from the first ray to the last is at most 180°.
   | around(Rays)  // The rays go once round, and no gap is more than 180°.
   | circle(Circle)
+  | tangent(Tangent)
   | equation(Equation)
   | impossible  // There's no such figure.
 
@@ -24,7 +25,7 @@ pub fn Statement.standard_form(self) -> Statement {
     }
     :equal_sides(a, b) => :equal_sides(min(a, b), max(a, b))
     :equation(equation) => :equation(equation.in_lowest_terms())
-    :triangle(_) | :fan(_) | :around(_) | :circle(_) | :impossible => self
+    :triangle(_) | :fan(_) | :around(_) | :circle(_) | :tangent(_) | :impossible => self
   }
 }
 
@@ -38,6 +39,7 @@ pub Statement is Shown {
       :fan(rays) => "{rays} are in order within 180°"
       :around(rays) => "{rays} are in order all round {rays.vertex}"
       :circle(circle) => circle_text(circle)
+      :tangent(tangent) => "{tangent.from}{tangent.at} is a tangent at {tangent.at}"
       :equation(equation) => "{equation}"
       :impossible => "This is impossible"
     }

@@ -1,0 +1,40 @@
+import /src/asking { reply, verdict }
+
+test "a tangent meets its radius at a right angle" {
+  expect reply("circle O: A B C; line A O C; tangent TB; find ABC TBO") == """
+    ∠ABC = 90°
+
+      1.  A, B, C are in order on a circle with center O  given on line 1
+      2.  AOC is a straight line                          given on line 2
+      3.  ∠ABC = 90°                                      angle in a semicircle (1, 2)
+
+    ∠TBO = 90°
+
+      1.  A, B, C are in order on a circle with center O  given on line 1
+      2.  TB is a tangent at B                            given on line 3
+      3.  ∠OBT = 90°                                      tangent meets radius (1, 2)
+
+    """
+}
+
+test "the line to the center halves the angle between two tangents" {
+  expect reply("circle O: A B C; tangent TA TB; ATO = 25; find ATB") == """
+    ∠ATB = 50°
+
+      1.  A, B, C are in order on a circle with center O  given on line 1
+      2.  TA is a tangent at A                            given on line 2
+      3.  TB is a tangent at B                            given on line 2
+      4.  ∠ATO = 25°                                      given on line 3
+      5.  ∠ATB = 2∠ATO                                    two tangents from one point (1, 2, 3)
+      6.  ∠ATB = 50°                                      substitute (4) into (5)
+
+    """
+
+  expect verdict("circle O: A B; tangent TA TB; ATB = 50; find AOB") == "130°"
+  expect verdict("circle O: A B; tangent TA TB; line A O B; find ATB") == "contradiction"
+}
+
+test "two tangents are equal, if they're to one circle" {
+  expect verdict("circle A B C; tangent TA TB; ATB = 50; find TAB") == "65°"
+  expect verdict("circle O: A; circle P: B; tangent TA TB; ATB = 50; find TAB") == "open"
+}
