@@ -40,6 +40,8 @@ pub type Reason =
   | angle_at_center
   | tangent_meets_radius
   | two_tangents
+  | along_tangent
+  | tangent_cuts_circle
   | out_of_range            // It cites an equation, and then a triangle if that matters.
   | substitution(Sum<Int>)  // These multiples of the cited equations add up to this one.
   | disagreement(Sum<Int>)  // They add up to something like 0° = 10°.

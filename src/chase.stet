@@ -70,6 +70,7 @@ fn Chase.run(edit self) {
     lines.discover(edit @findings, @system)
     triangles.discover(edit @findings, @system, drawn)
     sides.discover(edit @findings, @system, drawn)
+    is_redrawn = tangents.discover(edit @findings, edit @drawing, @system)
 
     // These come after those because they add equations that the system hasn't accepted yet, and a
     // substitution can only be explained if all the equations before it agree.
@@ -80,8 +81,10 @@ fn Chase.run(edit self) {
     if @findings.steps.size == size_before { rays.discover(edit @findings, @system, @search) }
 
     // Angles of 0° wait until nothing else turns up, as a straight line is the plainer reason.
-    is_redrawn =
-      @findings.steps.size == done and zero_angles.discover(edit @findings, edit @drawing, @system)
+    if @findings.steps.size == done {
+      is_redrawn = zero_angles.discover(edit @findings, edit @drawing, @system)
+    }
+
     if @findings.steps.size == done and not is_redrawn { return }
   }
 }

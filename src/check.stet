@@ -172,5 +172,7 @@ fn follows(step: Step, cited: [Statement]) -> Bool {
     :angle_at_center => circles.is_angle_at_center(stated, cited)
     :tangent_meets_radius => tangents.is_tangent_meets_radius(stated, cited)
     :two_tangents => tangents.is_two_tangents(stated, cited)
+    :along_tangent => tangents.is_along_tangent(stated, cited)
+    :tangent_cuts_circle => stated is :impossible and tangents.cuts_circle(cited)
   }
 }

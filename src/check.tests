@@ -104,6 +104,8 @@ fn reasons_about(named: [Triangle]) -> List<Reason> {
     :angle_at_center,
     :tangent_meets_radius,
     :two_tangents,
+    :along_tangent,
+    :tangent_cuts_circle,
   ]
 
   for triangle in named {

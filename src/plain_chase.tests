@@ -70,7 +70,7 @@ fn PlainChase.run(edit self, statements: [Statement]) {
       if statement is :circle(circle) { @apply_to_circle(circle, statements) }
     }
 
-    for tangent in @tangents.keys() { @apply_to_tangent(tangent) }
+    for tangent in @tangents.keys() { @apply_to_tangent(tangent, points) }
     if @amount_known() == before { return }
   }
 }
@@ -82,6 +82,7 @@ fn PlainChase.amount_known(self) -> Int {
     + @lengths.leaders.size
     + @directions.leaders.size
     + @stated_parallel.size
+    + @tangents.size
 }
 
 fn PlainChase.draw(edit self, points: [Point]) {
@@ -285,8 +286,19 @@ fn PlainChase.knows_short(self, rays: Rays, start: Int, count: Int) -> Bool {
   count == 1 or @knows(gaps_from(rays, start, count), [whole])
 }
 
-fn PlainChase.apply_to_tangent(edit self, tangent: Tangent) {
+fn PlainChase.apply_to_tangent(edit self, tangent: Tangent, points: [Point]) {
   (t, a, circle) = (tangent.from, tangent.at, tangent.circle)
+  if circle.points.has(t) or circle.center == t { fail Impossible {} }
+  @draw([t, a])
+  for u in points.filter(point => point != t) {
+    if u != a and not @tangents.has(Tangent { ..tangent, from: u }) { continue }
+    for s in points.filter(point => point != t and point != u and point != a) {
+      if [Angle(s, t, u), Angle(t, u, s), Angle(u, s, t)].any(angle => @is_zero(angle)) {
+        @tangents.add(Tangent { ..tangent, from: s })
+      }
+    }
+  }
+
   if circle.center is some(o) {
     @draw([t, o])
     @add([Angle(t, a, o)], [], 90)

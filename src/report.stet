@@ -113,6 +113,8 @@ fn reason_text(step: Step) -> Text {
     :angle_at_center => "angle at the center"
     :tangent_meets_radius => "tangent meets radius"
     :two_tangents => "two tangents from one point"
+    :along_tangent => "on the line of a tangent"
+    :tangent_cuts_circle => "a tangent misses the center and the rest of its circle"
     :out_of_range if cites.size == 1 => "every angle is from 0° to 180°"
     :out_of_range => "the triangle would be flat"
     :substitution(_) =>

@@ -122,6 +122,13 @@ test "the reasons that a circle gives by itself" {
     .has("AO = BO: radii of one circle <- {circle} with center O")
 }
 
+test "the reason that another point is on a tangent" {
+  expect printed_steps("circle O: A B; tangent TA SB; line T A S; ASB = 50; find SAB").has(
+    "SA is a tangent at A: on the line of a tangent"
+      + " <- TA is a tangent at A <- TAS is a straight line"
+  )
+}
+
 // Why the last step says that the facts are impossible.
 fn why_not(facts: Str) -> Text {
   steps = printed_steps("{facts}; find XYZ")
@@ -132,6 +139,9 @@ test "the reasons that a figure is impossible" {
   expect why_not("line A B C; AB = AC")
     == "a segment is longer than a part of it <- ABC is a straight line <- AB = AC"
   expect why_not("AB || CD; AB || DC") == "AB would point the same way as BA <- AB ∥ CD <- AB ∥ DC"
+  expect why_not("circle A B C; tangent TA; line T A B")
+    == "a tangent misses the center and the rest of its circle"
+      + " <- A, B, C are in order on a circle <- BA is a tangent at A"
   expect why_not("ABC = 200") == "every angle is from 0° to 180° <- ∠ABC = 200°"
   expect why_not("triangle ABC; ABC = 180")
     == "the triangle would be flat <- ABC is a triangle <- ∠ABC = 180°"

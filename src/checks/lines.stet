@@ -48,7 +48,7 @@ pub fn is_straight_angle(stated: Statement, cited: [Statement]) -> Bool {
 }
 
 // Returns true if the statement says that the angle is 0°.
-fn says_zero(statement: Statement, a: Point, vertex: Point, b: Point) -> Bool {
+pub fn says_zero(statement: Statement, a: Point, vertex: Point, b: Point) -> Bool {
   claim if result {
     every figure: Figure {
       if figure.is_plane() and figure.satisfies(statement) {

@@ -1,8 +1,10 @@
 // Checks the steps about tangents.
-import /src/geometry { entails }
-import /src/shapes { Circle, Segment, Tangent }
+import /src/geometry { Figure, entails }
+import /src/shapes { Circle, Point, Segment, Tangent }
 import /src/statement { Statement }
+import ./lines { has_between, says_zero }
 import ./reading { says }
+import ./theorems { is_bent }
 
 fn touches(tangent: Tangent, circle: Circle) -> Bool {
   tangent.circle == circle and circle.points.has(tangent.at)
@@ -34,4 +36,44 @@ pub fn is_two_tangents(stated: Statement, cited: [Statement]) -> Bool {
     or says(stated, [(a, from, b)], [(b, from, center), (b, from, center)])
     or says(stated, [(a, center, b)], [(a, center, from), (a, center, from)])
     or says(stated, [(a, center, b)], [(b, center, from), (b, center, from)])
+}
+
+// The last cited step puts the new point in line with two that the others put on the tangent.
+pub fn is_along_tangent(stated: Statement, cited: [Statement]) -> Bool {
+  claim if result { entails(cited, stated) }
+
+  (:tangent(found), [:tangent(known), ..]) = (stated, cited) else return false
+  second = match cited[1..] {
+    [_] => known.at
+    [:tangent(other), _] if other.at == known.at and other.circle == known.circle => other.from
+    else => return false
+  }
+
+  found.at == known.at
+    and found.circle == known.circle
+    and shows_flat(cited[cited.size - 1], known.from, second, found.from)
+}
+
+fn shows_flat(statement: Statement, a: Point, b: Point, c: Point) -> Bool {
+  claim if result { a != b and b != c and a != c }
+  claim if result {
+    every figure: Figure {
+      if figure.is_plane() and figure.satisfies(statement) { not is_bent(figure, a, b, c) }
+    }
+  }
+
+  if a == b or b == c or a == c { return false }
+  has_between(statement, a, b, c)
+    or has_between(statement, b, c, a)
+    or has_between(statement, c, a, b)
+    or says_zero(statement, a, b, c)
+    or says_zero(statement, b, c, a)
+    or says_zero(statement, c, a, b)
+}
+
+pub fn cuts_circle(cited: [Statement]) -> Bool {
+  claim if result { entails(cited, :impossible) }
+
+  [:circle(circle), :tangent(tangent)] = cited else return false
+  touches(tangent, circle) and (circle.points.has(tangent.from) or circle.center == tangent.from)
 }

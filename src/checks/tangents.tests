@@ -12,3 +12,20 @@ test "two tangents have to come from one point to one circle" {
   expect not is_two_tangents(step, statements("circle O: A B; tangent TA SB"))
   expect not is_two_tangents(step, statements("circle O: A; tangent TA TB; circle O: B")[..3])
 }
+
+// Says whether the steps make SA a tangent to the circle O: A B.
+fn puts_s_on_tangent(steps: Str) -> Bool {
+  all = statements("circle O: A B; tangent SA; {steps}")
+  is_along_tangent(all[1], all[2..])
+}
+
+test "a point is on a tangent if it's in line with two that are" {
+  expect puts_s_on_tangent("tangent TA; {each("line T A S", "line S T A", "TAS = 0", "TSA = 0")}")
+  expect puts_s_on_tangent("tangent TA UA; line T S U")
+  expect not puts_s_on_tangent("tangent TA; {each("line T S U", "line U A S", "TAS = 1")}")
+  expect not puts_s_on_tangent(each("tangent TA UB; line T S U", "tangent TB; line T B S"))
+}
+
+test "a tangent that misses the center and the other points is possible" {
+  expect not cuts_circle(statements("circle O: A B; tangent TA"))
+}

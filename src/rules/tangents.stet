@@ -1,7 +1,10 @@
 // The rules about tangents.
 import /src/argument { Argument }
+import /src/drawing { Drawing }
+import /src/elimination { System }
 import /src/equation { Equation }
 import /src/shapes { Angle, Point, Segment, Tangent }
+import ./lines { known_lines }
 
 // A tangent, and the positions of the findings that give it and its circle.
 data KnownTangent { position: Int, circle_position: Int, tangent: Tangent }
@@ -11,6 +14,7 @@ fn known_tangents(findings: Argument) -> List<KnownTangent> {
   var tangents = List<KnownTangent>()
   for position, step in findings.steps {
     :tangent(tangent) = step.statement else continue
+    if tangent.circle.names(tangent.from) { continue }  // That's already a contradiction.
     circle_position = findings.find(:circle(tangent.circle)) else continue
     tangents.push(KnownTangent { position, circle_position, tangent })
   }
@@ -49,6 +53,61 @@ fn add_two_tangents(edit findings: Argument, first: Tangent, b: Point, cites: [I
     for end in [a, b] {
       half = Angle(end, vertex, opposite)
       findings.add(:equation(Equation([Angle(a, vertex, b)], [half, half])), :two_tangents, cites)
+    }
+  }
+}
+
+// Any other point on a tangent's line gives a tangent of its own. Returns true if there's a new
+// one, which the other rules have to be applied to.
+pub fn discover(edit findings: Argument, edit drawing: Drawing, system: System) -> Bool {
+  size_before = findings.steps.size
+  for known in known_tangents(findings) {
+    for line in known_lines(findings) {
+      cites = known.reaching_further(findings, line.points) else continue
+      known.extend_to(edit findings, edit drawing, line.points, cites + [line.position])
+    }
+
+    for angle, row in system.rows {
+      if row.equation.angle_count() > 1 or not row.equation.degrees.is_zero() { continue }
+      points = [angle.first, angle.vertex, angle.last]
+      cites = known.reaching_further(findings, points) else continue
+      zero = findings.add_row(row)
+      known.extend_to(edit findings, edit drawing, points, cites + [zero])
+    }
+  }
+
+  findings.steps.size > size_before
+}
+
+// The position of a finding that puts the point on this tangent's line.
+fn KnownTangent.find_on_line(self, findings: Argument, point: Point) -> Int? {
+  if point == @tangent.at { return @position }
+  findings.find(:tangent(Tangent { ..@tangent, from: point }))
+}
+
+// The points are on one line. If that's this tangent's line, and not all of them are known to be on
+// it yet, returns the positions of the findings that put two of them there.
+fn KnownTangent.reaching_further(self, findings: Argument, points: [Point]) -> List<Int>? {
+  if not points.has(@tangent.from) { return none }
+  others = points.filter(point => point != @tangent.from)
+  on_line = others.filter_map(point => @find_on_line(findings, point))
+  if on_line.size == others.size { return none }
+  if others.has(@tangent.at) { [@position] } else { [@position, try on_line.first()] }
+}
+
+fn KnownTangent.extend_to(
+  self,
+  edit findings: Argument,
+  edit drawing: Drawing,
+  points: [Point],
+  cites: [Int],
+) {
+  for point in points.filter(each => each != @tangent.at) {
+    found = Tangent { ..@tangent, from: point }
+    position = findings.add(:tangent(found), :along_tangent, cites)
+    drawing.draw_tangent(found)
+    if found.circle.names(point) {
+      findings.add(:impossible, :tangent_cuts_circle, [@circle_position, position])
     }
   }
 }

@@ -38,3 +38,28 @@ test "two tangents are equal, if they're to one circle" {
   expect verdict("circle A B C; tangent TA TB; ATB = 50; find TAB") == "65°"
   expect verdict("circle O: A; circle P: B; tangent TA TB; ATB = 50; find TAB") == "open"
 }
+
+const onto_tangent: List<Text> = [
+  "line T A S",
+  "line A T S",
+  "line A S T",
+  "TAS = 180",
+  "TAS = 0",
+  "AST = 0",
+  "TA || AS",
+  "line T A U; line T U S",
+  "tangent UA; line T S U",
+]
+
+test "any point on a tangent's line serves as the stated one does" {
+  figure = "circle O: A B; tangent TA; {onto_tangent[each(0..onto_tangent.size)]}"
+  expect verdict("{figure}; find SAO") == "90°"
+  expect verdict("{figure}; tangent SB; AOB = 130; find ASO") == "25°"
+}
+
+test "a tangent's line can't have the center, or another point of its circle" {
+  line = onto_tangent[each(0..onto_tangent.size)]
+  circle = each("circle S: A", "circle O: A S", "circle A B S")
+  expect verdict("{circle}; tangent TA; {line}; find XYZ") == "contradiction"
+  expect verdict("circle O: A; circle S B C; tangent TA; {line}; find SAO") == "90°"
+}
