@@ -42,6 +42,8 @@ pub type Reason =
   | two_tangents
   | along_tangent
   | tangent_cuts_circle
+  | alternate_segment
+  | tangent_before_chords
   | out_of_range            // It cites an equation, and then a triangle if that matters.
   | substitution(Sum<Int>)  // These multiples of the cited equations add up to this one.
   | disagreement(Sum<Int>)  // They add up to something like 0° = 10°.

@@ -76,6 +76,7 @@ fn Chase.run(edit self) {
     // substitution can only be explained if all the equations before it agree.
     size_before = @findings.steps.size
     circles.discover(edit @findings, @system)
+    tangents.place_among_chords(edit @findings, @system)
 
     // Trying both ways round a point is slow, and a circle's new equations often settle it.
     if @findings.steps.size == size_before { rays.discover(edit @findings, @system, @search) }

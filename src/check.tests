@@ -106,6 +106,8 @@ fn reasons_about(named: [Triangle]) -> List<Reason> {
     :two_tangents,
     :along_tangent,
     :tangent_cuts_circle,
+    :alternate_segment,
+    :tangent_before_chords,
   ]
 
   for triangle in named {

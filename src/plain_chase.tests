@@ -70,7 +70,11 @@ fn PlainChase.run(edit self, statements: [Statement]) {
       if statement is :circle(circle) { @apply_to_circle(circle, statements) }
     }
 
-    for tangent in @tangents.keys() { @apply_to_tangent(tangent, points) }
+    for tangent in @tangents.keys() {
+      @apply_to_tangent(tangent, points)
+      @apply_to_chords(tangent, statements)
+    }
+
     if @amount_known() == before { return }
   }
 }
@@ -310,6 +314,27 @@ fn PlainChase.apply_to_tangent(edit self, tangent: Tangent, points: [Point]) {
     o = circle.center else continue
     @add([Angle(a, t, b)], [Angle(a, t, o), Angle(a, t, o)])
     @add([Angle(a, o, b)], [Angle(a, o, t), Angle(a, o, t)])
+  }
+}
+
+fn PlainChase.apply_to_chords(edit self, tangent: Tangent, statements: [Statement]) {
+  (t, a, points) = (tangent.from, tangent.at, tangent.circle.points)
+  start = points.find(a) else panic("the tangent is off its circle")
+  onward = (points + points)[start + 1..start + points.size]
+  for chords in [copy onward, onward.reversed()] {
+    fan = in_order([t] + chords)
+    is_placed = fan.any(((first, b, c)) => {
+      first == t
+        and (@is_straight(t, b, c)
+          or @knows([Angle(t, a, b), Angle(b, a, c)], [Angle(t, a, c)])
+          or statements.any(fact => @is_listed_after(fact, a, t, b, c)))
+    })
+
+    if not is_placed { continue }
+    for (first, b, c) in fan {
+      @add([Angle(first, a, b), Angle(b, a, c)], [Angle(first, a, c)])
+      if first == t { @add([Angle(t, a, b)], [Angle(a, c, b)]) }
+    }
   }
 }
 

@@ -115,6 +115,8 @@ fn reason_text(step: Step) -> Text {
     :two_tangents => "two tangents from one point"
     :along_tangent => "on the line of a tangent"
     :tangent_cuts_circle => "a tangent misses the center and the rest of its circle"
+    :alternate_segment => "alternate segment"
+    :tangent_before_chords => "chords follow a tangent in the circle's order"
     :out_of_range if cites.size == 1 => "every angle is from 0° to 180°"
     :out_of_range => "the triangle would be flat"
     :substitution(_) =>

@@ -129,6 +129,13 @@ test "the reason that another point is on a tangent" {
   )
 }
 
+test "the reason that places a tangent among the chords" {
+  expect printed_steps("circle A B C D; tangent TA; line T C D; TAB = 30; find ADB").has(
+    "AT, AB, AC, AD are in order within 180°: chords follow a tangent in the circle's order"
+      + " <- A, B, C, D are in order on a circle <- TA is a tangent at A <- TCD is a straight line"
+  )
+}
+
 // Why the last step says that the facts are impossible.
 fn why_not(facts: Str) -> Text {
   steps = printed_steps("{facts}; find XYZ")

@@ -18,6 +18,15 @@ pub fn has_three(circle: Circle, a: Point, b: Point, c: Point) -> Bool {
   is_in_order(circle, a, b, c) or is_in_order(circle, a, c, b)
 }
 
+// Returns true if the way round from `start` meets the ends in turn. `is_forward` is the list's
+// way.
+pub fn go_one_way(circle: Circle, start: Point, ends: [Point], is_forward: Bool) -> Bool {
+  ends.size >= 2 and every at in 1..ends.size {
+    has_three(circle, start, ends[at - 1], ends[at])
+      and is_in_order(circle, start, ends[at - 1], ends[at]) == is_forward
+  }
+}
+
 pub fn is_inscribed_triangle(stated: Statement, cited: [Statement]) -> Bool {
   claim if result { entails(cited, stated) }
 
@@ -29,9 +38,7 @@ pub fn is_order_of_chords(stated: Statement, cited: [Statement]) -> Bool {
   claim if result { entails(cited, stated) }
 
   (:fan(rays), [:circle(circle)]) = (stated, cited) else return false
-  ends = rays.ends
-  ends.size >= 2
-    and every at in 1..ends.size { is_in_order(circle, rays.vertex, ends[at - 1], ends[at]) }
+  go_one_way(circle, rays.vertex, rays.ends, is_forward: true)
 }
 
 pub fn is_equal_radii(stated: Statement, cited: [Statement]) -> Bool {

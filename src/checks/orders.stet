@@ -2,6 +2,7 @@
 import /src/geometry { Figure }
 import /src/shapes { Point, Rays }
 import /src/statement { Statement }
+import ./lines { has_between }
 import ./reading { Name, says, total }
 import ./ways_round { Ways, find_ways }
 
@@ -25,11 +26,13 @@ pub fn shows_inside(cited: [Statement], a: Point, vertex: Point, b: Point, c: Po
     }
   }
 
-  if cited is [:fan(rays)] {
-    return rays.vertex == vertex and (has_in_order(rays, a, c, b) or has_in_order(rays, b, c, a))
+  match cited {
+    [:fan(rays)] =>
+      rays.vertex == vertex and (has_in_order(rays, a, c, b) or has_in_order(rays, b, c, a))
+    [:line(_)] => has_between(cited[0], a, c, b) and vertex != a and vertex != b and vertex != c
+    [:equation(_)] => says(cited[0], [(a, vertex, c), (c, vertex, b)], [(a, vertex, b)])
+    else => is_on_the_way(cited, a, vertex, b, c) or is_on_the_way(cited, b, vertex, a, c)
   }
-
-  is_on_the_way(cited, a, vertex, b, c) or is_on_the_way(cited, b, vertex, a, c)
 }
 
 pub fn shows_outside(cited: [Statement], a: Point, vertex: Point, b: Point, c: Point) -> Bool {

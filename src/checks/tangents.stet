@@ -2,8 +2,10 @@
 import /src/geometry { Figure, entails }
 import /src/shapes { Circle, Point, Segment, Tangent }
 import /src/statement { Statement }
+import ./circles { go_one_way, has_three, is_in_order }
 import ./lines { has_between, says_zero }
-import ./reading { says }
+import ./orders { shows_outside }
+import ./reading { names_in, says }
 import ./theorems { is_bent }
 
 fn touches(tangent: Tangent, circle: Circle) -> Bool {
@@ -76,4 +78,44 @@ pub fn cuts_circle(cited: [Statement]) -> Bool {
 
   [:circle(circle), :tangent(tangent)] = cited else return false
   touches(tangent, circle) and (circle.points.has(tangent.from) or circle.center == tangent.from)
+}
+
+// All the chords are on one side of a tangent. So if the chord to `far` isn't between the tangent's
+// ray and the chord to `near`, it comes after both.
+fn shows_order(cited: [Statement], tangent: Tangent, near: Point, far: Point) -> Bool {
+  has_three(tangent.circle, tangent.at, near, far)
+    and shows_outside(cited, tangent.from, tangent.at, near, far)
+}
+
+pub fn is_alternate_segment(stated: Statement, cited: [Statement]) -> Bool {
+  claim if result { entails(cited, stated) }
+
+  [:circle(circle), :tangent(tangent), ..] = cited else return false
+  for (at, far, near) in names_in(stated) {
+    if at == tangent.at and says(stated, [(tangent.from, at, near)], [(at, far, near)]) {
+      return tangent.circle == circle and shows_order(cited[2..], tangent, near, far)
+    }
+  }
+
+  false
+}
+
+pub fn is_tangent_before_chords(stated: Statement, cited: [Statement]) -> Bool {
+  claim if result { entails(cited, stated) }
+
+  (:fan(rays), [:circle(circle), :tangent(tangent), ..]) = (stated, cited) else return false
+  (at, ends) = (tangent.at, rays.ends)
+  if tangent.circle != circle or rays.vertex != at or ends.first() != tangent.from { return false }
+
+  chords = ends[1..]
+  for near in chords {
+    for far in chords {
+      if shows_order(cited[2..], tangent, near, far)
+          and go_one_way(circle, at, chords, is_in_order(circle, at, near, far)) {
+        return true
+      }
+    }
+  }
+
+  false
 }

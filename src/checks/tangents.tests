@@ -29,3 +29,21 @@ test "a point is on a tangent if it's in line with two that are" {
 test "a tangent that misses the center and the other points is possible" {
   expect not cuts_circle(statements("circle O: A B; tangent TA"))
 }
+
+test "the alternate segment needs the order of the tangent and two chords" {
+  figure = "circle A B C D; tangent TA"
+  order =
+    each("rays A: T B C", "rays A: C B T", "line T B C", "around A: T B P C Q", "TAB + BAC = TAC")
+  cited = statements("{figure}; {order}")
+  expect is_alternate_segment(stated("TAB = ACB"), cited)
+  expect not is_alternate_segment(stated("TAB = ABC"), cited)
+  expect is_tangent_before_chords(stated("rays A: T B C D"), cited)
+  expect not is_tangent_before_chords(stated(each("rays A: T D C B", "rays A: T B D C")), cited)
+}
+
+test "another order, or none, doesn't give it" {
+  order = each("", "rays A: T C B", "line T C B", "around A: T P B C Q", "rays D: T B C")
+  cited = statements("circle A B C D; tangent TA; {order}")
+  expect not is_alternate_segment(stated("TAB = ACB"), cited)
+  expect not is_tangent_before_chords(stated("rays A: T B C D"), cited)
+}

@@ -3,8 +3,10 @@ import /src/argument { Argument }
 import /src/drawing { Drawing }
 import /src/elimination { System }
 import /src/equation { Equation }
-import /src/shapes { Angle, Point, Segment, Tangent }
-import ./lines { known_lines }
+import /src/shapes { Angle, Point, Rays, Segment, Tangent }
+import ./circles { points_after }
+import ./lines { known_lines, straight_angles }
+import ./orders { wedges_among }
 
 // A tangent, and the positions of the findings that give it and its circle.
 data KnownTangent { position: Int, circle_position: Int, tangent: Tangent }
@@ -110,4 +112,59 @@ fn KnownTangent.extend_to(
       findings.add(:impossible, :tangent_cuts_circle, [@circle_position, position])
     }
   }
+}
+
+// The tangent's ray, the chord to `near` and the chord to `far` come in that order. `cites` has the
+// positions of the findings that show this.
+data ChordOrder { near: Point, far: Point, cites: List<Int> }
+
+// Which way a tangent runs isn't known until it has an order with two chords. That gives its order
+// with them all, from which the next round gets the other alternate segments.
+pub fn place_among_chords(edit findings: Argument, system: System) {
+  for known in known_tangents(findings) {
+    (from, at) = (known.tangent.from, known.tangent.at)
+    chords = points_after(known.tangent.circle, at)
+    for order in chord_orders(edit findings, system, known.tangent, chords) {
+      cites = [known.circle_position, known.position] + order.cites
+      equal = Equation([Angle(from, at, order.near)], [Angle(at, order.far, order.near)])
+      findings.add(:equation(equal), :alternate_segment, cites)
+
+      is_forward = chords.first_where(end => end == order.near or end == order.far) == order.near
+      ends = [from] + if is_forward { chords } else { chords.reversed() }
+      findings.add(:fan(Rays { vertex: at, ends }), :tangent_before_chords, cites)
+    }
+  }
+}
+
+fn chord_orders(
+  edit findings: Argument,
+  system: System,
+  tangent: Tangent,
+  chords: [Point],
+) -> List<ChordOrder> {
+  (from, at) = (tangent.from, tangent.at)
+  var orders = List<ChordOrder>()
+  for wedge in wedges_among(edit findings, system, at, [from] + chords) {
+    if wedge.from != from { continue }
+    for far in wedge.beyond {
+      orders.push(ChordOrder { near: wedge.to, far, cites: wedge.cites })
+    }
+  }
+
+  line_of = straight_angles(known_lines(findings))
+  pairs = chords.flat_map(near => chords.filter(far => far != near).map(far => (near, far)))
+  for (near, far) in pairs {
+    secant = line_of.get(Angle(from, near, far)) else continue
+    orders.push(ChordOrder { near, far, cites: [secant] })
+  }
+
+  // Failing a plainer reason, the equations may show that two angles add up.
+  for (near, far) in pairs {
+    if not orders.is_empty() { break }
+    parts = [Angle(from, at, near), Angle(near, at, far)]
+    row = system.derive(Equation(parts, [Angle(from, at, far)])) else continue
+    orders.push(ChordOrder { near, far, cites: [findings.add_row(row)] })
+  }
+
+  orders
 }

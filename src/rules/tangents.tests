@@ -63,3 +63,48 @@ test "a tangent's line can't have the center, or another point of its circle" {
   expect verdict("{circle}; tangent TA; {line}; find XYZ") == "contradiction"
   expect verdict("circle O: A; circle S B C; tangent TA; {line}; find SAO") == "90°"
 }
+
+test "the angle between a tangent and a chord is the one in the alternate segment" {
+  expect reply("circle A B C; tangent TA; rays A: T B C; TAB = 62; find ACB") == """
+    ∠ACB = 62°
+
+      1.  A, B, C are in order on a circle     given on line 1
+      2.  TA is a tangent at A                 given on line 2
+      3.  AT, AB, AC are in order within 180°  given on line 3
+      4.  ∠BAT = 62°                           given on line 4
+      5.  ∠BAT = ∠ACB                          alternate segment (1, 2, 3)
+      6.  ∠ACB = 62°                           substitute (4) into (5)
+
+    """
+}
+
+const orders_of_t_b_c: List<Text> = [
+  "rays A: C P B T",
+  "around A: T B C P",
+  "line T B C",
+  "TBC = 180",
+  "TAB + BAC = TAC",
+  "rays A: T P C; line A P B",
+  "line T A S; rays A: S C B",
+  "line A S T; line S B C",
+  "rays A: T D E",
+]
+
+test "one order places a tangent among all the chords" {
+  order = orders_of_t_b_c[each(0..orders_of_t_b_c.size)]
+  figure = "circle {each("A B C D E", "C B A E D")}; tangent TA; {order}"
+  expect verdict("{figure}; TAB = 40; find ACB") == "40°"
+  expect verdict("{figure}; TAE = 150; find ABE") == "30°"
+  expect verdict("{figure}; rays A: T E D; find ACB") == "contradiction"
+}
+
+test "which way a tangent runs isn't guessed" {
+  order = each("", "rays A: T B", "around A: T P B C Q", "BTC = 0", "tangent SA; rays A: S B C")
+  expect verdict("circle A B C; tangent TA; {order}; TAB = 62; find ACB") == "open"
+  expect verdict("circle A B C; tangent TA; rays A: T C B; TAB = 62; find ACB") == "118°"
+}
+
+test "an `around` can't have a tangent next to a chord on both sides" {
+  expect verdict("circle A B C D; tangent TA; around A: T B {each("C", "P C", "C D")}; find ACB")
+    == "contradiction"
+}
