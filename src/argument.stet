@@ -44,6 +44,7 @@ pub type Reason =
   | tangent_cuts_circle
   | alternate_segment
   | tangent_before_chords
+  | renamed_rays
   | out_of_range            // It cites an equation, and then a triangle if that matters.
   | substitution(Sum<Int>)  // These multiples of the cited equations add up to this one.
   | disagreement(Sum<Int>)  // They add up to something like 0° = 10°.

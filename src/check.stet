@@ -5,6 +5,7 @@ import ./argument { Step }
 import ./checks/algebra
 import ./checks/circles
 import ./checks/lines
+import ./checks/orders
 import ./checks/parallels
 import ./checks/rays
 import ./checks/sides
@@ -176,5 +177,6 @@ fn follows(step: Step, cited: [Statement]) -> Bool {
     :tangent_cuts_circle => stated is :impossible and tangents.cuts_circle(cited)
     :alternate_segment => tangents.is_alternate_segment(stated, cited)
     :tangent_before_chords => tangents.is_tangent_before_chords(stated, cited)
+    :renamed_rays => orders.is_renamed_rays(stated, cited)
   }
 }

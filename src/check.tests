@@ -108,6 +108,7 @@ fn reasons_about(named: [Triangle]) -> List<Reason> {
     :tangent_cuts_circle,
     :alternate_segment,
     :tangent_before_chords,
+    :renamed_rays,
   ]
 
   for triangle in named {

@@ -273,7 +273,8 @@ fn PlainChase.is_listed_after(
   (:fan(rays) | :around(rays)) = fact else return false
   if rays.vertex != vertex { return false }
   for ends in [rays.ends, rays.ends.reversed()] {
-    (some(i), some(j), some(k)) = (ends.find(a), ends.find(b), ends.find(c)) else return false
+    [some(i), some(j), some(k)] =
+      [a, b, c].map(point => @find_ray(vertex, ends, point)) else return false
     (to_b, to_c) = ((j - i).floor_mod(ends.size), (k - i).floor_mod(ends.size))
     if fact is :fan(_) {
       if i < j < k { return true }
@@ -283,6 +284,11 @@ fn PlainChase.is_listed_after(
   }
 
   false
+}
+
+// The position of the ray through this point, by any name.
+fn PlainChase.find_ray(self, vertex: Point, ends: [Point], point: Point) -> Size? {
+  ends.find(point) else ends.find_where(end => @is_zero(Angle(end, vertex, point)))
 }
 
 fn PlainChase.knows_short(self, rays: Rays, start: Int, count: Int) -> Bool {

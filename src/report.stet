@@ -117,6 +117,7 @@ fn reason_text(step: Step) -> Text {
     :tangent_cuts_circle => "a tangent misses the center and the rest of its circle"
     :alternate_segment => "alternate segment"
     :tangent_before_chords => "chords follow a tangent in the circle's order"
+    :renamed_rays => "two names for one ray"
     :out_of_range if cites.size == 1 => "every angle is from 0° to 180°"
     :out_of_range => "the triangle would be flat"
     :substitution(_) =>

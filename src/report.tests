@@ -136,6 +136,13 @@ test "the reason that places a tangent among the chords" {
   )
 }
 
+test "the reason that a radius has its place in an order" {
+  expect printed_steps("circle O: A B C; line O A P; around O: P B C; AOB = 100; find ACB").has(
+    "OA, OB, OC are in order all round O: two names for one ray"
+      + " <- OP, OB, OC are in order all round O <- ∠AOP = 0°"
+  )
+}
+
 // Why the last step says that the facts are impossible.
 fn why_not(facts: Str) -> Text {
   steps = printed_steps("{facts}; find XYZ")

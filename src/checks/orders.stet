@@ -1,8 +1,8 @@
 // Checks what cited steps show of the order of three rays.
-import /src/geometry { Figure }
+import /src/geometry { Figure, entails }
 import /src/shapes { Point, Rays }
 import /src/statement { Statement }
-import ./lines { has_between }
+import ./lines { has_between, says_zero }
 import ./reading { Name, says, total }
 import ./ways_round { Ways, find_ways }
 
@@ -123,4 +123,18 @@ fn is_on_the_way_back(cited: [Statement], a: Point, vertex: Point, b: Point, c: 
   }
 
   short_way(cited, (a, vertex, b)) is some(ways) and passes(ways.other_way, cited, b, vertex, a, c)
+}
+
+// The step repeats the first one that it cites. The others are an angle of 0° for each new name.
+pub fn is_renamed_rays(stated: Statement, cited: [Statement]) -> Bool {
+  claim if result { entails(cited, stated) }
+
+  ((:fan(renamed), [:fan(known), _, ..]) | (:around(renamed), [:around(known), _, ..])) =
+    (stated, cited) else return false
+  renamed.vertex == known.vertex
+    and renamed.ends.size == known.ends.size
+    and every at, end in known.ends {
+      renamed.ends[at] == end
+        or cited.any(zero => says_zero(zero, end, known.vertex, renamed.ends[at]))
+    }
 }

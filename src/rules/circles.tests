@@ -90,3 +90,9 @@ test "the radii can't come in another order than the circle's" {
   expect verdict("circle O: A B C D; {each("rays", "around")} O: A C B D; find ABC")
     == "contradiction"
 }
+
+test "a radius may be listed by any point on its ray" {
+  figure = "circle O: A B C; {each("line O A P", "line O P A", "AOP = 0")}; AOB = 100; find ACB"
+  expect verdict("{figure}; {each("rays O: P B C", "around O: P B C Q")}") == "50°"
+  expect verdict("{figure}; rays O: P Q B; line O C Q") == "130°"
+}

@@ -22,6 +22,8 @@ pub fn wedges_among(
   vertex: Point,
   points: [Point],
 ) -> List<Wedge> {
+  for order in orders_at(findings, vertex) { order.rename(edit findings, system, vertex, points) }
+
   var wedges = List<Wedge>()
   for order in orders_at(findings, vertex) {
     for run in order.runs() {
@@ -70,4 +72,22 @@ fn Order.runs(self) -> List<List<Point>> {
   }
 
   runs
+}
+
+// A ray may be listed by another point on it. This restates the order with the wanted names.
+fn Order.rename(self, edit findings: Argument, system: System, vertex: Point, wanted: [Point]) {
+  var ends = copy @ends, cites: List<Int> = [@position]
+  for at, end in @ends {
+    if wanted.has(end) { continue }
+    for name in wanted {
+      if ends.has(name) { continue }
+      zero = system.derive(Equation([Angle(end, vertex, name)], [])) else continue
+      cites.push(findings.add_row(zero))
+      ends[at] = name
+      break
+    }
+  }
+
+  rays = Rays { vertex, ends }
+  findings.add(if @is_around { :around(rays) } else { :fan(rays) }, :renamed_rays, cites)
 }

@@ -85,6 +85,7 @@ const orders_of_t_b_c: List<Text> = [
   "TBC = 180",
   "TAB + BAC = TAC",
   "rays A: T P C; line A P B",
+  "around A: T P C Q; line A P B",
   "line T A S; rays A: S C B",
   "line A S T; line S B C",
   "rays A: T D E",
