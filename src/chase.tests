@@ -3,7 +3,7 @@ import ./equation { Equation }
 import ./plain_chase { plain_chase }
 import ./problem { parse }
 import ./real_figures { RealFigure }
-import ./round_figures { RoundFigure, circle_line, relisted }
+import ./round_figures { RoundFigure, any_round_problem, circle_line, relisted }
 import ./shapes { Angle, Circle }
 import ./tangles { tangle }
 
@@ -87,8 +87,7 @@ test "agrees with trying every rule everywhere on tangled problems too" (seed: u
 
 test "agrees with trying every rule everywhere on circles too" (seed: u32) {
   var rng = random.new(seed)
-  figure = RoundFigure(edit rng)
-  expect difference(figure.problem(edit rng, is_true: seed % 2 == 0)) is none
+  expect difference(any_round_problem(edit rng)) is none
 }
 
 // The equations that follow from these lines, or none for a contradiction.
@@ -132,8 +131,7 @@ test "as much follows from a circle's list, wherever it starts and whichever way
   seed: u32,
 ) {
   var rng = random.new(seed)
-  figure = RoundFigure(edit rng)
-  lines = figure.problem(edit rng, is_true: seed % 2 == 0)
+  lines = any_round_problem(edit rng)
   var other_lines = copy lines
   for fact in parse(lines.join("\n")).facts {
     [:circle(circle)] = fact.statements else continue

@@ -6,7 +6,7 @@ import ./checks/stating { statements }
 import ./drawing { Drawing }
 import ./problem { parse }
 import ./real_figures { RealFigure }
-import ./round_figures { RoundFigure }
+import ./round_figures { RoundFigure, any_round_problem }
 import ./shapes { Triangle }
 import ./sum { Sum }
 import ./tangles { tangle }
@@ -131,8 +131,7 @@ test "each finding passes the check with its own reason, and with no other" (see
 
 test "so does each finding about a circle" (seed: u32) {
   var rng = random.new(seed)
-  figure = RoundFigure(edit rng)
-  lines = figure.problem(edit rng, is_true: seed % 2 == 0)
+  lines = any_round_problem(edit rng)
   expect_own_reasons(edit rng, lines)
 }
 

@@ -1,6 +1,7 @@
 // Real figures that are built on one circle, and problems about them.
 import random { Rng }
 import ./real_figures { RealFigure, Spot, polygon_and_center }
+import ./tangles { round_tangle }
 import ./shapes { Angle, Circle, Point, Rays, Tangent }
 
 // `circle` has the center, which is the last of the figure's points.
@@ -136,4 +137,12 @@ pub fn RoundFigure.problem(self, edit rng: Rng, is_true: Bool) -> List<Text> {
   }
 
   lines + @real.questions(edit rng, 3)
+}
+
+// A problem that's true of a real figure, or nearly true of one, or tangled.
+pub fn any_round_problem(edit rng: Rng) -> List<Text> {
+  kind = rng.below(3)
+  if kind == 2 { return round_tangle(edit rng) }
+  figure = RoundFigure(edit rng)
+  figure.problem(edit rng, is_true: kind == 0)
 }

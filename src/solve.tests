@@ -1,7 +1,7 @@
 import random
 import ./problem { parse }
 import ./real_figures { RealFigure }
-import ./round_figures { RoundFigure }
+import ./round_figures { RoundFigure, any_round_problem }
 import ./tangles { tangle }
 
 // Each step of the only argument, with the positions that it cites.
@@ -92,8 +92,7 @@ test "each conflict needs all its facts, and the facts outside every conflict ag
 
 test "so does each conflict about a circle" (seed: u32) {
   var rng = random.new(seed)
-  figure = RoundFigure(edit rng)
-  expect_least_conflicts(figure.problem(edit rng, is_true: false))
+  expect_least_conflicts(any_round_problem(edit rng))
 }
 
 fn expect_least_conflicts(lines: [Text]) {

@@ -47,3 +47,27 @@ pub fn tangle(edit rng: Rng) -> List<Text> {
 
   lines
 }
+
+// A tangle with a circle laid over it, and perhaps tangents and an order of rays.
+pub fn round_tangle(edit rng: Rng) -> List<Text> {
+  var lines = tangle(edit rng), points: List<Text> = ["A", "B", "C", "D", "E", "F"]
+  lines.truncate(rng.below(4))
+  rng.shuffle(edit points)
+  count = 2 + rng.below(3)
+  (on_circle, center) = (points[..count], points[count])
+  has_center = count < 3 or rng.below(3) > 0
+  lines.push("circle {if has_center { "{center}: " } else { "" }}{on_circle.join(" ")}")
+
+  for _ in 0..rng.below(3) {
+    lines.push("tangent {rng.sample(points[count + 1..], 1)[0]}{points[rng.below(2)]}")
+  }
+
+  for vertex in [center, points[0]] {
+    ends = rng.sample(points.filter(point => point != vertex), 3 + rng.below(3)).join(" ")
+    if rng.below(2) == 0 {
+      lines.push("{["rays", "around"][rng.below(2)]} {vertex}: {ends}")
+    }
+  }
+
+  lines
+}
