@@ -90,6 +90,16 @@ test "agrees with trying every rule everywhere on circles too" (seed: u32) {
   expect difference(any_round_problem(edit rng)) is none
 }
 
+test "and on the circles where the model was once wrong" {
+  problem = each(
+    "circle G: A E D C B; rays C: B G A E; around G: D C F B A E",
+    "circle G: A B C; tangent DA FB; around C: B A D E G; around G: C E B F A D; line F A D",
+    "circle O: A B C; around O: P C Q; AOP = 0; BOP = 0",
+  )
+
+  expect difference([problem.replace(";", "\n")]) is none
+}
+
 // The equations that follow from these lines, or none for a contradiction.
 fn system_for(lines: [Text]) -> System? {
   problem = parse(lines.join("\n"))

@@ -246,44 +246,46 @@ fn PlainChase.apply_at_center(
   }
 
   for statement in statements {
-    if @is_listed_after(statement, o, a, b, c) or @is_listed_after(statement, o, b, a, c) {
-      is_longer = true
-    }
-
-    // Then the shorter arc is the two of AC and CB.
-    if @is_listed_after(statement, o, a, c, b)
-        and @knows([Angle(a, o, c), Angle(c, o, b)], [central]) {
-      is_shorter = true
-    }
+    places = [@place_of(statement, o, a, b, c), @place_of(statement, o, b, a, c)]
+    if places.has(:after) { is_longer = true }
+    if places.has(:between) { is_shorter = true }
   }
 
   if is_longer { @add([central], [inscribed, inscribed]) }
   if is_shorter { @add([central, inscribed, inscribed], [], 360) }
 }
 
-// Returns true if the fact lists the rays in this order, and is within 180° from `a` to `b`.
-fn PlainChase.is_listed_after(
+type Place = between | after | unknown
+
+// Where the fact puts the ray through `c`, if it's known to go from `a` to `b` within 180°.
+fn PlainChase.place_of(
   self,
   fact: Statement,
   vertex: Point,
   a: Point,
   b: Point,
   c: Point,
-) -> Bool {
-  (:fan(rays) | :around(rays)) = fact else return false
-  if rays.vertex != vertex { return false }
+) -> Place {
+  (:fan(rays) | :around(rays)) = fact else return :unknown
+  if rays.vertex != vertex { return :unknown }
   for ends in [rays.ends, rays.ends.reversed()] {
     [some(i), some(j), some(k)] =
-      [a, b, c].map(point => @find_ray(vertex, ends, point)) else return false
+      [a, b, c].map(point => @find_ray(vertex, ends, point)) else return :unknown
     (to_b, to_c) = ((j - i).floor_mod(ends.size), (k - i).floor_mod(ends.size))
-    if fact is :fan(_) {
-      if i < j < k { return true }
-    } else if to_b < to_c and @knows_short(Rays { vertex, ends }, i, to_b) {
-      return true
+    if Set.of([i, j, k]).size < 3 { return :unknown }
+
+    is_known = if fact is :fan(_) {
+      i < j and i < k
+    } else {
+      @knows_short(Rays { vertex, ends }, i, to_b)
+    }
+
+    if is_known {
+      return if to_c < to_b { :between } else { :after }
     }
   }
 
-  false
+  :unknown
 }
 
 // The position of the ray through this point, by any name.
@@ -333,7 +335,7 @@ fn PlainChase.apply_to_chords(edit self, tangent: Tangent, statements: [Statemen
       first == t
         and (@is_straight(t, b, c)
           or @knows([Angle(t, a, b), Angle(b, a, c)], [Angle(t, a, c)])
-          or statements.any(fact => @is_listed_after(fact, a, t, b, c)))
+          or statements.any(fact => @place_of(fact, a, t, b, c) == :after))
     })
 
     if not is_placed { continue }
