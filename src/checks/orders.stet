@@ -4,6 +4,7 @@ import /src/shapes { Point, Rays }
 import /src/statement { Statement }
 import ./lines { has_between, says_zero }
 import ./reading { Name, says, total }
+import ./turns
 import ./ways_round { Ways, find_ways }
 
 // The ray through `c` is inside the angle from `a` to `b`.
@@ -59,7 +60,16 @@ fn has_in_order(rays: Rays, a: Point, c: Point, b: Point) -> Bool {
 
   ends = rays.ends
   (some(i), some(j), some(k)) = (ends.find(a), ends.find(c), ends.find(b)) else return false
-  i < j < k
+  if not (i < j < k) { return false }
+  prove every figure: Figure {
+    if figure.is_plane() and figure.satisfies(:fan(rays)) {
+      is_inside(figure, a, rays.vertex, b, c)
+    }
+  } by {
+    turns.adjacent(figure, rays, i, j, k)
+  }
+
+  true
 }
 
 // Returns both ways round if `this_way` is at most 180°. It is if it's one gap of the cited
@@ -129,12 +139,97 @@ fn is_on_the_way_back(cited: [Statement], a: Point, vertex: Point, b: Point, c: 
 pub fn is_renamed_rays(stated: Statement, cited: [Statement]) -> Bool {
   claim if result { entails(cited, stated) }
 
-  ((:fan(renamed), [:fan(known), _, ..]) | (:around(renamed), [:around(known), _, ..])) =
-    (stated, cited) else return false
-  renamed.vertex == known.vertex
-    and renamed.ends.size == known.ends.size
-    and every at, end in known.ends {
-      renamed.ends[at] == end
-        or cited.any(zero => says_zero(zero, end, known.vertex, renamed.ends[at]))
+  match (stated, cited) {
+    (:fan(renamed), [:fan(known), _, ..]) => {
+      if not are_same_rays(cited, renamed, known) { return false }
+      prove every figure: Figure {
+        if figure.fits(cited) { figure.satisfies(stated) }
+      } by {
+        same_sweep(figure, known.vertex, renamed.ends, known.ends)
+      }
+
+      true
     }
+    (:around(renamed), [:around(known), _, ..]) => {
+      if not are_same_rays(cited, renamed, known) { return false }
+      prove every figure: Figure {
+        if figure.fits(cited) { figure.satisfies(stated) }
+      } by {
+        same_way_round(figure, known.vertex, renamed.ends, known.ends, true)
+        same_way_round(figure, known.vertex, renamed.ends, known.ends, false)
+      }
+
+      true
+    }
+    else => false
+  }
+}
+
+spec fn have_same_bearings(figure: Figure, vertex: Point, one: [Point], other: [Point]) -> Bool {
+  one.size == other.size and every at in 0..one.size {
+    figure.bearing(vertex, one[at]) == figure.bearing(vertex, other[at])
+  }
+}
+
+fn are_same_rays(cited: [Statement], one: Rays, other: Rays) -> Bool {
+  claim if result {
+    one.vertex == other.vertex and every figure: Figure {
+      if figure.fits(cited) { have_same_bearings(figure, one.vertex, one.ends, other.ends) }
+    }
+  }
+
+  if one.vertex != other.vertex or one.ends.size != other.ends.size { return false }
+  for at, end in one.ends {
+    invariant every figure: Figure {
+      if figure.fits(cited) {
+        have_same_bearings(figure, one.vertex, one.ends[..at], other.ends[..at])
+      }
+    }
+
+    if not is_one_ray(cited, end, one.vertex, other.ends[at]) { return false }
+  }
+
+  true
+}
+
+fn is_one_ray(cited: [Statement], a: Point, vertex: Point, b: Point) -> Bool {
+  claim if result {
+    every figure: Figure {
+      if figure.fits(cited) { figure.bearing(vertex, a) == figure.bearing(vertex, b) }
+    }
+  }
+
+  for zero in cited {
+    if says_zero(zero, a, vertex, b) { return true }
+  }
+
+  a == b
+}
+
+proof fn same_sweep(figure: Figure, vertex: Point, one: [Point], other: [Point]) {
+  require have_same_bearings(figure, vertex, one, other)
+  decreases one.size
+  claim figure.sweep(vertex, one, true) == figure.sweep(vertex, other, true)
+  claim figure.sweep(vertex, one, false) == figure.sweep(vertex, other, false)
+
+  if one.size > 0 {
+    same_sweep(figure, vertex, one[..one.size - 1], other[..one.size - 1])
+  }
+}
+
+proof fn same_way_round(
+  figure: Figure,
+  vertex: Point,
+  one: [Point],
+  other: [Point],
+  is_clockwise: Bool,
+) {
+  require have_same_bearings(figure, vertex, one, other)
+  claim if figure.goes_round(vertex, other, is_clockwise) {
+    figure.goes_round(vertex, one, is_clockwise)
+  }
+
+  if one.size > 0 {
+    same_sweep(figure, vertex, one + [one[0]], other + [other[0]])
+  }
 }

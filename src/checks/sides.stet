@@ -21,7 +21,7 @@ fn says_legs_are_equal(statement: Statement, apex: Point, b: Point, c: Point) ->
 }
 
 // Equal legs make equal base angles even if the triangle is flat, but the reverse needs a real one.
-proof fn isosceles(figure: Figure, apex: Point, b: Point, c: Point) {
+pub proof fn isosceles(figure: Figure, apex: Point, b: Point, c: Point) {
   spec has_equal_legs = figure.length(apex, b) == figure.length(apex, c)
   spec has_equal_angles = figure.angle(apex, b, c) == figure.angle(apex, c, b)
 

@@ -1,12 +1,14 @@
 // Checks the steps about tangents.
 import /src/geometry { Figure, entails }
-import /src/shapes { Circle, Point, Segment, Tangent }
+import /src/shapes { Circle, Point, Rays, Segment, Tangent }
 import /src/statement { Statement }
-import ./circles { go_one_way, has_three, is_in_order }
+import ./arcs { come_in_order, has_radii, is_halved, sets_off_clockwise }
+import ./circles { go_one_way, has_three, runs_forward }
 import ./lines { has_between, says_zero }
 import ./orders { shows_outside }
 import ./reading { names_in, says }
 import ./theorems { is_bent }
+import ./turns
 
 fn touches(tangent: Tangent, circle: Circle) -> Bool {
   tangent.circle == circle and circle.points.has(tangent.at)
@@ -27,6 +29,17 @@ pub fn is_two_tangents(stated: Statement, cited: [Statement]) -> Bool {
   (from, a, b) = (one.from, one.at, other.at)
   if not touches(one, circle) or not touches(other, circle) or other.from != from or a == b {
     return false
+  }
+
+  prove every figure: Figure {
+    if figure.fits(cited) {
+      figure.length(from, a) == figure.length(from, b)
+        and is_halved(figure, figure.center_of(circle), from, a, b)
+    }
+  } by {
+    prove has_radii(figure, figure.center_of(circle), a, b)
+    arcs.equal_tangents(figure, figure.center_of(circle), from, a, b)
+    arcs.kite(figure, figure.center_of(circle), from, a, b)
   }
 
   if stated is :equal_sides(left, right) {
@@ -51,9 +64,69 @@ pub fn is_along_tangent(stated: Statement, cited: [Statement]) -> Bool {
     else => return false
   }
 
-  found.at == known.at
-    and found.circle == known.circle
-    and shows_flat(cited[cited.size - 1], known.from, second, found.from)
+  if found.at != known.at
+      or found.circle != known.circle
+      or not shows_flat(cited[cited.size - 1], known.from, second, found.from) {
+    return false
+  }
+
+  prove every figure: Figure {
+    if figure.fits(cited) { figure.satisfies(stated) }
+  } by {
+    at_right_angles(
+      figure,
+      figure.center_of(known.circle),
+      known.at,
+      known.from,
+      second,
+      found.from,
+    )
+  }
+
+  true
+}
+
+// The two bearings are along one line, either way.
+spec fn is_along(figure: Figure, one: Int, other: Int) -> Bool {
+  one == other or (one - other).abs() == figure.degrees(180)
+}
+
+proof fn along_one_line(figure: Figure, a: Point, b: Point, c: Point) {
+  require figure.is_plane(), a != b, b != c, a != c
+  claim is_bent(figure, a, b, c) != is_along(figure, figure.bearing(b, a), figure.bearing(b, c))
+  claim is_bent(figure, a, b, c) != is_along(figure, figure.bearing(a, b), figure.bearing(a, c))
+
+  theorems.three_angles(figure, a, b, c)
+  theorems.both_ways(figure, a, b)
+  theorems.both_ways(figure, a, c)
+  theorems.both_ways(figure, b, c)
+}
+
+// If `t` and `u` are on the line through `a` at right angles to `o`, so is any `s` in line with
+// them.
+proof fn at_right_angles(figure: Figure, o: Point, a: Point, t: Point, u: Point, s: Point) {
+  require figure.is_plane(), t != a, s != a, t != u, u != s, t != s, not is_bent(figure, t, u, s)
+  require figure.angle(t, a, o) == figure.degrees(90)
+  require u == a or figure.angle(u, a, o) == figure.degrees(90)
+  claim figure.angle(s, a, o) == figure.degrees(90)
+
+  theorems.both_ways(figure, a, o)
+  theorems.both_ways(figure, a, t)
+  theorems.both_ways(figure, a, u)
+  theorems.both_ways(figure, a, s)
+  theorems.both_ways(figure, t, u)
+  theorems.both_ways(figure, t, s)
+  turns.angle_of_gap(figure, t, a, o, true)
+  turns.angle_of_gap(figure, u, a, o, true)
+  turns.angle_of_gap(figure, s, a, o, true)
+  along_one_line(figure, t, u, s)
+  if u != a {
+    along_one_line(figure, t, a, u)
+    prove is_along(figure, figure.bearing(a, t), figure.bearing(a, u))
+  }
+
+  prove is_along(figure, figure.bearing(t, a), figure.bearing(t, s))
+  along_one_line(figure, t, a, s)
 }
 
 fn shows_flat(statement: Statement, a: Point, b: Point, c: Point) -> Bool {
@@ -83,6 +156,33 @@ pub fn cuts_circle(cited: [Statement]) -> Bool {
 // All the chords are on one side of a tangent. So if the chord to `far` isn't between the tangent's
 // ray and the chord to `near`, it comes after both.
 fn shows_order(cited: [Statement], tangent: Tangent, near: Point, far: Point) -> Bool {
+  claim every figure: Figure {
+    if result
+        and figure.fits(cited)
+        and figure.satisfies(:circle(tangent.circle))
+        and figure.satisfies(:tangent(tangent)) {
+      (center, from, at) = (figure.center_of(tangent.circle), tangent.from, tangent.at)
+      figure.angle(from, at, near) == figure.angle(at, far, near)
+        and come_in_order(
+          figure,
+          center,
+          at,
+          near,
+          far,
+          sets_off_clockwise(figure, center, from, at),
+        )
+    }
+  } by {
+    arcs.alternate_segment(
+      figure,
+      figure.center_of(tangent.circle),
+      tangent.from,
+      tangent.at,
+      near,
+      far,
+    )
+  }
+
   has_three(tangent.circle, tangent.at, near, far)
     and shows_outside(cited, tangent.from, tangent.at, near, far)
 }
@@ -104,18 +204,60 @@ pub fn is_tangent_before_chords(stated: Statement, cited: [Statement]) -> Bool {
   claim if result { entails(cited, stated) }
 
   (:fan(rays), [:circle(circle), :tangent(tangent), ..]) = (stated, cited) else return false
-  (at, ends) = (tangent.at, rays.ends)
-  if tangent.circle != circle or rays.vertex != at or ends.first() != tangent.from { return false }
+  if tangent.circle != circle or rays.vertex != tangent.at or rays.ends.first() != tangent.from {
+    return false
+  }
 
-  chords = ends[1..]
-  for near in chords {
-    for far in chords {
-      if shows_order(cited[2..], tangent, near, far)
-          and go_one_way(circle, at, chords, is_in_order(circle, at, near, far)) {
-        return true
-      }
+  for near in rays.ends {
+    for far in rays.ends {
+      if goes_on_from(cited[2..], tangent, near, far, rays) { return true }
     }
   }
 
   false
+}
+
+// Returns true if the steps give the tangent an order with these two chords, and the rays after the
+// tangent's go the same way round.
+fn goes_on_from(cited: [Statement], tangent: Tangent, near: Point, far: Point, rays: Rays) -> Bool {
+  require rays.vertex == tangent.at, rays.ends.first() == tangent.from
+  claim if result {
+    every figure: Figure {
+      if figure.fits(cited)
+          and figure.satisfies(:circle(tangent.circle))
+          and figure.satisfies(:tangent(tangent)) {
+        figure.satisfies(:fan(rays))
+      }
+    }
+  }
+
+  (circle, from, at, ends) = (tangent.circle, tangent.from, tangent.at, rays.ends)
+  is_forward = runs_forward(circle, at, near, far) else return false
+  if not shows_order(cited, tangent, near, far) or not go_one_way(circle, rays, 1, is_forward) {
+    return false
+  }
+
+  prove every figure: Figure {
+    if figure.fits(cited)
+        and figure.satisfies(:circle(circle))
+        and figure.satisfies(:tangent(tangent)) {
+      figure.satisfies(:fan(rays))
+    }
+  } by {
+    (center, last) = (figure.center_of(circle), ends.size - 1)
+    is_clockwise = sets_off_clockwise(figure, center, from, at)
+    prove come_in_order(figure, center, at, near, far, figure.is_round(circle, true) == is_forward)
+    prove come_in_order(figure, center, at, near, far, is_clockwise)
+    arcs.one_way_round(figure, center, at, near, far)
+    prove is_clockwise == (figure.is_round(circle, true) == is_forward)
+    arcs.swept_by_chords(figure, center, at, ends, 1, last, is_clockwise)
+    prove come_in_order(figure, center, at, ends[1], ends[2], is_clockwise)
+    prove at != ends[1]
+    arcs.tangent_to_chord(figure, center, from, at, ends[1])
+    turns.angle_of_gap(figure, at, center, ends[last], is_clockwise)
+    prove figure.sweep(at, ends[..2], is_clockwise) == figure.gap(from, at, ends[1], is_clockwise)
+    prove figure.sweep(at, ends, is_clockwise) <= figure.degrees(180)
+  }
+
+  true
 }
