@@ -23,14 +23,9 @@ pub proof fn chord(figure: Figure, o: Point, a: Point, b: Point) {
   claim excess == 0 or excess == figure.degrees(720)
 
   theorems.both_ways(figure, o, a)
-  theorems.both_ways(figure, o, b)
   theorems.both_ways(figure, a, b)
   theorems.postulates(figure, o, a, b)
-  theorems.postulates(figure, o, b, a)
   theorems.postulates(figure, a, o, b)
-  theorems.postulates(figure, a, b, o)
-  theorems.postulates(figure, b, o, a)
-  theorems.postulates(figure, b, a, o)
 }
 
 // The way round a circle from `a` comes to `b` before `c`.
@@ -60,11 +55,6 @@ pub proof fn between_chords(
   claim 2 * figure.gap(b, a, c, is_clockwise)
     == figure.gap(a, o, c, is_clockwise) - figure.gap(a, o, b, is_clockwise)
 
-  theorems.both_ways(figure, o, a)
-  theorems.both_ways(figure, o, b)
-  theorems.both_ways(figure, o, c)
-  theorems.both_ways(figure, a, b)
-  theorems.both_ways(figure, a, c)
   chord(figure, o, a, b)
   chord(figure, o, a, c)
 }
@@ -96,15 +86,9 @@ pub proof fn inscribed(figure: Figure, o: Point, a: Point, b: Point, c: Point, i
   require figure.is_plane(), come_in_order(figure, o, a, b, c, is_clockwise)
   claim is_inscribed(figure, o, a, b, c, is_clockwise)
 
-  theorems.both_ways(figure, o, a)
-  theorems.both_ways(figure, o, b)
-  theorems.both_ways(figure, o, c)
   between_chords(figure, o, a, b, c, is_clockwise)
   between_chords(figure, o, b, c, a, is_clockwise)
   between_chords(figure, o, c, a, b, is_clockwise)
-  turns.angle_of_gap(figure, b, a, c, is_clockwise)
-  turns.angle_of_gap(figure, c, b, a, is_clockwise)
-  turns.angle_of_gap(figure, a, c, b, is_clockwise)
 }
 
 // Three different points are on one circle.
@@ -117,9 +101,6 @@ pub proof fn one_way_round(figure: Figure, o: Point, a: Point, b: Point, c: Poin
   require figure.is_plane(), are_on_circle(figure, o, a, b, c)
   claim come_in_order(figure, o, a, b, c, true) != come_in_order(figure, o, a, b, c, false)
 
-  theorems.both_ways(figure, o, a)
-  theorems.both_ways(figure, o, b)
-  theorems.both_ways(figure, o, c)
   chord(figure, o, a, b)
   chord(figure, o, a, c)
   chord(figure, o, b, c)
@@ -139,9 +120,6 @@ pub proof fn at_center(figure: Figure, o: Point, a: Point, b: Point, c: Point) {
   is_clockwise = come_in_order(figure, o, a, b, c, true)
   one_way_round(figure, o, a, b, c)
   inscribed(figure, o, a, b, c, is_clockwise)
-  turns.angle_of_gap(figure, a, o, b, is_clockwise)
-  turns.angle_of_gap(figure, b, o, c, is_clockwise)
-  turns.angle_of_gap(figure, c, o, a, is_clockwise)
 }
 
 // From position `first` on, the way round from `a` meets the ends in turn.
@@ -201,12 +179,7 @@ pub proof fn tangent_to_chord(figure: Figure, o: Point, t: Point, a: Point, b: P
   claim is_bent(figure, t, a, b) and t != b
 
   theorems.both_ways(figure, o, a)
-  theorems.both_ways(figure, o, b)
-  theorems.both_ways(figure, a, b)
-  theorems.both_ways(figure, a, t)
   chord(figure, o, a, b)
-  turns.angle_of_gap(figure, t, a, o, true)
-  turns.angle_of_gap(figure, t, a, b, is_clockwise)
 }
 
 pub proof fn alternate_segment(figure: Figure, o: Point, t: Point, a: Point, b: Point, c: Point) {
@@ -220,14 +193,11 @@ pub proof fn alternate_segment(figure: Figure, o: Point, t: Point, a: Point, b: 
 
   tangent_to_chord(figure, o, t, a, b)
   tangent_to_chord(figure, o, t, a, c)
-  turns.angle_of_gap(figure, t, a, b, is_clockwise)
-  turns.angle_of_gap(figure, t, a, c, is_clockwise)
   one_way_round(figure, o, a, b, c)
-  if come_in_order(figure, o, a, c, b, is_clockwise) {
-    inscribed(figure, o, a, c, b, is_clockwise)
-  } else {
-    inscribed(figure, o, a, b, c, is_clockwise)
-  }
+
+  // If the circle came to `c` first, that chord would be inside the angle.
+  prove come_in_order(figure, o, a, b, c, is_clockwise)
+  inscribed(figure, o, a, b, c, is_clockwise)
 }
 
 // Two tangents make equal angles with the chord between them.
@@ -236,27 +206,10 @@ pub proof fn equal_tangents(figure: Figure, o: Point, t: Point, a: Point, b: Poi
   require figure.angle(t, a, o) == figure.degrees(90), figure.angle(t, b, o) == figure.degrees(90)
   claim figure.length(t, a) == figure.length(t, b) and is_bent(figure, a, t, b)
 
-  theorems.both_ways(figure, o, a)
-  theorems.both_ways(figure, o, b)
   tangent_to_chord(figure, o, t, a, b)
   tangent_to_chord(figure, o, t, b, a)
   theorems.three_angles(figure, t, a, b)
-  prove figure.angle(t, a, b) == figure.angle(t, b, a)
   sides.isosceles(figure, t, a, b)
-}
-
-// Two different rays that make equal acute angles with a third are on either side of it.
-proof fn halves(figure: Figure, a: Point, vertex: Point, b: Point, middle: Point) {
-  spec half = figure.angle(a, vertex, middle)
-
-  require figure.is_plane(), half == figure.angle(b, vertex, middle), half <= figure.degrees(90)
-  require figure.angle(a, vertex, b) > 0
-
-  claim figure.angle(a, vertex, b) == 2 * half
-
-  theorems.both_ways(figure, vertex, a)
-  theorems.both_ways(figure, vertex, b)
-  theorems.both_ways(figure, vertex, middle)
 }
 
 // The line to the center halves the angle between two tangents, and the one between their radii.
@@ -271,16 +224,10 @@ pub proof fn kite(figure: Figure, o: Point, t: Point, a: Point, b: Point) {
   claim is_halved(figure, o, t, a, b)
 
   equal_tangents(figure, o, t, a, b)
-  prove t != o
 
   // This is the only use of the fifth postulate.
   prove figure.is_plane_across(a, b, t, o)
   prove figure.is_plane_across(a, b, o, t)
   theorems.three_angles(figure, t, a, o)
-  turns.angle_of_gap(figure, a, t, o, true)
-  turns.angle_of_gap(figure, a, o, t, true)
-  turns.angle_of_gap(figure, a, o, b, true)
   chord(figure, o, a, b)
-  halves(figure, a, t, b, o)
-  halves(figure, a, o, b, t)
 }

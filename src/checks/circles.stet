@@ -101,9 +101,6 @@ pub fn is_order_of_chords(stated: Statement, cited: [Statement]) -> Bool {
     (center, last) = (figure.center_of(circle), rays.ends.size - 1)
     is_clockwise = figure.is_round(circle, true)
     arcs.swept_by_chords(figure, center, rays.vertex, rays.ends, 0, last, is_clockwise)
-    turns.angle_of_gap(figure, rays.vertex, center, rays.ends[0], is_clockwise)
-    turns.angle_of_gap(figure, rays.vertex, center, rays.ends[last], is_clockwise)
-    prove figure.sweep(rays.vertex, rays.ends, is_clockwise) <= figure.degrees(180)
   }
 
   true
@@ -257,7 +254,6 @@ fn compare_to_right_angle(cited: [Statement], a: Point, vertex: Point, b: Point)
     }
   } by {
     theorems.measured(figure, term.key)
-    prove figure.size_of(term.key) == figure.angle(a, vertex, b)
     sign_of_excess(
       term.factor.value(),
       known.degrees.value(),
@@ -275,6 +271,4 @@ proof fn sign_of_excess(factor: Int, degrees: Int, size: Int, degree: Int) {
   require factor != 0, degree > 0, factor * size == degrees * degree
 
   claim (size - 90 * degree).sign() == if factor < 0 { -excess } else { excess }
-
-  prove factor * (size - 90 * degree) == (degrees - 90 * factor) * degree
 }

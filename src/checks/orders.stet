@@ -96,6 +96,7 @@ fn short_way(cited: [Statement], whole: Name) -> Ways? {
 
 // Returns true if these gaps of the cited `around` are those from `a` to `c`, and then on to `b`.
 fn passes(gaps: [Name], cited: [Statement], a: Point, vertex: Point, b: Point, c: Point) -> Bool {
+  // Each of the two parts turns through its angle, or through what that leaves of a full turn.
   claim if result {
     every figure: Figure {
       if figure.fits(cited) {
@@ -140,22 +141,15 @@ pub fn is_renamed_rays(stated: Statement, cited: [Statement]) -> Bool {
   claim if result { entails(cited, stated) }
 
   match (stated, cited) {
-    (:fan(renamed), [:fan(known), _, ..]) => {
-      if not are_same_rays(cited, renamed, known) { return false }
-      prove every figure: Figure {
-        if figure.fits(cited) { figure.satisfies(stated) }
-      } by {
-        same_sweep(figure, known.vertex, renamed.ends, known.ends)
-      }
-
-      true
-    }
+    (:fan(renamed), [:fan(known), _, ..]) => are_same_rays(cited, renamed, known)
     (:around(renamed), [:around(known), _, ..]) => {
       if not are_same_rays(cited, renamed, known) { return false }
       prove every figure: Figure {
         if figure.fits(cited) { figure.satisfies(stated) }
       } by {
         same_way_round(figure, known.vertex, renamed.ends, known.ends, true)
+
+        // The other direction is alike.
         same_way_round(figure, known.vertex, renamed.ends, known.ends, false)
       }
 
@@ -180,12 +174,6 @@ fn are_same_rays(cited: [Statement], one: Rays, other: Rays) -> Bool {
 
   if one.vertex != other.vertex or one.ends.size != other.ends.size { return false }
   for at, end in one.ends {
-    invariant every figure: Figure {
-      if figure.fits(cited) {
-        have_same_bearings(figure, one.vertex, one.ends[..at], other.ends[..at])
-      }
-    }
-
     if not is_one_ray(cited, end, one.vertex, other.ends[at]) { return false }
   }
 
@@ -206,17 +194,6 @@ fn is_one_ray(cited: [Statement], a: Point, vertex: Point, b: Point) -> Bool {
   a == b
 }
 
-proof fn same_sweep(figure: Figure, vertex: Point, one: [Point], other: [Point]) {
-  require have_same_bearings(figure, vertex, one, other)
-  decreases one.size
-  claim figure.sweep(vertex, one, true) == figure.sweep(vertex, other, true)
-  claim figure.sweep(vertex, one, false) == figure.sweep(vertex, other, false)
-
-  if one.size > 0 {
-    same_sweep(figure, vertex, one[..one.size - 1], other[..one.size - 1])
-  }
-}
-
 proof fn same_way_round(
   figure: Figure,
   vertex: Point,
@@ -227,9 +204,5 @@ proof fn same_way_round(
   require have_same_bearings(figure, vertex, one, other)
   claim if figure.goes_round(vertex, other, is_clockwise) {
     figure.goes_round(vertex, one, is_clockwise)
-  }
-
-  if one.size > 0 {
-    same_sweep(figure, vertex, one + [one[0]], other + [other[0]])
   }
 }

@@ -37,7 +37,6 @@ pub fn is_two_tangents(stated: Statement, cited: [Statement]) -> Bool {
         and is_halved(figure, figure.center_of(circle), from, a, b)
     }
   } by {
-    prove has_radii(figure, figure.center_of(circle), a, b)
     arcs.equal_tangents(figure, figure.center_of(circle), from, a, b)
     arcs.kite(figure, figure.center_of(circle), from, a, b)
   }
@@ -95,11 +94,6 @@ proof fn along_one_line(figure: Figure, a: Point, b: Point, c: Point) {
   require figure.is_plane(), a != b, b != c, a != c
   claim is_bent(figure, a, b, c) != is_along(figure, figure.bearing(b, a), figure.bearing(b, c))
   claim is_bent(figure, a, b, c) != is_along(figure, figure.bearing(a, b), figure.bearing(a, c))
-
-  theorems.three_angles(figure, a, b, c)
-  theorems.both_ways(figure, a, b)
-  theorems.both_ways(figure, a, c)
-  theorems.both_ways(figure, b, c)
 }
 
 // If `t` and `u` are on the line through `a` at right angles to `o`, so is any `s` in line with
@@ -110,22 +104,9 @@ proof fn at_right_angles(figure: Figure, o: Point, a: Point, t: Point, u: Point,
   require u == a or figure.angle(u, a, o) == figure.degrees(90)
   claim figure.angle(s, a, o) == figure.degrees(90)
 
-  theorems.both_ways(figure, a, o)
-  theorems.both_ways(figure, a, t)
-  theorems.both_ways(figure, a, u)
-  theorems.both_ways(figure, a, s)
-  theorems.both_ways(figure, t, u)
-  theorems.both_ways(figure, t, s)
-  turns.angle_of_gap(figure, t, a, o, true)
-  turns.angle_of_gap(figure, u, a, o, true)
-  turns.angle_of_gap(figure, s, a, o, true)
   along_one_line(figure, t, u, s)
-  if u != a {
-    along_one_line(figure, t, a, u)
-    prove is_along(figure, figure.bearing(a, t), figure.bearing(a, u))
-  }
+  if u != a { along_one_line(figure, t, a, u) }
 
-  prove is_along(figure, figure.bearing(t, a), figure.bearing(t, s))
   along_one_line(figure, t, a, s)
 }
 
@@ -248,15 +229,9 @@ fn goes_on_from(cited: [Statement], tangent: Tangent, near: Point, far: Point, r
     is_clockwise = sets_off_clockwise(figure, center, from, at)
     prove come_in_order(figure, center, at, near, far, figure.is_round(circle, true) == is_forward)
     prove come_in_order(figure, center, at, near, far, is_clockwise)
-    arcs.one_way_round(figure, center, at, near, far)
-    prove is_clockwise == (figure.is_round(circle, true) == is_forward)
     arcs.swept_by_chords(figure, center, at, ends, 1, last, is_clockwise)
-    prove come_in_order(figure, center, at, ends[1], ends[2], is_clockwise)
-    prove at != ends[1]
     arcs.tangent_to_chord(figure, center, from, at, ends[1])
-    turns.angle_of_gap(figure, at, center, ends[last], is_clockwise)
     prove figure.sweep(at, ends[..2], is_clockwise) == figure.gap(from, at, ends[1], is_clockwise)
-    prove figure.sweep(at, ends, is_clockwise) <= figure.degrees(180)
   }
 
   true
