@@ -17,6 +17,7 @@ data Survey {
   bearings: Map<(Point, Point), Integer> = Map(),
   lengths: Map<(Point, Point), Integer> = Map(),
   exact: Set<(Point, Point)> = Set(),
+  centers: Map<List<Point>, Point> = Map(),
 }
 
 fn rounded(number: F64) -> Integer {
@@ -42,7 +43,7 @@ spec fn Survey.figure(self) -> Figure {
     bearings: SpecMap.of(@bearings),
     lengths: SpecMap.of(@lengths),
     measure: Measure { sizes: SpecMap<Angle, Integer>(), degree: parts_of_a_degree },
-    centers: SpecMap<List<Point>, Point>(),
+    centers: SpecMap.of(@centers),
   }
 }
 
@@ -112,5 +113,27 @@ test "so is a statement about a circle" (seed: u32) {
       is_true = real.satisfies(statement)
       claim survey.figure().satisfies(statement) == is_true
     }
+  }
+}
+
+test "a circle that's given without its center means as much to the proofs" (seed: u32) {
+  var rng = random.new(seed)
+  round = RoundFigure(edit rng)
+  circle = Circle {
+    center: none,
+    points: rng.sample(round.circle.points, round.circle.points.size),
+  }
+
+  if circle.points.size < 3 { return }
+
+  var survey = Survey(round.real), statements: List<Statement> = [:circle(circle)]
+  survey.centers[circle.points] = round.circle.center else panic("the figure has no center")
+  for tangent in round.tangents() {
+    statements.push(:tangent(shapes.Tangent { ..tangent, circle }))
+  }
+
+  for statement in statements {
+    is_true = round.real.satisfies(statement)
+    claim survey.figure().satisfies(statement) == is_true
   }
 }

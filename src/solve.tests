@@ -63,7 +63,9 @@ test "facts about a real figure never clash, and every step that's shown is true
 test "nor do facts about a real circle, and its steps are true too" (seed: u32) {
   var rng = random.new(seed)
   figure = RoundFigure(edit rng)
-  expect_true_steps(figure.real, figure.problem(edit rng, is_true: true))
+  var lines = figure.problem(edit rng, is_true: true)
+  lines += figure.real.questions(edit rng, 12)
+  expect_true_steps(figure.real, lines)
 }
 
 fn expect_true_steps(figure: RealFigure, lines: [Text]) {
