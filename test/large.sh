@@ -30,3 +30,21 @@ grep -qx '∠P1OP2 = 180/49°' out
 } > ray
 "$PROGRAM" ray > out
 grep -qx '∠ZOP25 = 30°' out
+
+# A circle of eight points, with two tangents and every order given. Then one angle is wrong.
+cat > circle <<END
+circle O: A B C D E F G H
+around O: A B C D E F G H
+tangent TA TC
+rays C: T B A
+AB = BC = CD = DE = EF = FG = GH = HA
+find ATC TCE
+END
+"$PROGRAM" circle > out
+grep -qx '∠ATC = 90°' out
+grep -qx '∠TCE = 135°' out
+
+echo 'ATC = 80' >> circle
+code=0
+"$PROGRAM" circle > out || code=$?
+test "$code" = 3
