@@ -49,6 +49,9 @@ Write one fact or question on each line, in any order. `#` starts a comment. A p
 | `AB = AC` | These sides are equal. |
 | `rays B: A D C` | The rays BA, BD and BC come in this order, **within 180°**. Use this at a corner. |
 | `around P: A B C` | The rays PA, PB and PC come in this order all the way round P, **with no gap above 180°**. |
+| `circle A B C D` | Three or more points are on one circle, **in this order**, either way round. |
+| `circle O: A B C` | The same, with center O. One point is enough. |
+| `tangent TA TB` | Each line touches a circle at its **second** point. That has to be on exactly one circle, whose line doesn't name T. |
 | `ABC = 40` | The angle at B is 40°. Any linear equation will do, such as `ABD = DBC`, `ABC = 2 ACB - 7.5` or `∠ABC + angle ACB = 180/7°`. |
 | `find BDC` | Work out this angle. You can ask for several. |
 
@@ -56,9 +59,46 @@ Write one fact or question on each line, in any order. `#` starts a comment. A p
 
 Rays can be listed clockwise or counterclockwise. The program can't see your drawing, so if an angle is left open, first check that you've said which rays lie between which.
 
-Its rules are: a triangle's angle sum and exterior angle; angles on a straight line, vertically opposite, adjacent and round a point; alternate, corresponding and co-interior angles; and equal sides giving equal angles, and the reverse. An angle of 180° makes a straight line, and one of 0° has both arms on one ray, so `BAC = 0` says the same as `AB || AC`. It doesn't know about congruence, similarity or circles.
+Its rules are: a triangle's angle sum and exterior angle; angles on a straight line, vertically opposite, adjacent and round a point; alternate, corresponding and co-interior angles; and equal sides giving equal angles, and the reverse. An angle of 180° makes a straight line, and one of 0° has both arms on one ray, so `BAC = 0` says the same as `AB || AC`. It doesn't know about congruence or similarity.
 
 It exits with 0 if every angle is found, 1 if one is left open, 2 if the problem can't be read, 3 if the facts contradict each other, and 4 if the output can't be written. A closed pipe ends it quietly with 141.
+
+## Circles
+examples/circle.txt is:
+
+    # The tangent at A meets the chord BC, produced, at T.
+    circle A B C D
+    tangent TA
+    line T B C
+    ATB = 40
+    TAB = 30
+    find BDC
+
+and it prints:
+
+    ∠BDC = 80°
+
+       1.  A, B, C, D are in order on a circle  given on line 2
+       2.  TA is a tangent at A                 given on line 3
+       3.  TBC is a straight line               given on line 4
+       4.  ∠ATB = 40°                           given on line 5
+       5.  ∠BAT = 30°                           given on line 6
+       6.  ∠BAT = ∠ACB                          alternate segment (1, 2, 3)
+       7.  ∠ACB = 30°                           substitute (5) into (6)
+       8.  ∠ABC = ∠ATB + ∠BAT                   exterior angle of triangle ABT (3)
+       9.  ∠ABC = 70°                           substitute (4, 5) into (8)
+      10.  ∠ABC + ∠ACB + ∠BAC = 180°            angle sum of triangle ABC
+      11.  ∠BAC = 80°                           substitute (7, 9) into (10)
+      12.  ∠BAC = ∠BDC                          angles in the same segment (1)
+      13.  ∠BDC = 80°                           substitute (11) into (12)
+
+You needn't say that three points on a circle make a triangle, that the chords from a point come in the circle's order, or that radii are equal. The other rules are: angles in the same segment, opposite angles of a cyclic quadrilateral, the angle in a semicircle, the angle at the center, a tangent meeting its radius, the alternate segment, and two tangents from one point. Any other point that's known to be on a tangent's line serves as T does.
+
+Two things are never guessed:
+- **Which side of a chord the center is on.** The angle at the center needs the order of the radii, as in `around O: A B C` or `rays O: A C B`, or a value for the angle on the circle.
+- **Which way a tangent runs.** The alternate segment needs the tangent's order with any two chords, as in `rays A: T B C` or `line T B C`.
+
+A problem may have several circles. **They're never merged or discovered:** `circle A B C D` and `circle A B C E` aren't seen to be one circle, and equal sides or angles never put points on one.
 
 ## How far you can trust it
 **Checked on every run, by checks that are proved** (src/check.stet and src/solution.stet). If a result failed one, the program would stop and print no answer. For a result that passes:
@@ -69,29 +109,35 @@ It exits with 0 if every angle is found, 1 if one is left open, 2 if the problem
 - There are answers only if the rules found no contradiction, and some sizes from 0° to 180° satisfy all the equations that they found, with no known triangle flat.
 - An angle is called open only if those equations have two solutions that differ on it. The second needn't be within 0° to 180°.
 
-**Where those proofs stop.** To them, a figure is a bearing and a length between each two points, which obey four postulates (src/geometry.stet). The rules are proved from these, and the postulates are assumed:
+**Where those proofs stop.** To them, a figure is a bearing and a length between each two points, which obey five postulates (src/geometry.stet). The rules are proved from these, and the postulates are assumed:
 1. The way back has the same length, which isn't zero, and the opposite bearing.
 2. Going straight on keeps the bearing, and adds the lengths.
 3. If C is to the right of AB, then A is to the right of BC.
 4. In a triangle, two sides are equal just when the angles opposite them are.
+5. If P and Q are each as far from A as from B, then PQ makes equal angles with PA and PB. Only the halving of the angles between two tangents, and between their radii, needs this.
+
+Circles bring two more assumptions, which are what their facts are taken to mean:
+- Every circle has a center among the figure's points, even if you don't name it. The circle's points are equally far from that, and their radii come in the listed order.
+- A tangent is the line at right angles to the radius. So "tangent meets radius" is assumed, and the other rules about circles are proved.
 
 Bearings and lengths are whole numbers of a unit, which can be as small as you like. So the proofs say nothing directly about irrational ones.
 
 **Checked on every run, but the check is only tested:** that a step is a use of the very rule that it names, in the triangle that it names. The proof shows that the step follows, and not that its name is the right one.
 
 **Only tested:**
-- That real figures obey the postulates, and that a fact about triangles, lines, parallels, sides or rays means to the proofs what it means in a figure. Both are tried on generated figures with coordinates.
+- That real figures obey the postulates, and that a fact about triangles, lines, parallels, sides, rays, circles or tangents means to the proofs what it means in a figure. Both are tried on generated figures with coordinates.
 - That no fact is left out and no rule left unapplied, which could leave an angle open or hide a contradiction. On generated problems of up to seven points, the equations and contradictions have to be those of a slow model that tries every rule on every choice of points. It shares the program's algebra, but none of its rules.
 - That as much follows from `BAC = 0` as from `AB || AC`, on generated problems.
+- That as much follows from a circle's list wherever it starts and whichever way it goes, on generated problems.
 - That the checks never stop a fair result.
 - That these rules could spare none of a conflict's facts, and that separate conflicts are all reported.
-- Reading the problem, the exit code, and printing the steps and the value. Each reason's words are pinned by an example.
+- Reading the problem, which includes finding each tangent's circle, the exit code, and printing the steps, the value, the hints and the reminders. Each reason's words are pinned by an example.
 
-Facts can be impossible for a reason beyond these rules, such as the law of sines, and that isn't noticed. Every angle is from 0° to 180°, but that range alone gives no value, so `ABC + DEF = 360` isn't seen to make both angles straight.
+Facts can be impossible for a reason beyond these rules, such as the law of sines or a tangent that's listed between two chords, and that isn't noticed. Every angle is from 0° to 180°, but that range alone gives no value, so `ABC + DEF = 360` isn't seen to make both angles straight.
 
-A textbook figure takes milliseconds, and a grid of 49 points about a second. The time grows steeply if every point is joined to every other: a regular polygon with all its diagonals takes 3 seconds with 12 corners, and a minute with 18. Angles of 0° join points too: two lines that run along one ray take a second with 12 points each, and up to 20 seconds with 20.
+A textbook figure takes milliseconds, and a grid of 49 points about a second. The time grows steeply if every point is joined to every other: a regular polygon with all its diagonals takes 3 seconds with 12 corners, and a minute with 18. Angles of 0° join points too: two lines that run along one ray take a second with 12 points each, and up to 20 seconds with 20. A circle of eight points with two tangents takes under a second. With `around` at its center, one of 12 points takes a second, and one of 20 half a minute.
 
 ## The code
-`problem` reads the facts. `chase` applies `rules/` until nothing new turns up, with `elimination` to solve the equations and `ranges` to keep angles within 0° to 180°. `explain` picks out one argument, with the help of `shorten` and `algebra`, and `conflict` narrows down a contradiction. `check` checks an argument, using `checks/` for each rule, and `solution` checks that nothing more follows from the equations. `report` words the result. `geometry` says what the proofs mean by a figure.
+`problem` reads the facts. `chase` applies `rules/` until nothing new turns up, with `elimination` to solve the equations and `ranges` to keep angles within 0° to 180°. `explain` picks out one argument, with the help of `shorten` and `algebra`, and `conflict` narrows down a contradiction. `check` checks an argument, using `checks/` for each rule, with the theorems about circles in `checks/arcs`, and `solution` checks that nothing more follows from the equations. `report` words the result. `geometry` says what the proofs mean by a figure.
 
 A new rule needs a check in `checks/`, a line in the model (src/plain_chase.tests) and an example of its words (src/report.tests). Keep those apart from the rule's own code, or one slip would change both.
