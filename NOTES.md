@@ -27,7 +27,7 @@
 - An angle that's given or forced to be 0° has both arms on one ray, though that doesn't say which end is nearer. The arms point the same way, and an angle from that ray is the same by either name. That step cites the 0°, unless a straight line already gives it.
 - Ranges can refute facts, and decide which way round a point is shorter, but give no value by themselves. So `ABC + DEF = 0` leaves both open, and `ABC + DEF = 360`, `ABP = 30`, `PBC = 40` is answered, though ABC has to be straight. If ranges show that neither way round is shorter, and each way has a ray in it, the angle is 180°.
 - A segment that's as long as a part of itself is a contradiction, even if their line is given in overlapping pieces.
-- The angle at the center is used for the chord AB and the point C if one `rays` or `around` line has OA, OB and OC, or if ∠ACB has a value. A value of 90° makes AB a diameter. With `around`, A and B have to be next to each other, or the equations have to show which way between them is within 180°.
+- The angle at the center is used for the chord AB and the point C if one `rays` or `around` line has OA, OB and OC, or if ∠ACB has a value. The chords from O of another circle count as a `rays` line. A value of 90° makes AB a diameter. With `around`, A and B have to be next to each other, or the equations have to show which way between them is within 180°.
 - In `rays` or `around`, a radius or a chord may be named by any point that's known to be on its ray.
 - AT, AB and AC are known to be in that order if `rays` says so, if TBC is straight, or if the equations force ∠TAB + ∠BAC = ∠TAC. `around` says so too, if the way from AT to AB is known to be within 180°, as above, and AC comes after it.
 - A point is known to be on a tangent's line if it makes a straight line, or an angle of 0°, with two points that are. A right angle with the radius isn't enough. `tangent TA SA` doesn't say whether T and S are on one side of A.
