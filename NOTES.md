@@ -1,8 +1,7 @@
 # Notes
 
 ## Open questions about the spec
-- **Do several hints share one blank line?** The ticket has a case with one center only. Each hint gets a blank line of its own, as each reminder does.
-- **Should three angles at the center count as the order of the radii?** `circle O: A B C` with `AOB = 100`, `BOC = 120` and `AOC = 140` can be drawn only one way, but the ticket names just `rays`, `around` and a value of ∠ACB. So ∠ACB is left open, with the hint.
+None.
 
 ## Rules that must always hold
 1. Every step I'm shown follows exactly from my facts or from earlier steps, and names its reason.
@@ -16,6 +15,8 @@
 9. A value is true of every drawing that fits my facts. Which side of a chord the center is on, and which way a tangent runs, are never guessed.
 10. Starting a circle's list at another point, or reversing it, changes no value, and neither hides nor adds a contradiction.
 11. The rules about circles and tangents change nothing in a problem that has no circle.
+12. Joining two lines with `;` changes no value, and neither hides nor adds a contradiction. An angle's argument is the same, but for its line numbers.
+13. Semicolons change nothing in a problem that has no `;` outside its comments.
 
 ## Other rules that a user would notice
 - Points with different names are different points. An angle is from 0° to 180°, so a reflex one is a contradiction.
@@ -27,16 +28,18 @@
 - An angle that's given or forced to be 0° has both arms on one ray, though that doesn't say which end is nearer. The arms point the same way, and an angle from that ray is the same by either name. That step cites the 0°, unless a straight line already gives it.
 - Ranges can refute facts, and decide which way round a point is shorter, but give no value by themselves. So `ABC + DEF = 0` leaves both open, and `ABC + DEF = 360`, `ABP = 30`, `PBC = 40` is answered, though ABC has to be straight. If ranges show that neither way round is shorter, and each way has a ray in it, the angle is 180°.
 - A segment that's as long as a part of itself is a contradiction, even if their line is given in overlapping pieces.
-- The angle at the center is used for the chord AB and the point C if one `rays` or `around` line has OA, OB and OC, or if ∠ACB has a value. The chords from O of another circle count as a `rays` line. A value of 90° makes AB a diameter. With `around`, A and B have to be next to each other, or the equations have to show which way between them is within 180°.
+- The angle at the center is used for the chord AB and the point C if one `rays` or `around` line has OA, OB and OC, or if ∠ACB has a value. The chords from O of another circle count as a `rays` line. A value of 90° makes AB a diameter. With `around`, A and B have to be next to each other, or the equations have to show which way between them is within 180°. Three angles at the center that total 360° don't count as the order of the radii.
 - In `rays` or `around`, a radius or a chord may be named by any point that's known to be on its ray.
 - AT, AB and AC are known to be in that order if `rays` says so, if TBC is straight, or if the equations force ∠TAB + ∠BAC = ∠TAC. `around` says so too, if the way from AT to AB is known to be within 180°, as above, and AC comes after it.
 - A point is known to be on a tangent's line if it makes a straight line, or an angle of 0°, with two points that are. A right angle with the radius isn't enough. `tangent TA SA` doesn't say whether T and S are on one side of A.
-- Two `circle` lines are two circles even if they're written alike, so a tangent at a point that's on both is refused.
+- Two `circle` facts are two circles even if they're written alike, so a tangent at a point that's on both is refused.
 - Every conflict that lists a parallel ends with the reminder of which way parallels point. Those for `around` and then `circle` follow it.
-- If an angle is left open, each center that has three or more points on one circle, and no `rays` or `around` line, gets one hint, in the order of the circles.
+- If an angle is left open, each center that has three or more points on one circle, and no `rays` or `around` line, gets one hint, in the order of the circles. Each hint has a blank line of its own.
 - A value is an exact decimal if it has one, and otherwise a fraction.
 - The answer's first line spells the angle as it was asked for. Steps put its arms in alphabetical order, and may rearrange a given equation.
 - An argument is short, but not always the shortest. Each question gets a whole argument of its own.
-- A conflict is a set of input lines, none of which these rules could spare. A line that only draws a segment for it needn't be listed. Conflicts that share no line are all reported. Of several that overlap, one is, and another may show once it's mended: of `ABC = 10`, `ABC = 20` and `ABC = 30`, just two are shown.
+- A conflict is a set of facts, none of which these rules could spare. Each part of a line is a fact of its own, and is listed by itself, with its line's number and without the rest of that line. A fact that only draws a segment for it needn't be listed. Conflicts that share no fact are all reported, even if they share a line, in the order of their first facts. Of several that overlap, one is, and another may show once it's mended: of `ABC = 10`, `ABC = 20` and `ABC = 30`, just two are shown.
 - `line`, `rays`, `around` and `circle` each take one list of points. What could be several, such as `line ABC DEF` or `line A B C, D E F`, is refused.
-- A problem with no `find` line is refused.
+- The givens from one line's parts come in order from left to right, and so do the answers.
+- Each part that can't be read gets its own message, from left to right. Its column counts characters from the start of the whole line, and a part that ends too soon is reported at its `;`.
+- A problem with no `find` is refused.
