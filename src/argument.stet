@@ -2,12 +2,13 @@
 import graph { Graph }
 import ./elimination { Row }
 import ./equation { Equation }
+import ./problem { Place }
 import ./shapes { Arrow, Triangle }
 import ./statement { Statement }
 import ./sum { Sum }
 
 pub type Reason =
-  | given(line_number: Int)
+  | given(Place)
   | angle_sum(Triangle)
   | exterior_angle(Triangle)
   | straight_angle
@@ -96,11 +97,14 @@ pub fn Argument.equation_at(self, position: Int) -> Equation {
   found
 }
 
-// Returns just the steps that `conclusion` needs. The given facts come first, and then each other
-// step comes right before it's used.
+// Returns just the steps that `conclusion` needs. The given facts come first, as they were
+// written, and then each other step comes right before it's used.
 pub fn Argument.leading_to(self, conclusion: Int) -> List<Step> {
   needed = Graph.of_lists(@steps.map(step => step.cites)).postorder([conclusion])
-  order = needed.sorted_by(at => if @steps[at].reason is :given(line) { (0, line) } else { (1, 0) })
+  order = needed.sorted_by(at => match @steps[at].reason {
+    :given(place) => (0, place.line_number, place.column)
+    else => (1, 0, 0)
+  })
 
   var moved_to = Map<Int, Int>()
   for position, at in order { moved_to[at] = position }

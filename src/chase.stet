@@ -25,7 +25,7 @@ pub data Chase { findings: Argument, system: System, search: Search, drawing: Dr
 pub fn Chase.new(facts: [Fact], drawing: Drawing) -> Chase {
   var chase = Chase { findings: Argument(), system: System(), search: Search(), drawing }
   for fact in facts {
-    for statement in fact.statements { chase.findings.add(statement, :given(fact.line_number), []) }
+    for statement in fact.statements { chase.findings.add(statement, :given(fact.place), []) }
   }
 
   chase.run()

@@ -145,7 +145,7 @@ test "as much follows from a circle's list, wherever it starts and whichever way
   var other_lines = copy lines
   for fact in parse(lines.join("\n")).facts {
     [:circle(circle)] = fact.statements else continue
-    other_lines[fact.line_number - 1] =
+    other_lines[fact.place.line_number - 1] =
       circle_line(Circle { ..circle, points: relisted(edit rng, circle.points) })
   }
 

@@ -40,11 +40,9 @@ pub fn lead_to_last(steps: [Step]) -> Bool {
   every position in 0..steps.size - 1 { steps.any(step => step.cites.has(position)) }
 }
 
-// The step is marked as given on this fact's line, and says just what that line does.
+// The step is marked as given at this fact's place, and says just what the fact does.
 pub fn quotes(step: Step, fact: Fact) -> Bool {
-  step.reason is :given(line_number)
-    and line_number == fact.line_number
-    and fact.statements.has(step.statement)
+  step.reason is :given(place) and place == fact.place and fact.statements.has(step.statement)
 }
 
 // An argument, and the facts that it rests on.

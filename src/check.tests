@@ -4,7 +4,7 @@ import ./asking { verdict }
 import ./chase { Chase }
 import ./checks/stating { statements }
 import ./drawing { Drawing }
-import ./problem { parse }
+import ./problem { Place, parse }
 import ./real_figures { RealFigure }
 import ./round_figures { RoundFigure, any_round_problem }
 import ./shapes { Triangle }
@@ -47,13 +47,17 @@ test "a given value is read off, whichever side its angle is on" {
 }
 
 fn given(line_number: Int, text: Str) -> Step {
-  Step { statement: statements(text)[0], reason: :given(line_number), cites: [] }
+  Step {
+    statement: statements(text)[0],
+    reason: :given(Place { line_number, column: 1 }),
+    cites: [],
+  }
 }
 
 // The lines that the argument rests on, or none if it's refused.
 fn lines_used(facts: Str, steps: [Step]) -> List<Int>? {
   checked = try check(steps, parse(facts.replace(";", "\n")).facts)
-  checked.facts.map(fact => fact.line_number)
+  checked.facts.map(fact => fact.place.line_number)
 }
 
 test "a given step has to say what its own line does" {

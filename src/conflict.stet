@@ -38,12 +38,12 @@ pub fn find_conflicts(
     chase = Chase(facts, drawing)
   }
 
-  conflicts.sorted_by(conflict => conflict.facts()[0].line_number)
+  conflicts.sorted_by(conflict => conflict.facts()[0].place)
 }
 
 fn given_in(steps: [Step], facts: [Fact]) -> List<Fact> {
-  lines = Set.of(steps.filter_map(step => if step.reason is :given(line) { line } else { none }))
-  facts.filter(fact => lines.has(fact.line_number))
+  places = Set.of(steps.filter_map(step => if step.reason is :given(at) { at } else { none }))
+  facts.filter(fact => places.has(fact.place))
 }
 
 // Leaves out each suspect in turn, and for good if the rest still contradict each other.
@@ -52,7 +52,7 @@ fn narrow(suspects: [Fact], drawing: Drawing) -> Conflict {
 
   var needed = copy suspects
   for suspect in reverse suspects {
-    rest = needed.filter(fact => fact.line_number != suspect.line_number)
+    rest = needed.filter(fact => fact.place != suspect.place)
     if Chase(rest, drawing).contradiction() is not none { needed = rest }
   }
 

@@ -6,8 +6,13 @@ import ./shapes { Angle, Arrow, Circle, Point, Rays, Segment, Tangent, Triangle 
 import ./statement { Statement }
 import ./sum
 
-// One line of the problem. AB = BC = CA makes two statements.
-pub data Fact { line_number: Int, text: Text, statements: List<Statement> }
+// Both count from 1, and the column counts characters.
+pub data Place { line_number: Int, column: Int }
+
+Place is Ordered
+
+// No two facts start at the same place. AB = BC = CA is one fact, which makes two statements.
+pub data Fact { place: Place, text: Text, statements: List<Statement> }
 
 // `name` is the angle as the student spelled it.
 pub data Question { name: Text, angle: Angle }
@@ -27,7 +32,7 @@ pub fn parse(text: Str) -> Problem {
   var problem = Problem {}, mistakes = List<Mistake>()
   for index, content in lines {
     line_number = index + 1
-    problem.add_line(line_number, content, circles) catch e {
+    problem.add_line(Place { line_number, column: 1 }, content, circles) catch e {
       mistakes.push(Mistake { line_number, column: e.column, message: e.message })
     }
   }
@@ -43,7 +48,7 @@ fn circle_on(content: Str) -> Circle? {
   read_circle(edit scanner) catch _ { return none }
 }
 
-fn Problem.add_line(edit self, line_number: Int, content: Str, circles: [Circle]) {
+fn Problem.add_line(edit self, place: Place, content: Str, circles: [Circle]) {
   var scanner = scan.new(content)
   if scanner.skip_to_token() is none { return }
 
@@ -51,7 +56,7 @@ fn Problem.add_line(edit self, line_number: Int, content: Str, circles: [Circle]
     @questions.append(read_list(edit scanner, read_question))
   } else {
     statements = read_statements(edit scanner, circles)
-    @facts.push(Fact { line_number, text: content.trim(), statements })
+    @facts.push(Fact { place, text: content.trim(), statements })
   }
 
   if scanner.skip_to_token() is not none { fail scanner.error("expected the end of the line") }

@@ -32,7 +32,7 @@ test "equations are read exactly" {
 
 test "comments, blank lines, CR LF and a byte-order mark are skipped" {
   problem = parse("\u{feff}# A problem\r\n\r\n  AB = AC  # legs\r\nfind CBA, angle BAC")
-  expect problem.facts.map(fact => "{fact.line_number} {fact.text}") == ["3 AB = AC"]
+  expect problem.facts.map(fact => "{fact.place.line_number} {fact.text}") == ["3 AB = AC"]
   expect problem.questions.map(question => question.name) == ["∠CBA", "∠BAC"]
 }
 

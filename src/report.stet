@@ -41,7 +41,7 @@ fn conflict_text(conflict: Conflict) -> Text {
     "These facts can't all be true:\n"
   }
 
-  for fact in conflict.facts() { text += "  line {fact.line_number}: {fact.text}\n" }
+  for fact in conflict.facts() { text += "  line {fact.place.line_number}: {fact.text}\n" }
   text += "\n{argument_text(conflict.argument.steps)}"
 
   statements = conflict.facts().flat_map(fact => fact.statements)
@@ -80,7 +80,7 @@ fn argument_text(steps: [Step]) -> Text {
 fn reason_text(step: Step) -> Text {
   cites = step.cites
   name: Text = match step.reason {
-    :given(line_number) => "given on line {line_number}"
+    :given(place) => "given on line {place.line_number}"
     :angle_sum(triangle) => "angle sum of triangle {triangle}"
     :exterior_angle(triangle) => "exterior angle of triangle {triangle}"
     :straight_angle => "straight angle"

@@ -1,8 +1,9 @@
 import ./checks/stating { statements }
-import ./problem { parse }
+import ./problem { Place, parse }
 
 fn given(facts: Str) -> List<Step> {
-  statements(facts).map(statement => Step { statement, reason: :given(1), cites: [] })
+  place = Place { line_number: 1, column: 1 }
+  statements(facts).map(statement => Step { statement, reason: :given(place), cites: [] })
 }
 
 fn angle(name: Str) -> Angle { parse("find {name}").questions[0].angle }

@@ -105,7 +105,7 @@ fn expect_least_conflicts(lines: [Text]) {
   for conflict in conflicts {
     expect conflict.argument.steps.last()?.statement == :impossible
     for fact in conflict.facts() {
-      expect conflict.argument.steps.any(step => step.reason == :given(fact.line_number))
+      expect conflict.argument.steps.any(step => step.reason == :given(fact.place))
       expect Chase(conflict.facts().filter(other => other != fact), drawing).contradiction() is none
     }
   }
