@@ -41,5 +41,5 @@ None.
 - A conflict is a set of facts, none of which these rules could spare. Each part of a line is a fact of its own, and is listed by itself, with its line's number and without the rest of that line. A fact that only draws a segment for it needn't be listed. Conflicts that share no fact are all reported, even if they share a line, in the order of their first facts. Of several that overlap, one is, and another may show once it's mended: of `ABC = 10`, `ABC = 20` and `ABC = 30`, just two are shown.
 - `line`, `rays`, `around` and `circle` each take one list of points. What could be several, such as `line ABC DEF` or `line A B C, D E F`, is refused.
 - The givens from one line's parts come in order from left to right, and so do the answers.
-- Each part that can't be read gets its own message, from left to right. Its column counts characters from the start of the whole line, and a part that ends too soon is reported at its `;`.
+- Each part that can't be read gets its own message, from left to right. Its column counts characters from the start of the whole line.
 - A problem with no `find` is refused.

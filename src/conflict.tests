@@ -1,5 +1,7 @@
 import ./asking { reply, verdict }
 import ./problem { parse }
+import ./report { report }
+import ./solve { solve }
 
 test "the facts that clash are listed together, with the argument and without bystanders" {
   expect reply("triangle ABC; AB = AC; PQR = 10; ABC = 50; ACB = 60; find PQR") == """
@@ -31,6 +33,35 @@ test "separate conflicts are all reported" {
     "This fact can't be true:",
     "  line 4: PQR = PQR + 1",
   ]
+}
+
+// The conflicts' headings and facts, for a problem whose semicolons are kept.
+fn listed(text: Str) -> List<Text> {
+  problem = parse(text)
+  report(problem, solve(problem))
+    .lines()
+    .filter(line => line.contains("be true") or line.starts_with("  line"))
+    .map(line => "{line}")
+}
+
+test "a conflict lists just the parts of a line that it needs" {
+  expect listed("AB || DC; ABC = 10 ; PQR = 5;ABC = 20  # oops; really")
+    == ["These facts can't all be true:", "  line 1: ABC = 10", "  line 1: ABC = 20"]
+}
+
+test "conflicts that share a line are all reported, from left to right" {
+  expect listed("ABC = 10; XYZ = 200; ABC = 20") == [
+    "These facts can't all be true:",
+    "  line 1: ABC = 10",
+    "  line 1: ABC = 20",
+    "This fact can't be true:",
+    "  line 1: XYZ = 200",
+  ]
+}
+
+test "parts that are written alike are still two facts" {
+  (heading, fact) = ("This fact can't be true:", "  line 1: ABC = 200")
+  expect listed("ABC = 200;ABC = 200") == [heading, fact, heading, fact]
 }
 
 test "the two facts that are easiest to miswrite come with a reminder" {

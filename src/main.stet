@@ -7,7 +7,7 @@ import ./solve { Outcome, solve }
 
 // Finds angles from facts about a figure, and gives the reason for every step.
 //
-// FILE, or standard input, has one fact or question on each line:
+// FILE, or standard input, has facts and questions, separated by new lines or semicolons:
 //   triangle ABC       three points that aren't on one line
 //   line A D C         points on a straight line, in order
 //   AB || DC           parallels, where A to B and D to C point the same way

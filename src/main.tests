@@ -105,6 +105,106 @@ test "a number can still multiply an angle in a chain" with scenarios {
   })
 }
 
+test "a whole problem fits on one line" with scenarios {
+  with_tool(() => {
+    input = "triangle ABC; AB = AC; BAC = 40; find ABC\n"
+    expect run_command("", input: input) == CommandResult {
+      stdout: """
+        ∠ABC = 70°
+
+          1.  AB = AC                    given on line 1
+          2.  ∠BAC = 40°                 given on line 1
+          3.  ∠ABC + ∠ACB + ∠BAC = 180°  angle sum of triangle ABC
+          4.  ∠ABC + ∠ACB = 140°         substitute (2) into (3)
+          5.  ∠ABC = ∠ACB                base angles of isosceles triangle ABC (1)
+          6.  ∠ABC = 70°                 substitute (4) into (5)
+
+        """,
+    }
+  })
+}
+
+test "the givens from one line come from left to right" with scenarios {
+  with_tool(() => {
+    input = "ABC = 40;ACB = 50 ; triangle ABC\nfind BAC\n"
+    expect run_command("", input: input) == CommandResult {
+      stdout: """
+        ∠BAC = 90°
+
+          1.  ∠ABC = 40°                 given on line 1
+          2.  ∠ACB = 50°                 given on line 1
+          3.  ∠ABC + ∠ACB + ∠BAC = 180°  angle sum of triangle ABC
+          4.  ∠BAC = 90°                 substitute (1, 2) into (3)
+
+        """,
+    }
+  })
+}
+
+test "empty parts are ignored, and a comment takes its semicolons with it" with scenarios {
+  with_tool(() => {
+    input = "# Two chords and a tangent.\ntangent TA; circle A B C;\n"
+      + ";; rays A: T B C  # in order; TAB = 99\nTAB = 55; find ACB\n"
+    expect run_command("", input: input) == CommandResult {
+      stdout: """
+        ∠ACB = 55°
+
+          1.  TA is a tangent at A                 given on line 2
+          2.  A, B, C are in order on a circle     given on line 2
+          3.  AT, AB, AC are in order within 180°  given on line 3
+          4.  ∠BAT = 55°                           given on line 4
+          5.  ∠BAT = ∠ACB                          alternate segment (1, 2, 3)
+          6.  ∠ACB = 55°                           substitute (4) into (5)
+
+        """,
+    }
+
+    expect run_command("", input: "triangle ABC # AB = AC; find ABC\n")
+      == refusal("no angle is asked for: add a line such as `find ABC`")
+  })
+}
+
+test "the answers to one line come from left to right" with scenarios {
+  with_tool(() => {
+    input = "find ADB; circle A B C D; find ADC; ACB = 35\n"
+    expect run_command("", input: input) == CommandResult {
+      exit_code: 1,
+      stdout: """
+        ∠ADB = 35°
+
+          1.  A, B, C, D are in order on a circle  given on line 1
+          2.  ∠ACB = 35°                           given on line 1
+          3.  ∠ACB = ∠ADB                          angles in the same segment (1)
+          4.  ∠ADB = 35°                           substitute (2) into (3)
+
+        These rules leave ∠ADC open: the equations don't force a value.
+
+        """,
+    }
+  })
+}
+
+test "an order of radii on the circle's own line needs no hint" with scenarios {
+  with_tool(() => {
+    input = "circle O: A B C; around O: A B C; AOB = 100; find ABC\n"
+    expect run_command("", input: input) == CommandResult {
+      exit_code: 1,
+      stdout: "These rules leave ∠ABC open: the equations don't force a value.\n",
+    }
+  })
+}
+
+test "each part that can't be read is refused, at its column in the whole line" with scenarios {
+  with_tool(() => {
+    expect run_command("", input: "triangle ABC; ABD\nfind ABC\n")
+      == refusal("line 1, column 18: expected `=`")
+    expect run_command("", input: "find ABC\n∠ABC = ; triangle ABC; AB = \n") == refusal(
+      "line 2, column 8: expected a number or an angle, such as 40 or ABC\n"
+        + "angles: line 2, column 29: expected a segment, such as AB"
+    )
+  })
+}
+
 test "a reader that goes away ends the tool with 141" with scenarios {
   with_tool(() => {
     process = start_command("in")

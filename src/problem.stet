@@ -1,4 +1,5 @@
-// Reads a problem, which has a fact or a question on each line. README.md describes the language.
+// Reads a problem, whose facts and questions are separated by new lines or semicolons. README.md
+// describes the language.
 import big { Integer, Nat }
 import scan { Scanner }
 import ./equation { Equation }
@@ -25,15 +26,15 @@ pub data Unreadable { mistakes: List<Mistake> }
 const digits = ascii_set("0123456789")
 const lower_case = ascii_set_where(c => c is 'a'..='z')
 
-// Fails with the first mistake on each line that has any.
+// Fails with the first mistake in each part that has any.
 pub fn parse(text: Str) -> Problem {
-  lines = text.trim_prefix("\u{feff}").lines().map(line => line.cut('#').0)
-  circles = lines.filter_map(circle_on)  // A tangent may come before its circle.
+  parts = parts_of(text)
+  circles = parts.filter_map(part => circle_in(part.content))  // A tangent may precede its circle.
   var problem = Problem {}, mistakes = List<Mistake>()
-  for index, content in lines {
-    line_number = index + 1
-    problem.add_line(Place { line_number, column: 1 }, content, circles) catch e {
-      mistakes.push(Mistake { line_number, column: e.column, message: e.message })
+  for part in parts {
+    problem.add_part(part, circles) catch e {
+      column = part.place.column + e.column - 1
+      mistakes.push(Mistake { line_number: part.place.line_number, column, message: e.message })
     }
   }
 
@@ -41,22 +42,38 @@ pub fn parse(text: Str) -> Problem {
   problem
 }
 
-// A mistake is passed over here, and reported when the line is read in its turn.
-fn circle_on(content: Str) -> Circle? {
+// What's between a line's semicolons, or the whole line if it has none, without any comment.
+data Part { place: Place, content: Str }
+
+fn parts_of(text: Str) -> List<Part> {
+  var parts = List<Part>()
+  for index, line in text.trim_prefix("\u{feff}").lines() {
+    var column = 1
+    for content in line.cut('#').0.split(';') {
+      parts.push(Part { place: Place { line_number: index + 1, column }, content })
+      column += content.char_count() + 1
+    }
+  }
+
+  parts
+}
+
+// A mistake is passed over here, and reported when the part is read in its turn.
+fn circle_in(content: Str) -> Circle? {
   var scanner = scan.new(content)
   if not scanner.eat_keyword("circle", lower_case) { return none }
   read_circle(edit scanner) catch _ { return none }
 }
 
-fn Problem.add_line(edit self, place: Place, content: Str, circles: [Circle]) {
-  var scanner = scan.new(content)
+fn Problem.add_part(edit self, part: Part, circles: [Circle]) {
+  var scanner = scan.new(part.content)
   if scanner.skip_to_token() is none { return }
 
   if scanner.eat_keyword("find", lower_case) {
     @questions.append(read_list(edit scanner, read_question))
   } else {
     statements = read_statements(edit scanner, circles)
-    @facts.push(Fact { place, text: content.trim(), statements })
+    @facts.push(Fact { place: part.place, text: part.content.trim(), statements })
   }
 
   if scanner.skip_to_token() is not none { fail scanner.error("expected the end of the line") }
@@ -93,7 +110,7 @@ fn read_statements(edit scanner: Scanner, circles: [Circle]) -> List<Statement> 
   if is_about_segments { read_segment_chain(edit scanner) } else { read_equations(edit scanner) }
 }
 
-// Reads items to the end of the line. Commas between them are optional.
+// Reads items to the end of the part. Commas between them are optional.
 fn read_list<T>(
   edit scanner: Scanner,
   read_item: fn(edit Scanner) -> T fails scan.ParseError,

@@ -52,6 +52,23 @@ test "each line's mistake is reported with its place" {
   expect mistakes_in("square ABCD").starts_with("1:1 expected triangle, line, rays")
 }
 
+test "a part can't see the rest of its line" {
+  expect restated("ABC = 2 ACB; ACB = 50") == "∠ABC = 2∠ACB; ∠ACB = 50°"
+  expect restated("circle A B C; rays A: B C")
+    == "A, B, C are in order on a circle; AB, AC are in order within 180°"
+  expect mistakes_in("triangle ABC,; find ABC") == "1:14 expected a triangle, such as ABC"
+}
+
+test "a column counts the characters of earlier parts, but no byte-order mark" {
+  expect mistakes_in("\u{feff}∠ABC = 40°;;AB ∥ CD; AB ; find ABA")
+    == "1:25 expected = or ||; 1:32 A is named twice"
+}
+
+test "circles that share a line are as separate as any others" {
+  expect mistakes_in("circle A B C;circle A B C;tangent TA")
+    == "1:35 a tangent's second point must be on exactly one circle"
+}
+
 test "a circle has three points or more, or a center and one or more" {
   expect restated(each("circle C A B", "circle CAB", "circle C, A, B"))
     == "C, A, B are in order on a circle"

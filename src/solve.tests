@@ -144,7 +144,7 @@ test "a contradiction is reported however its segments came to be drawn" {
 
 test "a mistyped problem is refused or solved, and never crashes" (position: u16, typo: u8) {
   var text = copy "triangle ABC\nline A D C\nrays B: A D C\naround D: A B C E\nAB || ED\nAB = AC\nBAC = 2 ABD - 7.5\nfind BDC".bytes
-  keys = "ABCDE019 =+-*/.,:|#'\n"
+  keys = "ABCDE019 =+-*/.,:|#;'\n"
   text[Int(position) % text.size] = keys[Int(typo) % keys.size]
   _ = solve(parse(text.utf8_lossy()) catch _ { return })
 }
