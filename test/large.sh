@@ -13,6 +13,16 @@ printf 'P12P11P21 = 70\nfind P76P77P67\n' >> grid
 "$PROGRAM" grid > out
 grep -qx '∠P76P77P67 = 70°' out
 
+# The same on one line.
+tr '\n' ';' < grid | "$PROGRAM" > joined
+sed 's/given on line .*/given on line 1/' out | cmp - joined
+
+# A line of 100,000 parts, whose last can't be read.
+code=0
+{ yes '∠ABC = 40;' | head -n 100000 | tr -d '\n'; echo AB; } | "$PROGRAM" 2> err || code=$?
+test "$code" = 2
+grep -qx 'angles: line 1, column 1000003: expected = or ||' err
+
 # A zigzag of 25 equal segments between two rays, closed off as an isosceles triangle.
 {
   echo "line O $(seq -s ' ' -f 'P%g' 1 2 25)"
