@@ -39,7 +39,11 @@ and it prints:
       17.  ∠BDC = 75°                           substitute (12, 15) into (16)
 
 ## Writing a problem
-Write one fact or question on each line, in any order. `#` starts a comment. A point is a capital letter, perhaps with a number or primes: `A`, `P1`, `B'`.
+Write facts and questions in any order, each on a line of its own or with `;` between them. So a short problem fits on one line:
+
+    echo 'triangle ABC; AB = AC; BAC = 40; find ABC' | tmp/main
+
+Each part of a line is read as if it had a line of its own, and an empty part is ignored. Line numbers stay those of your file, so several steps may be "given on line 1". `#` starts a comment, which runs to the end of the line, semicolons and all. A point is a capital letter, perhaps with a number or primes: `A`, `P1`, `B'`.
 
 | Write | It says |
 |-|-|
@@ -51,7 +55,7 @@ Write one fact or question on each line, in any order. `#` starts a comment. A p
 | `around P: A B C` | The rays PA, PB and PC come in this order all the way round P, **with no gap above 180°**. |
 | `circle A B C D` | Three or more points are on one circle, **in this order**, either way round. |
 | `circle O: A B C` | The same, with center O. One point is enough. |
-| `tangent TA TB` | Each line touches a circle at its **second** point. That has to be on exactly one circle, whose line doesn't name T. |
+| `tangent TA TB` | Each line touches a circle at its **second** point. That has to be on exactly one circle, whose `circle` fact doesn't name T. |
 | `ABC = 40` | The angle at B is 40°. Any linear equation will do, such as `ABD = DBC`, `ABC = 2 ACB - 7.5` or `∠ABC + angle ACB = 180/7°`. |
 | `find BDC` | Work out this angle. You can ask for several. |
 
@@ -129,9 +133,10 @@ Bearings and lengths are whole numbers of a unit, which can be as small as you l
 - That no fact is left out and no rule left unapplied, which could leave an angle open or hide a contradiction. On generated problems of up to seven points, the equations and contradictions have to be those of a slow model that tries every rule on every choice of points. It shares the program's algebra, but none of its rules.
 - That as much follows from `BAC = 0` as from `AB || AC`, on generated problems.
 - That as much follows from a circle's list wherever it starts and whichever way it goes, on generated problems.
+- That joining lines with `;` changes nothing in a reply but its line numbers, and nothing in a refusal but its lines and columns, on generated problems.
 - That the checks never stop a fair result.
 - That these rules could spare none of a conflict's facts, and that separate conflicts are all reported.
-- Reading the problem, which includes finding each tangent's circle, the exit code, and printing the steps, the value, the hints and the reminders. Each reason's words are pinned by an example.
+- Reading the problem, which includes splitting its lines at `;` and finding each tangent's circle, the exit code, and printing the steps, the value, the hints and the reminders. Each reason's words are pinned by an example.
 
 Facts can be impossible for a reason beyond these rules, such as the law of sines or a tangent that's listed between two chords, and that isn't noticed. Every angle is from 0° to 180°, but that range alone gives no value, so `ABC + DEF = 360` isn't seen to make both angles straight.
 
