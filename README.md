@@ -111,9 +111,13 @@ A problem may have several circles. **They're never merged or discovered:** `cir
 - In any figure that your facts describe, the angle has exactly the value that was found.
 - The facts that are listed as a conflict are just those that its argument rests on, and no figure has them all. So facts that are true of some figure are never called contradictory.
 - There are answers only if the rules found no contradiction, and some sizes from 0° to 180° satisfy all the equations that they found, with no known triangle flat.
-- An angle is called open only if those equations have two solutions that differ on it. The second needn't be within 0° to 180°.
+- An angle is called open only if those equations have two solutions that differ on it. One of them may have angles outside 0° to 180°.
 
-**Where those proofs stop.** To them, a figure is a bearing and a length between each two points, which obey five postulates (src/geometry.stet). The rules are proved from these, and the postulates are assumed:
+**An answer doesn't show that your figure exists.** Facts can be impossible for a reason beyond these rules, such as congruence, the law of sines or a tangent that's listed between two chords, and that isn't noticed. Every angle is from 0° to 180°, but that range alone gives no value, so `ABC + DEF = 360` isn't seen to make both angles straight.
+
+**Where those proofs stop.** To them, points with different names are different points. So if your M turns out to be your O, true facts may be called contradictory.
+
+They take a figure to be a compass bearing and a length from each point to each other (src/geometry.stet). The rules are proved from five postulates, which are assumed:
 1. The way back has the same length, which isn't zero, and the opposite bearing.
 2. Going straight on keeps the bearing, and adds the lengths.
 3. If C is to the right of AB, then A is to the right of BC.
@@ -124,7 +128,7 @@ Circles bring two more assumptions, which are what their facts are taken to mean
 - Every circle has a center among the figure's points, even if you don't name it. The circle's points are equally far from that, and their radii come in the listed order.
 - A tangent is the line at right angles to the radius. So "tangent meets radius" is assumed, and the other rules about circles are proved.
 
-Bearings and lengths are whole numbers of a unit, which can be as small as you like. So the proofs say nothing directly about irrational ones.
+Bearings and lengths are whole numbers of a unit, which can be as small as you like. So the proofs don't directly cover a figure with an irrational one, and most have one, such as a square with its diagonal. That the rules hold for those too is only tested.
 
 **Checked on every run, but the check is only tested:** that a step is a use of the very rule that it names, in the triangle that it names. The proof shows that the step follows, and not that its name is the right one.
 
@@ -137,8 +141,6 @@ Bearings and lengths are whole numbers of a unit, which can be as small as you l
 - That the checks never stop a fair result.
 - That these rules could spare none of a conflict's facts, and that separate conflicts are all reported.
 - Reading the problem, which includes splitting its lines at `;` and finding each tangent's circle, the exit code, and printing the steps, the value, the hints and the reminders. Each reason's words are pinned by an example.
-
-Facts can be impossible for a reason beyond these rules, such as the law of sines or a tangent that's listed between two chords, and that isn't noticed. Every angle is from 0° to 180°, but that range alone gives no value, so `ABC + DEF = 360` isn't seen to make both angles straight.
 
 A textbook figure takes milliseconds, and a grid of 49 points about a second. The time grows steeply if every point is joined to every other: a regular polygon with all its diagonals takes 3 seconds with 12 corners, and a minute with 18. Angles of 0° join points too: two lines that run along one ray take a second with 12 points each, and up to 20 seconds with 20. A circle of eight points with two tangents takes under a second. With `around` at its center, one of 12 points takes a second, and one of 20 half a minute.
 
