@@ -66,6 +66,17 @@ test "two facts on one line are refused" with scenarios {
   })
 }
 
+test "a circle whose center has lost its colon is refused" with scenarios {
+  advice = "is the center, or else start the list at another point"
+  with_tool(() => {
+    expect run_command("", input: "circle O A B C\nAOB = 100; circle O1, A B\nfind ACB\n")
+      == refusal(
+        "line 1, column 8: write `O:` if O {advice}\n"
+          + "angles: line 2, column 19: write `O1:` if O1 {advice}"
+      )
+  })
+}
+
 test "a tangent that's written from its circle is refused" with scenarios {
   with_tool(() => {
     expect run_command("", input: "circle O: A B C\ntangent AT\nfind TAO\n")
