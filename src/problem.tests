@@ -126,6 +126,21 @@ test "several lists of points are never read as one" (sizes: [u8; 3]) {
   expect mistakes_in("{start} {lists.join(separators[between])}") != ""
 }
 
+// The list after it may have any mistake of its own.
+test "a center with the letter O is never read as a point on its circle" (number: i128, size: u8) {
+  center = "O{each("", "{number}".trim_prefix("-"))}{each("", "'", "''")}"
+  list = point_lists([size])[0].join(separators[each(0..3)])
+  rest = each(list, "", "A", "{list} {center}", "{list},,", "{list}  x")
+  expect mistakes_in("circle  {center}{separators[each(0..3)]}{rest}")
+    == "1:9 write `{center}:` if {center} is the center, or else start the list at another point"
+}
+
+test "no other letter, place or list is suspected of a lost colon" {
+  letter = Char(u8(each(65..=90)))
+  expect mistakes_in("circle P1 O1 {letter}\ncircle O1: {letter} O2\nline O1 {letter}") == ""
+  expect (mistakes_in("circle {letter} P1 P2") == "") == (letter != 'O')
+}
+
 test "P01 isn't P1" {
   expect restated("P01QR = 40\nP1QR = 50") == "∠P01QR = 40°; ∠P1QR = 50°"
 }
