@@ -13,7 +13,7 @@ None.
 7. If I end one fact with a number, leave a space and begin another with an angle, they're never answered as if they were one.
 8. `BAC = 0` and `AB || AC` say the same thing: swapping one for the other changes no value, and neither hides nor adds a contradiction.
 9. A value is true of every drawing that fits my facts. Which side of a chord the center is on, and which way a tangent runs, are never guessed.
-10. Starting a circle's list at another point, or reversing it, changes no value, and neither hides nor adds a contradiction.
+10. Among the lists that are accepted, starting a circle's at another point, or reversing it, changes no value, and neither hides nor adds a contradiction.
 11. The rules about circles and tangents change nothing in a problem that has no circle.
 12. Joining two lines with `;` changes no value, and neither hides nor adds a contradiction. An angle's argument is the same, but for its line numbers.
 13. Semicolons change nothing in a problem that has no `;` outside its comments.
@@ -32,6 +32,7 @@ None.
 - In `rays` or `around`, a radius or a chord may be named by any point that's known to be on its ray.
 - AT, AB and AC are known to be in that order if `rays` says so, if TBC is straight, or if the equations force ∠TAB + ∠BAC = ∠TAC. `around` says so too, if the way from AT to AB is known to be within 180°, as above, and AC comes after it.
 - A point is known to be on a tangent's line if it makes a straight line, or an angle of 0°, with two points that are. A right angle with the radius isn't enough. `tangent TA SA` doesn't say whether T and S are on one side of A.
+- A lost colon is reported ahead of any other mistake in its circle's list. Like any circle that's refused, that one is no circle to its tangents, so they're refused too.
 - Two `circle` facts are two circles even if they're written alike, so a tangent at a point that's on both is refused.
 - Every conflict that lists a parallel ends with the reminder of which way parallels point. Those for `around` and then `circle` follow it.
 - If an angle is left open, each center that has three or more points on one circle, and no `rays` or `around` line, gets one hint, in the order of the circles. Each hint has a blank line of its own.

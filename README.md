@@ -61,6 +61,8 @@ Each part of a line is read as if it had a line of its own, and an empty part is
 
 `=` and `||` can be chained, as in `AB = BC = CA`. Between two `=` signs, a number may not be followed by white space and then an angle, since `ABC = 40 ACB = 50` could be two facts. So write `ABC = 2 * ACB = 80` or `ABC = 2ACB = 80`. Before the first `=` and after the last, `2 ACB` is fine. The rule goes by the white space alone, so `ABC=40ACB=50` is still a chain, in which ∠ABC is 40 times ∠ACB.
 
+A `circle` with no colon may not start at a point with the letter O (`O`, `O1`, `O'`), since `circle O A B C` has probably lost its colon. If O really is on the circle, write `circle A B C O`. No other letter is suspected, so `circle M A B C` puts M on the circle.
+
 Rays can be listed clockwise or counterclockwise. The program can't see your drawing, so if an angle is left open, first check that you've said which rays lie between which.
 
 Its rules are: a triangle's angle sum and exterior angle; angles on a straight line, vertically opposite, adjacent and round a point; alternate, corresponding and co-interior angles; and equal sides giving equal angles, and the reverse. An angle of 180° makes a straight line, and one of 0° has both arms on one ray, so `BAC = 0` says the same as `AB || AC`. It doesn't know about congruence or similarity.

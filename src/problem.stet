@@ -195,11 +195,25 @@ fn read_rays(edit scanner: Scanner, fewest: Int = 2) -> Rays {
 // Reads A B C, or O: A B C.
 fn read_circle(edit scanner: Scanner) -> Circle {
   if not scanner.rest.has(':') {
+    refuse_lost_colon(scanner)
     return Circle { center: none, points: read_points(edit scanner, fewest: 3) }
   }
 
   radii = read_rays(edit scanner, fewest: 1)
   Circle { center: radii.vertex, points: radii.ends }
+}
+
+// `circle O A B C` is probably meant as `circle O: A B C`. The name is taken as text, so that this
+// comes ahead of even a number that's too long.
+fn refuse_lost_colon(take scanner: Scanner) {
+  start = next_offset(edit scanner)
+  if not scanner.eat("O") { return }
+
+  scanner.skip_while(digits)
+  scanner.skip_while("'")
+  name = scanner.text_since(start)
+  advice = "write `{name}:` if {name} is the center, or else start the list at another point"
+  fail scanner.error_at(start, advice)
 }
 
 fn read_tangent(edit scanner: Scanner, circles: [Circle]) -> Statement {
