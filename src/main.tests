@@ -77,6 +77,19 @@ test "a circle whose center has lost its colon is refused" with scenarios {
   })
 }
 
+test "a list with uneven gaps is refused" with scenarios {
+  input = "line A,B,C D,E,F\ncircle A,B,C, D,E,F\nrays P: A B  C D\naround P: ABC D E\nfind ABE\n"
+  advice = "expected one list of points, evenly spaced, such as A D C"
+  with_tool(() => {
+    expect run_command("", input: input) == refusal(
+      "line 1, column 6: {advice}\n"
+        + "angles: line 2, column 8: {advice}\n"
+        + "angles: line 3, column 9: {advice}\n"
+        + "angles: line 4, column 11: {advice}"
+    )
+  })
+}
+
 test "a tangent that's written from its circle is refused" with scenarios {
   with_tool(() => {
     expect run_command("", input: "circle O: A B C\ntangent AT\nfind TAO\n")
