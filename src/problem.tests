@@ -126,6 +126,26 @@ test "several lists of points are never read as one" (sizes: [u8; 3]) {
   expect mistakes_in("{start} {lists.join(separators[between])}") != ""
 }
 
+const gaps: List<Text> = ["", " ", "  ", "\t", ",", ", ", " ,", " , ", ",  "]
+
+test "a list is read just if all its gaps are written alike" (seed: u32) {
+  var rng = random.new(seed)
+  (start, usual) =
+    (each("line", "rays O:", "around O:", "circle", "circle O:"), any_of(edit rng, gaps))
+  points = rng.sample(["A", "B'", "C1", "D22''", "E", "F", "G"], 3 + rng.below(5))
+  between = points[1..].map(_ => if rng.below(4) > 0 { usual } else { any_of(edit rng, gaps) })
+  var list = copy points[0]
+  for at, gap in between { list += gap + points[at + 1] }
+
+  written = "{start} {list}{any_of(edit rng, blanks)}"
+  if between.all(gap => gap == between[0]) {
+    expect restated(written) == restated("{start} {points.join(" ")}")
+  } else {
+    expect mistakes_in(written)
+      == "1:{start.size + 2} expected one list of points, evenly spaced, such as A D C"
+  }
+}
+
 // The list after it may have any mistake of its own.
 test "a center with the letter O is never read as a point on its circle" (number: i128, size: u8) {
   center = "O{each("", "{number}".trim_prefix("-"))}{each("", "'", "''")}"
