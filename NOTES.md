@@ -17,6 +17,7 @@ None.
 11. The rules about circles and tangents change nothing in a problem that has no circle.
 12. Joining two lines with `;` changes no value, and neither hides nor adds a contradiction. An angle's argument is the same, but for its line numbers.
 13. Semicolons change nothing in a problem that has no `;` outside its comments.
+14. A list of points with uneven gaps is never answered.
 
 ## Other rules that a user would notice
 - Points with different names are different points. An angle is from 0° to 180°, so a reflex one is a contradiction.
@@ -40,7 +41,7 @@ None.
 - The answer's first line spells the angle as it was asked for. Steps put its arms in alphabetical order, and may rearrange a given equation.
 - An argument is short, but not always the shortest. Each question gets a whole argument of its own.
 - A conflict is a set of facts, none of which these rules could spare. Each part of a line is a fact of its own, and is listed by itself, with its line's number and without the rest of that line. A fact that only draws a segment for it needn't be listed. Conflicts that share no fact are all reported, even if they share a line, in the order of their first facts. Of several that overlap, one is, and another may show once it's mended: of `ABC = 10`, `ABC = 20` and `ABC = 30`, just two are shown.
-- `line`, `rays`, `around` and `circle` each take one list of points. What could be several, such as `line ABC DEF` or `line A B C, D E F`, is refused.
+- In a list of points, a tab and a space are different gaps. The white space before its first point and after its last isn't a gap.
 - The givens from one line's parts come in order from left to right, and so do the answers.
 - Each part that can't be read gets its own message, from left to right. Its column counts characters from the start of the whole line.
 - A problem with no `find` is refused.

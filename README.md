@@ -61,6 +61,8 @@ Each part of a line is read as if it had a line of its own, and an empty part is
 
 `=` and `||` can be chained, as in `AB = BC = CA`. Between two `=` signs, a number may not be followed by white space and then an angle, since `ABC = 40 ACB = 50` could be two facts. So write `ABC = 2 * ACB = 80` or `ABC = 2ACB = 80`. Before the first `=` and after the last, `2 ACB` is fine. The rule goes by the white space alone, so `ABC=40ACB=50` is still a chain, in which ∠ABC is 40 times ∠ACB.
 
+`line`, `rays`, `around` and `circle` each take one list of points, and every gap in it has to be written exactly alike, spaces included. So `ABC`, `A B C` and `A, B, C` are fine, and `AB C`, `A, B,C` and `A,B,C D,E,F` are refused. Evenly spaced points are always one list: `line A B C D E F` is one line, even if you meant two.
+
 A `circle` with no colon may not start at a point with the letter O (`O`, `O1`, `O'`), since `circle O A B C` has probably lost its colon. If O really is on the circle, write `circle A B C O`. No other letter is suspected, so `circle M A B C` puts M on the circle.
 
 Rays can be listed clockwise or counterclockwise. The program can't see your drawing, so if an angle is left open, first check that you've said which rays lie between which.

@@ -25,6 +25,7 @@ pub data Unreadable { mistakes: List<Mistake> }
 
 const digits = ascii_set("0123456789")
 const lower_case = ascii_set_where(c => c is 'a'..='z')
+const upper_case = ascii_set_where(c => c is 'A'..='Z')
 
 // Fails with the first mistake in each part that has any.
 pub fn parse(text: Str) -> Problem {
@@ -167,7 +168,7 @@ fn read_points(edit scanner: Scanner, fewest: Int = 2) -> List<Point> {
   start = next_offset(edit scanner)
   points = read_list(edit scanner, read_point)
   if points.size < fewest { fail scanner.error("expected another point") }
-  if looks_like_several_lists(scanner.text_since(start)) {
+  if not is_evenly_spaced(scanner.text_since(start), points) {
     fail scanner.error_at(start, "expected one list of points, evenly spaced, such as A D C")
   }
 
@@ -176,12 +177,13 @@ fn read_points(edit scanner: Scanner, fewest: Int = 2) -> List<Point> {
 }
 
 // `triangle ABC DEF` is two triangles, so `line ABC DEF` or `line A B C, D E F` may mean two lines.
-fn looks_like_several_lists(written: Str) -> Bool {
-  written.split(',').filter(has_several_points).size > 1
-    or written.replace(",", " ").words().filter(has_several_points).size > 1
+// `written` is the text that the points were read from.
+fn is_evenly_spaced(written: Str, points: [Point]) -> Bool {
+  names = points.map(point => "{point}")
+  var after_first = scan.new(written[names[0].size..])
+  first_gap = after_first.eat_until_one_of(upper_case)
+  written.starts_with(names.join(first_gap))
 }
-
-fn has_several_points(written: Str) -> Bool { written.bytes.count(c => c is 'A'..='Z') > 1 }
 
 fn read_rays(edit scanner: Scanner, fewest: Int = 2) -> Rays {
   start = next_offset(edit scanner)

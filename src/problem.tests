@@ -16,7 +16,7 @@ fn mistakes_in(text: Str) -> Text {
 test "each kind of fact is read" {
   expect restated("triangle CAB, A1B'C2'' PQR")
     == "ABC is a triangle; A1B'C2'' is a triangle; PQR is a triangle"
-  expect restated("line C D A\nline PQ, R") == "CDA is a straight line; PQR is a straight line"
+  expect restated("line C D A\nline P, Q, R") == "CDA is a straight line; PQR is a straight line"
   expect restated("AB = CA = BC") == "AB = AC; AC = BC"
   expect restated(each("AB || DC", "AB∥DC")) == "AB ∥ DC, pointing the same way"
   expect restated("rays B: A D C") == "BA, BD, BC are in order within 180°"
