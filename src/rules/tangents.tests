@@ -109,3 +109,61 @@ test "an `around` can't have a tangent next to a chord on both sides" {
   expect verdict("circle A B C D; tangent TA; around A: T B {each("C", "P C", "C D")}; find ACB")
     == "contradiction"
 }
+
+test "a tangent can't run between two chords" {
+  expect reply("circle A B C; tangent TA; rays A: B T C; TAB = 30; TAC = 40; find BAC") == """
+    The facts contradict each other, so no angle is worked out.
+
+    These facts can't all be true:
+      line 1: circle A B C
+      line 2: tangent TA
+      line 3: rays A: B T C
+
+      1.  A, B, C are in order on a circle     given on line 1
+      2.  TA is a tangent at A                 given on line 2
+      3.  AB, AT, AC are in order within 180°  given on line 3
+      4.  This is impossible                   a tangent can't run between two chords (1, 2, 3)
+
+    Remember: `circle` lists its points in their order round it.
+
+    """
+}
+
+test "a circle has one tangent at each point" {
+  expect reply("circle A B C O; tangent TA SA; TAS = 50; find TAS") == """
+    The facts contradict each other, so no angle is worked out.
+
+    These facts can't all be true:
+      line 1: circle A B C O
+      line 2: tangent TA SA
+      line 3: TAS = 50
+
+      1.  A, B, C, O are in order on a circle  given on line 1
+      2.  TA is a tangent at A                 given on line 2
+      3.  SA is a tangent at A                 given on line 2
+      4.  ∠SAT = 50°                           given on line 3
+      5.  This is impossible                   a circle has one tangent at each point (1, 2, 3, 4)
+
+    Remember: `circle` lists its points in their order round it.
+
+    """
+}
+
+test "there are at most two tangents from one point" {
+  expect reply("circle O: A B C; tangent TA TB TC; ATB = 50; find AOB") == """
+    The facts contradict each other, so no angle is worked out.
+
+    These facts can't all be true:
+      line 1: circle O: A B C
+      line 2: tangent TA TB TC
+
+      1.  A, B, C are in order on a circle with center O  given on line 1
+      2.  TA is a tangent at A                            given on line 2
+      3.  TB is a tangent at B                            given on line 2
+      4.  TC is a tangent at C                            given on line 2
+      5.  This is impossible                              at most two tangents from one point (1, 2, 3, 4)
+
+    Remember: `circle` lists its points in their order round it.
+
+    """
+}
