@@ -5,7 +5,7 @@ import ./problem { parse }
 import ./real_figures { RealFigure }
 import ./round_figures { RoundFigure, any_round_problem, circle_line, relisted }
 import ./shapes { Angle, Circle }
-import ./tangles { tangle }
+import ./tangles { tangent_tangle, tangle }
 
 test "each finding is true, in any figure where the steps that it cites are" (seed: u32) {
   var rng = random.new(seed)
@@ -88,6 +88,11 @@ test "agrees with trying every rule everywhere on tangled problems too" (seed: u
 test "agrees with trying every rule everywhere on circles too" (seed: u32) {
   var rng = random.new(seed)
   expect difference(any_round_problem(edit rng)) is none
+}
+
+test "and on tangents, which are often impossible" (seed: u32) {
+  var rng = random.new(seed)
+  for _ in 0..2 { expect difference(tangent_tangle(edit rng)) is none }
 }
 
 test "and on the circles where the model was once wrong" {

@@ -9,7 +9,7 @@ import ./real_figures { RealFigure }
 import ./round_figures { RoundFigure, any_round_problem }
 import ./shapes { Triangle }
 import ./sum { Sum }
-import ./tangles { tangle }
+import ./tangles { tangent_tangle, tangle }
 
 fn weights(first: Int, second: Int) -> Sum<Int> {
   sum.combine(Integer.from_int(first), sum.single(0), Integer.from_int(second), sum.single(1))
@@ -136,6 +136,12 @@ test "each finding passes the check with its own reason, and with no other" (see
 test "so does each finding about a circle" (seed: u32) {
   var rng = random.new(seed)
   lines = any_round_problem(edit rng)
+  expect_own_reasons(edit rng, lines)
+}
+
+test "and each finding about tangents" (seed: u32) {
+  var rng = random.new(seed)
+  lines = tangent_tangle(edit rng)
   expect_own_reasons(edit rng, lines)
 }
 

@@ -71,6 +71,7 @@ fn PlainChase.run(edit self, statements: [Statement]) {
     }
 
     for tangent in @tangents.keys() {
+      if @is_impossible(tangent, statements) { fail Impossible {} }
       @apply_to_tangent(tangent, points)
       @apply_to_chords(tangent, statements)
     }
@@ -298,9 +299,29 @@ fn PlainChase.knows_short(self, rays: Rays, start: Int, count: Int) -> Bool {
   count == 1 or @knows(gaps_from(rays, start, count), [whole])
 }
 
+fn PlainChase.is_impossible(self, tangent: Tangent, statements: [Statement]) -> Bool {
+  (t, a, circle) = (tangent.from, tangent.at, tangent.circle)
+  if circle.points.has(t) or circle.center == t { return true }
+
+  others = @tangents.keys().filter(other => other != tangent and other.circle == circle)
+  if others.count(other => other.from == t) >= 2 { return true }
+  for other in others.filter(each => each.at == a) {
+    angle = Angle(t, a, other.from)
+    is_flat = @is_zero(angle) or @is_straight(t, a, other.from)
+    if @bent.has(angle) or (@system.value_of(angle) is not none and not is_flat) { return true }
+  }
+
+  chords = circle.points.filter(point => point != a)
+  chords.any(b => chords.any(c => {
+    b != c
+      and (@is_straight(b, t, c)
+        or @knows([Angle(b, a, t), Angle(t, a, c)], [Angle(b, a, c)])
+        or statements.any(fact => @place_of(fact, a, b, c, t) == :between))
+  }))
+}
+
 fn PlainChase.apply_to_tangent(edit self, tangent: Tangent, points: [Point]) {
   (t, a, circle) = (tangent.from, tangent.at, tangent.circle)
-  if circle.points.has(t) or circle.center == t { fail Impossible {} }
   @draw([t, a])
   for u in points.filter(point => point != t) {
     if u != a and not @tangents.has(Tangent { ..tangent, from: u }) { continue }

@@ -2,7 +2,7 @@ import random
 import ./problem { parse }
 import ./real_figures { RealFigure }
 import ./round_figures { RoundFigure, any_round_problem }
-import ./tangles { tangle }
+import ./tangles { tangent_tangle, tangle }
 
 // Each step of the only argument, with the positions that it cites.
 fn outline(text: Str) -> List<Text> {
@@ -95,6 +95,11 @@ test "each conflict needs all its facts, and the facts outside every conflict ag
 test "so does each conflict about a circle" (seed: u32) {
   var rng = random.new(seed)
   expect_least_conflicts(any_round_problem(edit rng))
+}
+
+test "and each conflict about tangents" (seed: u32) {
+  var rng = random.new(seed)
+  expect_least_conflicts(tangent_tangle(edit rng))
 }
 
 fn expect_least_conflicts(lines: [Text]) {

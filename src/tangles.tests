@@ -71,3 +71,51 @@ pub fn round_tangle(edit rng: Rng) -> List<Text> {
 
   lines
 }
+
+// P and Q are on the circle, which has A too. T, U and V are off it.
+const tangent_motifs: List<Text> = [
+  "tangent UA",
+  "tangent TP",
+  "tangent TP TQ",
+  "tangent UP UQ",
+  "tangent UP VQ",
+  "line T A U",
+  "line A T U",
+  "line T U V",
+  "line P T Q",
+  "line T P Q",
+  "line A U P",
+  "line T U P",
+  "TAU = 0",
+  "TAU = 50",
+  "ATU = 50",
+  "TAU = PAQ",
+  "triangle TAU",
+  "PTQ = 180",
+  "PAT = 30",
+  "PAT + TAQ = PAQ",
+  "PAT = TAQ = 40; PAQ = 80",
+  "PAU + UAT = 70",
+  "rays A: P T Q",
+  "rays A: U T Q",
+  "rays A: T P Q",
+  "rays A: T P U",
+  "around A: P T Q U",
+  "around A: P U T Q V",
+  "around A: T P U Q V",
+]
+
+// A circle and a tangent at A, with motifs that often make the tangents impossible.
+pub fn tangent_tangle(edit rng: Rng) -> List<Text> {
+  circle = ["circle A B C", "circle O: A B C", "circle A B C D"][rng.below(3)]
+  var lines: List<Text> = [circle, "tangent EA"]
+  for _ in 0..1 + rng.below(3) {
+    off_circle: List<Text> = if rng.below(3) > 0 { ["E", "F", "G"] } else { ["F", "E", "G"] }
+    points = rng.sample(["B", "C"], 2).map(point => "{point}") + off_circle
+    var motif = copy tangent_motifs[rng.below(tangent_motifs.size)]
+    for at, blank in ["P", "Q", "T", "U", "V"] { motif = motif.replace(blank, points[at]) }
+    for line in motif.split(';') { lines.push(line.trim()) }
+  }
+
+  lines
+}
