@@ -43,6 +43,7 @@ pub type Reason =
   | two_tangents
   | along_tangent
   | tangent_cuts_circle
+  | three_tangents
   | alternate_segment
   | tangent_before_chords
   | renamed_rays

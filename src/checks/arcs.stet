@@ -212,6 +212,18 @@ pub proof fn equal_tangents(figure: Figure, o: Point, t: Point, a: Point, b: Poi
   sides.isosceles(figure, t, a, b)
 }
 
+// Two tangents that meet set off opposite ways round the circle.
+pub proof fn opposite_ways(figure: Figure, o: Point, t: Point, a: Point, b: Point) {
+  require figure.is_plane(), has_radii(figure, o, a, b), a != b, t != a, t != b
+  require figure.angle(t, a, o) == figure.degrees(90), figure.angle(t, b, o) == figure.degrees(90)
+  claim sets_off_clockwise(figure, o, t, a) != sets_off_clockwise(figure, o, t, b)
+
+  // Otherwise their angles with the chord would total 180°, and leave none for the angle at `t`.
+  tangent_to_chord(figure, o, t, a, b)
+  tangent_to_chord(figure, o, t, b, a)
+  theorems.three_angles(figure, t, a, b)
+}
+
 // The line to the center halves the angle between two tangents, and the one between their radii.
 pub spec fn is_halved(figure: Figure, o: Point, t: Point, a: Point, b: Point) -> Bool {
   figure.angle(a, t, b) == 2 * figure.angle(a, t, o) == 2 * figure.angle(b, t, o)

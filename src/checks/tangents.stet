@@ -134,6 +134,26 @@ pub fn cuts_circle(cited: [Statement]) -> Bool {
   touches(tangent, circle) and (circle.points.has(tangent.from) or circle.center == tangent.from)
 }
 
+pub fn are_three_from_one_point(cited: [Statement]) -> Bool {
+  claim if result { entails(cited, :impossible) }
+
+  [:circle(circle), :tangent(one), :tangent(two), :tangent(three)] = cited else return false
+  (from, a, b, c) = (one.from, one.at, two.at, three.at)
+  if one.circle != circle or two.circle != circle or three.circle != circle { return false }
+  if two.from != from or three.from != from or not has_three(circle, a, b, c) { return false }
+
+  // There are only two ways round.
+  prove every figure: Figure { not figure.fits(cited) } by {
+    if figure.fits(cited) {
+      arcs.opposite_ways(figure, figure.center_of(circle), from, a, b)
+      arcs.opposite_ways(figure, figure.center_of(circle), from, a, c)
+      arcs.opposite_ways(figure, figure.center_of(circle), from, b, c)
+    }
+  }
+
+  true
+}
+
 // All the chords are on one side of a tangent. So if the chord to `far` isn't between the tangent's
 // ray and the chord to `near`, it comes after both.
 fn shows_order(cited: [Statement], tangent: Tangent, near: Point, far: Point) -> Bool {

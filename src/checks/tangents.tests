@@ -30,6 +30,14 @@ test "a tangent that misses the center and the other points is possible" {
   expect not cuts_circle(statements("circle O: A B; tangent TA"))
 }
 
+test "three tangents are only impossible from one point to one circle" {
+  expect are_three_from_one_point(statements("circle A B C; tangent TA TB TC"))
+  tangents = each("SA TB TC", "TA SB TC", "TA TB SC", "TA TB TA", "TA TB TD")
+  expect not are_three_from_one_point(
+    statements("circle A B C; tangent {tangents}; circle O: D")[..4]
+  )
+}
+
 test "the alternate segment needs the order of the tangent and two chords" {
   figure = "circle A B C D; tangent TA"
   order =

@@ -36,11 +36,18 @@ pub fn add_equations(edit findings: Argument) {
       ])
     }
 
-    for earlier in tangents[..at] {
-      if earlier.tangent.from == tangent.from and earlier.tangent.circle == tangent.circle {
-        cites = [known.circle_position, earlier.position, known.position]
-        add_two_tangents(edit findings, earlier.tangent, tangent.at, cites)
-      }
+    from_same_point = tangents[..at].filter(earlier => {
+      earlier.tangent.from == tangent.from and earlier.tangent.circle == tangent.circle
+    })
+
+    for earlier in from_same_point {
+      cites = [known.circle_position, earlier.position, known.position]
+      add_two_tangents(edit findings, earlier.tangent, tangent.at, cites)
+    }
+
+    if from_same_point is [first, second] {
+      cites = [known.circle_position, first.position, second.position, known.position]
+      findings.add(:impossible, :three_tangents, cites)
     }
   }
 }

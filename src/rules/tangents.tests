@@ -110,6 +110,12 @@ test "an `around` can't have a tangent next to a chord on both sides" {
     == "contradiction"
 }
 
+// The reason for the last step of the only conflict.
+fn why_not(facts: Str) -> Text {
+  (_, some(rest)) = reply("{facts}; find XYZ").cut_text("This is impossible") else return "possible"
+  rest.cut_text(" (").0.trim()
+}
+
 test "a tangent can't run between two chords" {
   expect reply("circle A B C; tangent TA; rays A: B T C; TAB = 30; TAC = 40; find BAC") == """
     The facts contradict each other, so no angle is worked out.
@@ -166,4 +172,17 @@ test "there are at most two tangents from one point" {
     Remember: `circle` lists its points in their order round it.
 
     """
+}
+
+const circles_abc: List<Text> = ["circle A B C", "circle O: A B C", "circle O: D C B A"]
+
+test "any point on a tangent's line may be the one with three" {
+  figure = "{circles_abc[each(0..circles_abc.size)]}; tangent TA SB SC"
+  expect why_not(figure) == "possible"
+  expect why_not("{figure}; {onto_tangent[each(0..onto_tangent.size)]}")
+    == "at most two tangents from one point"
+}
+
+test "one point may have two tangents to each of several circles" {
+  expect verdict("circle O: A B; circle P: C D; tangent TA TB TC TD; ATB = 50; find AOB") == "130°"
 }
