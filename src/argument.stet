@@ -43,6 +43,7 @@ pub type Reason =
   | two_tangents
   | along_tangent
   | tangent_cuts_circle
+  | one_tangent
   | three_tangents
   | alternate_segment
   | tangent_before_chords

@@ -61,6 +61,7 @@ fn Chase.run(edit self) {
     sides.refute_equal_parts(edit @findings)
 
     @eliminate_from(done)
+    if @contradiction() is none { tangents.refute_two_lines(edit @findings, @system) }
     if @contradiction() is not none { return }
     @search.fit(edit @system, triangles.known_ranges(@findings)) catch e {
       return triangles.refute_by_range(edit @findings, e.row)

@@ -1,6 +1,6 @@
 // Checks the steps about tangents.
 import /src/geometry { Figure, entails }
-import /src/shapes { Circle, Point, Rays, Segment, Tangent }
+import /src/shapes { Angle, Circle, Point, Rays, Segment, Tangent, Triangle }
 import /src/statement { Statement }
 import ./arcs { come_in_order, has_radii, is_halved, sets_off_clockwise }
 import ./circles { go_one_way, has_three, runs_forward }
@@ -8,6 +8,7 @@ import ./lines { has_between, says_zero }
 import ./orders { shows_outside }
 import ./reading { names_in, says }
 import ./theorems { is_bent }
+import ./triangles { is_not_flat }
 import ./turns
 
 fn touches(tangent: Tangent, circle: Circle) -> Bool {
@@ -132,6 +133,38 @@ pub fn cuts_circle(cited: [Statement]) -> Bool {
 
   [:circle(circle), :tangent(tangent)] = cited else return false
   touches(tangent, circle) and (circle.points.has(tangent.from) or circle.center == tangent.from)
+}
+
+// The last cited step is the triangle that the two tangents make, or a value that makes them one.
+pub fn are_two_lines_at_one_point(cited: [Statement]) -> Bool {
+  claim if result { entails(cited, :impossible) }
+
+  [:circle(circle), :tangent(one), :tangent(other), bent] = cited else return false
+  (t, a, s) = (one.from, one.at, other.from)
+  if not touches(one, circle) or not touches(other, circle) or other.at != a or s == t {
+    return false
+  }
+
+  triangle = Triangle(t, a, s)
+  if bent != :triangle(triangle) and not is_not_flat(:triangle(triangle), cited[3..]) {
+    return false
+  }
+
+  prove every figure: Figure { not figure.fits(cited) } by {
+    if figure.fits(cited) {
+      prove figure.satisfies(:triangle(triangle))
+      theorems.corner_is_bent(figure, triangle, Angle(t, a, s))
+      one_perpendicular(figure, figure.center_of(circle), a, t, s)
+    }
+  }
+
+  true
+}
+
+proof fn one_perpendicular(figure: Figure, o: Point, a: Point, t: Point, s: Point) {
+  require figure.is_plane()
+  require figure.angle(t, a, o) == figure.degrees(90), figure.angle(s, a, o) == figure.degrees(90)
+  claim not is_bent(figure, t, a, s) and not is_bent(figure, s, a, t)
 }
 
 pub fn are_three_from_one_point(cited: [Statement]) -> Bool {

@@ -7,6 +7,7 @@ import /src/shapes { Angle, Point, Rays, Segment, Tangent }
 import ./circles { points_after }
 import ./lines { known_lines, straight_angles }
 import ./orders { wedges_among }
+import ./triangles { bent_value }
 
 // A tangent, and the positions of the findings that give it and its circle.
 data KnownTangent { position: Int, circle_position: Int, tangent: Tangent }
@@ -174,4 +175,19 @@ fn chord_orders(
   }
 
   orders
+}
+
+// Finds the figure impossible if two tangents at one point aren't one line.
+pub fn refute_two_lines(edit findings: Argument, system: System) {
+  tangents = known_tangents(findings)
+  for at, known in tangents {
+    for earlier in tangents[..at].filter(each => each.tangent.at == known.tangent.at) {
+      angle = Angle(earlier.tangent.from, known.tangent.at, known.tangent.from)
+      bent = findings.find(:triangle(angle.triangle()))
+        else findings.add_row(bent_value(system, angle) else continue)
+      cites = [known.circle_position, earlier.position, known.position, bent]
+      findings.add(:impossible, :one_tangent, cites)
+      return
+    }
+  }
 }

@@ -176,6 +176,23 @@ test "there are at most two tangents from one point" {
 
 const circles_abc: List<Text> = ["circle A B C", "circle O: A B C", "circle O: D C B A"]
 
+test "two tangents at one point can make no angle but 0° or 180°" {
+  figure = "{circles_abc[each(0..circles_abc.size)]}; tangent TA SA"
+  bent = each(
+    "TAS = 0.5",
+    "TAS = 90",
+    "TAS + PQR = 200; PQR = 21",
+    "rays A: T P S; TAP = 30; PAS = 40",
+    "triangle SAT",
+    "ATS = 50",
+    "line A S U; TAU = 50",
+    "UAT = 180; triangle UAS",
+  )
+
+  expect why_not("{figure}; {bent}") == "a circle has one tangent at each point"
+  expect why_not("{figure}; {each("", "TAS = 0", "TAS = 180", "TAS + PQR = 200")}") == "possible"
+}
+
 test "any point on a tangent's line may be the one with three" {
   figure = "{circles_abc[each(0..circles_abc.size)]}; tangent TA SB SC"
   expect why_not(figure) == "possible"

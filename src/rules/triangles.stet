@@ -61,7 +61,7 @@ fn bent_tie(
 }
 
 // Returns the row that gives the angle a value, if that's neither 0° nor 180°.
-fn bent_value(system: System, angle: Angle) -> Row? {
+pub fn bent_value(system: System, angle: Angle) -> Row? {
   row = try system.value_of(angle)
   is_flat =
     [0, 180].any(degrees => row.equation.in_lowest_terms() == Equation([angle], [], degrees))
