@@ -32,6 +32,7 @@ None.
 - The angle at the center is used for the chord AB and the point C if one `rays` or `around` line has OA, OB and OC, or if ∠ACB has a value. The chords from O of another circle count as a `rays` line. A value of 90° makes AB a diameter. With `around`, A and B have to be next to each other, or the equations have to show which way between them is within 180°. Three angles at the center that total 360° don't count as the order of the radii.
 - In `rays` or `around`, a radius or a chord may be named by any point that's known to be on its ray.
 - AT, AB and AC are known to be in that order if `rays` says so, if TBC is straight, or if the equations force ∠TAB + ∠BAC = ∠TAC. `around` says so too, if the way from AT to AB is known to be within 180°, as above, and AC comes after it.
+- AT is known to be between AB and AC if `rays` says so, if BTC is straight, or if the equations force ∠BAT + ∠TAC = ∠BAC. `around` says so too, if the way from AB past AT to AC is known to be within 180°, or the ways from AT to AB and to AC both are, in opposite directions. It isn't enough that AT is listed between them, since the other way round may be the shorter.
 - A point is known to be on a tangent's line if it makes a straight line, or an angle of 0°, with two points that are. A right angle with the radius isn't enough. `tangent TA SA` doesn't say whether T and S are on one side of A.
 - A lost colon is reported ahead of any other mistake in its circle's list. Like any circle that's refused, that one is no circle to its tangents, so they're refused too.
 - Two `circle` facts are two circles even if they're written alike, so a tangent at a point that's on both is refused.

@@ -102,6 +102,11 @@ and it prints:
 
 You needn't say that three points on a circle make a triangle, that the chords from a point come in the circle's order, or that radii are equal. The other rules are: angles in the same segment, opposite angles of a cyclic quadrilateral, the angle in a semicircle, the angle at the center, a tangent meeting its radius, the alternate segment, and two tangents from one point. Any other point that's known to be on a tangent's line serves as T does.
 
+These tangents are contradictions:
+- One that runs between two chords, as in `tangent TA` with `rays A: B T C` or `line B T C`.
+- Two at one point, as in `tangent TA SA`, if TAS is a known triangle, or ∠TAS has any value but 0° or 180°.
+- Three from one point to one circle, as in `tangent TA TB TC`.
+
 Two things are never guessed:
 - **Which side of a chord the center is on.** The angle at the center needs the order of the radii, as in `around O: A B C` or `rays O: A C B`, or a value for the angle on the circle.
 - **Which way a tangent runs.** The alternate segment needs the tangent's order with any two chords, as in `rays A: T B C` or `line T B C`.
@@ -117,7 +122,7 @@ A problem may have several circles. **They're never merged or discovered:** `cir
 - There are answers only if the rules found no contradiction, and some sizes from 0° to 180° satisfy all the equations that they found, with no known triangle flat.
 - An angle is called open only if those equations have two solutions that differ on it. One of them may have angles outside 0° to 180°.
 
-**An answer doesn't show that your figure exists.** Facts can be impossible for a reason beyond these rules, such as congruence, the law of sines or a tangent that's listed between two chords, and that isn't noticed. Every angle is from 0° to 180°, but that range alone gives no value, so `ABC + DEF = 360` isn't seen to make both angles straight.
+**An answer doesn't show that your figure exists.** Facts can be impossible for a reason beyond these rules, such as congruence or the law of sines, and that isn't noticed. Every angle is from 0° to 180°, but that range alone gives no value, so `ABC + DEF = 360` isn't seen to make both angles straight.
 
 **Where those proofs stop.** To them, points with different names are different points. So if your M turns out to be your O, true facts may be called contradictory.
 

@@ -43,6 +43,7 @@ pub type Reason =
   | two_tangents
   | along_tangent
   | tangent_cuts_circle
+  | tangent_between_chords
   | one_tangent
   | three_tangents
   | alternate_segment

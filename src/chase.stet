@@ -62,6 +62,7 @@ fn Chase.run(edit self) {
 
     @eliminate_from(done)
     if @contradiction() is none { tangents.refute_two_lines(edit @findings, @system) }
+    if @contradiction() is none { tangents.refute_between_chords(edit @findings, @system) }
     if @contradiction() is not none { return }
     @search.fit(edit @system, triangles.known_ranges(@findings)) catch e {
       return triangles.refute_by_range(edit @findings, e.row)

@@ -173,6 +173,7 @@ fn follows(step: Step, cited: [Statement]) -> Bool {
     :two_tangents => tangents.is_two_tangents(stated, cited)
     :along_tangent => tangents.is_along_tangent(stated, cited)
     :tangent_cuts_circle => stated is :impossible and tangents.cuts_circle(cited)
+    :tangent_between_chords => stated is :impossible and tangents.runs_between_chords(cited)
     :one_tangent => stated is :impossible and tangents.are_two_lines_at_one_point(cited)
     :three_tangents => stated is :impossible and tangents.are_three_from_one_point(cited)
     :alternate_segment => tangents.is_alternate_segment(stated, cited)

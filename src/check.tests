@@ -110,6 +110,7 @@ fn reasons_about(named: [Triangle]) -> List<Reason> {
     :two_tangents,
     :along_tangent,
     :tangent_cuts_circle,
+    :tangent_between_chords,
     :one_tangent,
     :three_tangents,
     :alternate_segment,

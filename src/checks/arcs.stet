@@ -182,6 +182,16 @@ pub proof fn tangent_to_chord(figure: Figure, o: Point, t: Point, a: Point, b: P
   chord(figure, o, a, b)
 }
 
+// The angle between two chords is the difference of their angles with a tangent, and never the sum.
+pub proof fn chords_on_one_side(figure: Figure, o: Point, t: Point, a: Point, b: Point, c: Point) {
+  require figure.is_plane(), are_on_circle(figure, o, a, b, c)
+  require figure.angle(t, a, o) == figure.degrees(90)
+  claim not is_inside(figure, b, a, c, t)
+
+  tangent_to_chord(figure, o, t, a, b)
+  tangent_to_chord(figure, o, t, a, c)
+}
+
 pub proof fn alternate_segment(figure: Figure, o: Point, t: Point, a: Point, b: Point, c: Point) {
   spec is_clockwise = sets_off_clockwise(figure, o, t, a)
 

@@ -5,7 +5,7 @@ import /src/statement { Statement }
 import ./arcs { come_in_order, has_radii, is_halved, sets_off_clockwise }
 import ./circles { go_one_way, has_three, runs_forward }
 import ./lines { has_between, says_zero }
-import ./orders { shows_outside }
+import ./orders { is_inside, shows_inside, shows_outside }
 import ./reading { names_in, says }
 import ./theorems { is_bent }
 import ./triangles { is_not_flat }
@@ -219,6 +219,65 @@ fn shows_order(cited: [Statement], tangent: Tangent, near: Point, far: Point) ->
 
   has_three(tangent.circle, tangent.at, near, far)
     and shows_outside(cited, tangent.from, tangent.at, near, far)
+}
+
+pub fn runs_between_chords(cited: [Statement]) -> Bool {
+  claim if result { entails(cited, :impossible) }
+
+  [:circle(circle), :tangent(tangent), _, ..] = cited else return false
+  if tangent.circle != circle { return false }
+  for b in circle.points {
+    for c in circle.points {
+      if shows_between(cited[2..], tangent, b, c) or shows_both_sides(cited[2..], tangent, b, c) {
+        return true
+      }
+    }
+  }
+
+  false
+}
+
+// No figure has both this tangent and these steps.
+spec fn rule_out(cited: [Statement], tangent: Tangent) -> Bool {
+  every figure: Figure {
+    not (figure.fits(cited)
+      and figure.satisfies(:circle(tangent.circle))
+      and figure.satisfies(:tangent(tangent)))
+  }
+}
+
+fn shows_between(cited: [Statement], tangent: Tangent, b: Point, c: Point) -> Bool {
+  claim if result { rule_out(cited, tangent) }
+
+  (circle, from, at) = (tangent.circle, tangent.from, tangent.at)
+  if not has_three(circle, at, b, c) or not shows_inside(cited, b, at, c, from) { return false }
+  prove every figure: Figure {
+    if figure.is_plane()
+        and figure.satisfies(:circle(circle))
+        and figure.satisfies(:tangent(tangent)) {
+      not is_inside(figure, b, at, c, from)
+    }
+  } by {
+    arcs.chords_on_one_side(figure, figure.center_of(circle), from, at, b, c)
+  }
+
+  true
+}
+
+// Returns true if a cited `around` leads from the tangent to `b` first one way, and to `c` first
+// the other way. After it come the equation that each way needs, if any, to be within 180°.
+fn shows_both_sides(cited: [Statement], tangent: Tangent, b: Point, c: Point) -> Bool {
+  claim if result { rule_out(cited, tangent) }
+
+  [:around(_), ..] = cited else return false
+  for split in 1..=cited.size {
+    if shows_order(cited[..split], tangent, b, c)
+        and shows_order(cited[..1] + cited[split..], tangent, c, b) {
+      return true
+    }
+  }
+
+  false
 }
 
 pub fn is_alternate_segment(stated: Statement, cited: [Statement]) -> Bool {

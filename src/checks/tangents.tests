@@ -67,3 +67,19 @@ test "another order, or none, doesn't give it" {
   expect not is_alternate_segment(stated("TAB = ACB"), cited)
   expect not is_tangent_before_chords(stated("rays A: T B C D"), cited)
 }
+
+// Says whether the steps put the tangent TA between two chords of the circle A B C D.
+fn puts_t_between(steps: Str) -> Bool {
+  runs_between_chords(statements("circle A B C D; tangent TA; {steps}"))
+}
+
+test "a tangent is only between two chords if the steps put it there" {
+  expect puts_t_between(
+    each("rays A: D P T B", "line B T C", "BAT + TAC = BAC", "around A: B T C P")
+  )
+  expect not puts_t_between(each("rays A: T B C", "rays A: B T P", "rays D: B T C", "line T B C"))
+  expect not puts_t_between(each("line B T A", "TAB + BAC = TAC", "around A: B T P C"))
+
+  expect puts_t_between("around A: B T P C; TAP + PAC = TAC")
+  expect not puts_t_between("around A: B P T Q C; TAQ + QAC = TAC")
+}

@@ -191,3 +191,53 @@ pub fn refute_two_lines(edit findings: Argument, system: System) {
     }
   }
 }
+
+// Finds the figure impossible if a tangent's ray is between two chords.
+pub fn refute_between_chords(edit findings: Argument, system: System) {
+  tangents = known_tangents(findings)
+  if tangents.is_empty() { return }
+
+  // Looking up an order adds findings, which mustn't change the arguments about a sound figure.
+  var trial = copy findings
+  line_of = straight_angles(known_lines(findings))
+  for known in tangents {
+    shown = find_between_chords(edit trial, system, line_of, known.tangent) else continue
+    trial.add(:impossible, :tangent_between_chords, [known.circle_position, known.position] + shown)
+    findings = trial
+    return
+  }
+}
+
+// Returns the positions of findings that put the tangent between two chords, if any do.
+fn find_between_chords(
+  edit findings: Argument,
+  system: System,
+  line_of: Map<Angle, Int>,
+  tangent: Tangent,
+) -> List<Int>? {
+  (from, at) = (tangent.from, tangent.at)
+  chords = points_after(tangent.circle, at)
+  wedges = wedges_among(edit findings, system, at, [from] + chords)
+  if wedges.first_where(wedge => wedge.inside.has(from)) is some(across) { return across.cites }
+
+  // An `around` may have a chord within 180° on each side, without saying that both together are.
+  onward = wedges.filter(wedge => wedge.from == from)
+  for one in onward {
+    for other in onward.filter(each => each.cites[0] == one.cites[0]) {
+      if one.beyond.has(other.to) and other.beyond.has(one.to) { return one.cites + other.cites }
+    }
+  }
+
+  pairs = chords.flat_map(b => chords.filter(c => b < c).map(c => (b, c)))
+  for (b, c) in pairs {
+    if line_of.get(Angle(b, from, c)) is some(line) { return [line] }
+  }
+
+  for (b, c) in pairs {
+    parts = [Angle(b, at, from), Angle(from, at, c)]
+    row = system.derive(Equation(parts, [Angle(b, at, c)])) else continue
+    return [findings.add_row(row)]
+  }
+
+  none
+}

@@ -176,6 +176,32 @@ test "there are at most two tangents from one point" {
 
 const circles_abc: List<Text> = ["circle A B C", "circle O: A B C", "circle O: D C B A"]
 
+const orders_of_b_t_c: List<Text> = [
+  "rays A: C P T B",
+  "line B T C",
+  "BTC = 180",
+  "BAT + TAC = BAC",
+  "BAT = 30; TAC = 40; BAC = 70",
+  "rays A: P T C; line A P B",
+  "line T A S; rays A: B S C",
+  "line A S T; line B S C",
+  "around A: B T C P",
+  "around A: B T Q C P; TAQ = QAC = 20",
+  "around A: B P T Q C R; BAP + PAT + TAQ + QAC = 100",
+  "around A: P T C Q; line A P B",
+]
+
+test "every way to know an order of three rays can put a tangent between two chords" {
+  figure = "{circles_abc[each(0..circles_abc.size)]}; tangent TA"
+  expect why_not("{figure}; {orders_of_b_t_c[each(0..orders_of_b_t_c.size)]}")
+    == "a tangent can't run between two chords"
+}
+
+test "a tangent may be listed between two chords that are more than 180° apart that way" {
+  figure = "circle A B C; tangent TA; around A: B T P C; TAB = 30"
+  expect verdict("{figure}; find ACB") == "30°"
+}
+
 test "two tangents at one point can make no angle but 0° or 180°" {
   figure = "{circles_abc[each(0..circles_abc.size)]}; tangent TA SA"
   bent = each(
