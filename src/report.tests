@@ -4,6 +4,8 @@ import random
 import ./asking { reply }
 import ./checks/stating { stated }
 import ./real_figures { RealFigure }
+import ./round_figures { any_round_problem }
+import ./tangles { ray_tangle }
 
 fn columns_of(line: Str) -> List<Str> {
   line.split_text("  ").map(cell => cell.trim()).filter(cell => not cell.is_empty())
@@ -198,5 +200,67 @@ test "each value and equation that's printed reads back as true of a real figure
   for line in text.lines().filter(line => line.starts_with(" ")) {
     statement = columns_of(line)[1]
     if statement.contains(" = ") { expect figure.satisfies(stated(statement)) }
+  }
+}
+
+// A printed equation's left side less its right: the factor of each angle, and the degrees at "°".
+type Terms = Map<Text, F64>
+
+fn number_in(text: Str) -> F64 {
+  (top, bottom) = text.cut('/')
+  (top.to_float() else panic("that isn't a number")) / (bottom?.to_float() else 1.0)
+}
+
+fn terms_of(printed: Str) -> Terms {
+  var terms = Terms()
+  for at, side in printed.split_text(" = ").list() {
+    for term in side.split_text(" + ") {
+      (factor, angle) = term.trim_suffix("°").cut_text("∠")
+      size = if factor.is_empty() { 1.0 } else { number_in(factor) }
+      terms[angle else "°"] = if at == 0 { size } else { -size }
+    }
+  }
+
+  terms
+}
+
+fn is_nothing(parts: [(F64, Terms)]) -> Bool {
+  parts.flat_map(part => part.1.keys()).all(key => {
+    parts.sum(((times, terms)) => times * (terms.get(key) else 0.0)).abs() < 1e-7
+  })
+}
+
+// What a student would call the step, going just by what's printed.
+fn verb_for(step: Str, cited: [Text]) -> Str {
+  (found, known) = (terms_of(step), cited.map(each => terms_of(each)))
+  if known.any(terms => terms.any((key, _) => key != "°" and not found.has(key))) {
+    return "substitute"
+  }
+
+  rights = cited.map(each => each.cut_text(" = ").1 else panic("that isn't an equation"))
+  if rights is [one, other] and one == other and not one.contains("∠") {
+    angle = found.keys()[0]
+    times = ((known[0].get(angle) else 0.0) - (known[1].get(angle) else 0.0)) / found[angle]
+    if is_nothing([(1.0, known[0]), (-1.0, known[1]), (-times, found)]) { return "substitute" }
+  }
+
+  if is_nothing(known.map(terms => (1.0, terms)) + [(-1.0, found)]) { "add" } else { "combine" }
+}
+
+test "each step of algebra is named for what it does to the equations as they're printed" (
+  seed: u32,
+) {
+  var rng = random.new(seed)
+  lines = if each(false, true) { ray_tangle(edit rng) } else { any_round_problem(edit rng) }
+  var statements = Map<Int, Text>()
+  text = reply(lines.join(";"))
+  for line in text.lines() {
+    [number, statement, reason] = columns_of(line) else continue
+    statements[number.trim_suffix(".").to_int() else continue] = statement
+    verb = reason.cut(' ').0
+    if not ["substitute", "add", "combine"].has(verb) { continue }
+
+    cites = reason.split_in(ascii_set("(), ")).filter_map(word => word.to_int())
+    expect verb == verb_for(statement, cites.map(cited => statements[cited]))
   }
 }

@@ -119,3 +119,32 @@ pub fn tangent_tangle(edit rng: Rng) -> List<Text> {
 
   lines
 }
+
+const sums_round_a_point: List<Text> = [
+  "P = 30",
+  "P = 30",
+  "P = 90",
+  "P = 20.5",
+  "P = 180/7",
+  "P = Q",
+  "P = 2 Q",
+  "P = Q + 10",
+  "P + Q = 90",
+]
+
+// Rays round a point and a few equations, which have to be combined to find the shorter way round.
+pub fn ray_tangle(edit rng: Rng) -> List<Text> {
+  ends = ["A", "B", "C", "D", "E", "F"][..4 + rng.below(3)].map(end => "{end}")
+  var lines: List<Text> = ["around O: {ends.join(" ")}"]
+  for _ in 0..2 + rng.below(3) {
+    var motif = copy sums_round_a_point[rng.below(sums_round_a_point.size)]
+    for blank in ["P", "Q"] { motif = motif.replace(blank, rng.sample(ends, 2).join("O")) }
+    lines.push(motif)
+  }
+
+  for at, b in ends {
+    for a in ends[..at] { lines.push("find {a}O{b}") }
+  }
+
+  lines
+}
