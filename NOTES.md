@@ -18,6 +18,7 @@ None.
 12. Joining two lines with `;` changes no value, and neither hides nor adds a contradiction. An angle's argument is the same, but for its line numbers.
 13. Semicolons change nothing in a problem that has no `;` outside its comments.
 14. A list of points with uneven gaps is never answered.
+15. A step that says "substitute", "add" or "combine" does just that.
 
 ## Other rules that a user would notice
 - Points with different names are different points. An angle is from 0° to 180°, so a reflex one is a contradiction.
@@ -40,6 +41,7 @@ None.
 - If an angle is left open, each center that has three or more points on one circle, and no `rays` or `around` line, gets one hint, in the order of the circles. Each hint has a blank line of its own.
 - A value is an exact decimal if it has one, and otherwise a fraction.
 - The answer's first line spells the angle as it was asked for. Steps put its arms in alphabetical order, and may rearrange a given equation.
+- A step of algebra is named by its equations as they're printed. An angle cancels only if none of it is left. A sum is still "add" once like terms are collected, even across the `=`, but is "combine" if it's then divided through or has its sides swapped.
 - An argument is short, but not always the shortest. Each question gets a whole argument of its own.
 - A conflict is a set of facts, none of which these rules could spare. Each part of a line is a fact of its own, and is listed by itself, with its line's number and without the rest of that line. A fact that only draws a segment for it needn't be listed. Conflicts that share no fact are all reported, even if they share a line, in the order of their first facts. Of several that overlap, one is, and another may show once it's mended: of `ABC = 10`, `ABC = 20` and `ABC = 30`, just two are shown.
 - In a list of points, a tab and a space are different gaps. The white space before its first point and after its last isn't a gap.

@@ -69,6 +69,8 @@ Rays can be listed clockwise or counterclockwise. The program can't see your dra
 
 Its rules are: a triangle's angle sum and exterior angle; angles on a straight line, vertically opposite, adjacent and round a point; alternate, corresponding and co-interior angles; and equal sides giving equal angles, and the reverse. An angle of 180° makes a straight line, and one of 0° has both arms on one ray, so `BAC = 0` says the same as `AB || AC`. It doesn't know about congruence or similarity.
 
+A step of algebra says "substitute" if an angle of the equations that it cites cancels, or if it sets equal two amounts that equal the same number. Otherwise it says "add" if it's their plain sum, left sides with left and right with right, and else "combine".
+
 It exits with 0 if every angle is found, 1 if one is left open, 2 if the problem can't be read, 3 if the facts contradict each other, and 4 if the output can't be written. A closed pipe ends it quietly with 141.
 
 ## Circles
@@ -139,7 +141,7 @@ Circles bring two more assumptions, which are what their facts are taken to mean
 
 Bearings and lengths are whole numbers of a unit, which can be as small as you like. So the proofs don't directly cover a figure with an irrational one, and most have one, such as a square with its diagonal. That the rules hold for those too is only tested.
 
-**Checked on every run, but the check is only tested:** that a step is a use of the very rule that it names, in the triangle that it names. The proof shows that the step follows, and not that its name is the right one.
+**Checked on every run, but the check is only tested:** that a step is a use of the very rule that it names, in the triangle that it names, though all algebra is one rule to that check. The proof shows that the step follows, and not that its name is the right one.
 
 **Only tested:**
 - That real figures obey the postulates, and that a fact about triangles, lines, parallels, sides, rays, circles or tangents means to the proofs what it means in a figure. Both are tried on generated figures with coordinates.
@@ -147,6 +149,7 @@ Bearings and lengths are whole numbers of a unit, which can be as small as you l
 - That as much follows from `BAC = 0` as from `AB || AC`, on generated problems.
 - That as much follows from a circle's list wherever it starts and whichever way it goes, on generated problems.
 - That joining lines with `;` changes nothing in a reply but its line numbers, and nothing in a refusal but its lines and columns, on generated problems.
+- That "substitute", "add" or "combine" is the right word for a step, by redoing the printed steps of generated problems.
 - That the checks never stop a fair result.
 - That these rules could spare none of a conflict's facts, and that separate conflicts are all reported.
 - Reading the problem, which includes splitting its lines at `;` and finding each tangent's circle, the exit code, and printing the steps, the value, the hints and the reminders. Each reason's words are pinned by an example.
@@ -154,6 +157,6 @@ Bearings and lengths are whole numbers of a unit, which can be as small as you l
 A textbook figure takes milliseconds, and a grid of 49 points about a second. The time grows steeply if every point is joined to every other: a regular polygon with all its diagonals takes 3 seconds with 12 corners, and a minute with 18. Angles of 0° join points too: two lines that run along one ray take a second with 12 points each, and up to 20 seconds with 20. A circle of eight points with two tangents takes under a second. With `around` at its center, one of 12 points takes a second, and one of 20 half a minute.
 
 ## The code
-`problem` reads the facts. `chase` applies `rules/` until nothing new turns up, with `elimination` to solve the equations and `ranges` to keep angles within 0° to 180°. `explain` picks out one argument, with the help of `shorten` and `algebra`, and `conflict` narrows down a contradiction. `check` checks an argument, using `checks/` for each rule, with the theorems about circles in `checks/arcs`, and `solution` checks that nothing more follows from the equations. `report` words the result. `geometry` says what the proofs mean by a figure.
+`problem` reads the facts. `chase` applies `rules/` until nothing new turns up, with `elimination` to solve the equations and `ranges` to keep angles within 0° to 180°. `explain` picks out one argument, with the help of `shorten` and `algebra`, and `conflict` narrows down a contradiction. `check` checks an argument, using `checks/` for each rule, with the theorems about circles in `checks/arcs`, and `solution` checks that nothing more follows from the equations. `report` words the result, and `methods` names its steps of algebra. `geometry` says what the proofs mean by a figure.
 
 A new rule needs a check in `checks/`, a line in the model (src/plain_chase.tests) and an example of its words (src/report.tests). Keep those apart from the rule's own code, or one slip would change both.

@@ -54,7 +54,13 @@ pub type Reason =
   | disagreement(Sum<Int>)  // They add up to something like 0° = 10°.
 
 // `cites` holds positions in the argument. For a substitution, the last is what's substituted into.
+// Some substitutions are shown as adding or combining, which `methods` decides.
 pub data Step { statement: Statement, reason: Reason, cites: List<Int> }
+
+pub fn Step.equation(self) -> Equation {
+  :equation(found) = @statement else panic("the step isn't an equation")
+  found
+}
 
 pub type Argument { pub readonly steps: List<Step> = [], positions: Map<Statement, Int> = Map() }
 
@@ -95,10 +101,7 @@ pub fn Argument.add_row(edit self, row: Row) -> Int {
   @add_equation(row.equation, :substitution(row.sources), row.sources.keys())
 }
 
-pub fn Argument.equation_at(self, position: Int) -> Equation {
-  :equation(found) = @steps[position].statement else panic("the step isn't an equation")
-  found
-}
+pub fn Argument.equation_at(self, position: Int) -> Equation { @steps[position].equation() }
 
 // Returns just the steps that `conclusion` needs. The given facts come first, as they were
 // written, and then each other step comes right before it's used.

@@ -64,10 +64,9 @@ pub Equation is Shown {
   fn text(self) -> Text {
     if @angle_count() == 0 { return "0° = {degrees_text(@degrees, Nat.from_u64(1))}" }
 
-    common = @angles.common_divisor(Nat.zero())
-    is_swapped = @reads_better_swapped()
-    terms = @angles.divided(Integer.from_sign_and_magnitude(is_swapped, common)).terms
-    degrees = if is_swapped { @degrees.neg() } else { @degrees }
+    divisor = @written_divisor()
+    (terms, common) = (@angles.divided(divisor).terms, divisor.magnitude)
+    degrees = if divisor.negative { @degrees.neg() } else { @degrees }
     left = side_text(terms.filter(term => not term.factor.negative))
     right = side_text(terms.filter(term => term.factor.negative))
 
@@ -75,6 +74,11 @@ pub Equation is Shown {
     if degrees.is_zero() { return "{left} = {right}" }
     "{left} = {right} + {degrees_text(degrees, common)}"
   }
+}
+
+// What an equation that has angles is divided by when it's written. A negative one swaps its sides.
+pub fn Equation.written_divisor(self) -> Integer {
+  Integer.from_sign_and_magnitude(@reads_better_swapped(), @angles.common_divisor(Nat.zero()))
 }
 
 // The left side has an angle, and if the right side has one too, its degrees aren't negative.

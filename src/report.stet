@@ -3,6 +3,7 @@ import unicode
 import ./argument { Step }
 import ./conflict { Conflict }
 import ./equation { degrees_text }
+import ./methods { method_of }
 import ./problem { Problem }
 import ./shapes { Point }
 import ./solve { Answer, Outcome }
@@ -71,13 +72,13 @@ fn answer_text(answer: Answer) -> Text {
 fn argument_text(steps: [Step]) -> Text {
   var rows = List<List<Text>>()
   for position, step in steps {
-    rows.push(["  {position + 1}.", "{step.statement}", reason_text(step)])
+    rows.push(["  {position + 1}.", "{step.statement}", reason_text(step, steps)])
   }
 
   unicode.format_table(rows, [:right])
 }
 
-fn reason_text(step: Step) -> Text {
+fn reason_text(step: Step, steps: [Step]) -> Text {
   cites = step.cites
   name: Text = match step.reason {
     :given(place) => "given on line {place.line_number}"
@@ -123,8 +124,12 @@ fn reason_text(step: Step) -> Text {
     :renamed_rays => "two names for one ray"
     :out_of_range if cites.size == 1 => "every angle is from 0° to 180°"
     :out_of_range => "the triangle would be flat"
-    :substitution(_) =>
-      return "substitute{numbers(cites[..cites.size - 1])} into{numbers(cites.last_items(1))}"
+    :substitution(_) => match method_of(step.equation(), cites.map(at => steps[at].equation())) {
+      :substitute =>
+        return "substitute{numbers(cites[..cites.size - 1])} into{numbers(cites.last_items(1))}"
+      :add => "add"
+      :combine => "combine"
+    }
     :disagreement(_) if cites.size == 1 => "the two sides differ"
     :disagreement(_) => "the equations disagree"
   }
