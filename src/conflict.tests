@@ -22,6 +22,19 @@ test "the facts that clash are listed together, with the argument and without by
     """
 }
 
+test "a fact whose angles cancel is shown with the difference that was given" {
+  expect reply("ABC = 40 = 50.5; find ABC") == """
+    The facts contradict each other, so no angle is worked out.
+
+    This fact can't be true:
+      line 1: ABC = 40 = 50.5
+
+      1.  0° = 10.5°          given on line 1
+      2.  This is impossible  the two sides differ (1)
+
+    """
+}
+
 test "separate conflicts are all reported" {
   text = reply("ABC = 10; XYZ = 200; ABC = 20; PQR = PQR + 1; find ABC")
   expect text.lines().filter(line => line.contains("be true") or line.starts_with("  line")) == [
