@@ -212,3 +212,34 @@ test "any other number before an angle multiplies it" (seed: u32) {
     expect restated(chain.replace("_", spaced)) == restated(chain.replace("_", starred))
   }
 }
+
+// Numbers as they may be written, each with how many 840ths it is.
+const amounts: List<(Text, Int)> = [
+  ("0", 0),
+  ("40", 33600),
+  ("50.5", 42420),
+  ("0.250", 210),
+  ("180/7", 21600),
+  ("4/6", 560),
+  ("1.5/3", 420),
+]
+
+test "a fact whose angles cancel says that 0° is its right side less its left" (seed: u32) {
+  var rng = random.new(seed)
+  common = any_of(edit rng, ["0", "ABC", "1/3 ABC - 0.5 DEF", "2.50 * ABC"])
+  var sides = List<Text>(), totals = List<Int>()
+  for _ in 0..2 {
+    var side = copy common, total = 0
+    for (written, parts) in rng.sample(amounts, rng.below(3)) {
+      is_added = rng.below(2) == 0
+      side += " {if is_added { "+" } else { "-" }} {written}"
+      total += if is_added { parts } else { -parts }
+    }
+
+    sides.push(side)
+    totals.push(total)
+  }
+
+  expect restated(sides.join(" = "))
+    == restated("ABC = {totals[1] - totals[0]}/840").replace("∠ABC", "0°")
+}
