@@ -40,6 +40,7 @@ None.
 - Every conflict that lists a parallel ends with the reminder of which way parallels point. Those for `around` and then `circle` follow it.
 - If an angle is left open, each center that has three or more points on one circle, and no `rays` or `around` line, gets one hint, in the order of the circles. Each hint has a blank line of its own.
 - A value is an exact decimal if it has one, and otherwise a fraction.
+- A fact whose angles cancel is shown as 0° equal to its right side less its left, so `ABC = 40 = 50.5` has "0° = 10.5°", and `ABC + 1/3 = ABC` has "0° = -1/3°".
 - The answer's first line spells the angle as it was asked for. Steps put its arms in alphabetical order, and may rearrange a given equation.
 - A step of algebra is named by its equations as they're printed. An angle cancels only if none of it is left. A sum is still "add" once like terms are collected, even across the `=`, but is "combine" if it's then divided through or has its sides swapped.
 - An argument is short, but not always the shortest. Each question gets a whole argument of its own.

@@ -49,6 +49,7 @@ pub type Reason =
   | alternate_segment
   | tangent_before_chords
   | renamed_rays
+  | sides_differ
   | out_of_range            // It cites an equation, and then a triangle if that matters.
   | substitution(Sum<Int>)  // These multiples of the cited equations add up to this one.
   | disagreement(Sum<Int>)  // They add up to something like 0° = 10°.

@@ -95,6 +95,11 @@ fn Chase.run(edit self) {
 fn Chase.eliminate_from(edit self, start: Int) {
   for position in start..@findings.steps.size {
     step = @findings.steps[position]
+    if step.statement is :zero_equals(value) and not value.numerator.is_zero() {
+      @findings.add(:impossible, :sides_differ, [position])
+      return
+    }
+
     if step.reason is :substitution(_) { continue }  // It came from the system.
     :equation(found) = step.statement else continue
     @system.add(position, found) catch e {

@@ -1,6 +1,5 @@
 // Checks an argument against the problem before it's shown. This check is proved, so the code that
 // finds and retells an argument needn't be.
-import big { Integer, Nat }
 import ./argument { Step }
 import ./checks/algebra
 import ./checks/circles
@@ -12,6 +11,7 @@ import ./checks/sides
 import ./checks/tangents
 import ./checks/triangles
 import ./checks/ways_round
+import ./equation { Value }
 import ./geometry { Figure, entails }
 import ./problem { Fact }
 import ./shapes { Angle }
@@ -104,9 +104,6 @@ fn check(steps: [Step], facts: [Fact]) -> Checked? {
   Checked { steps, facts: quoted }
 }
 
-// A number of degrees.
-pub data Value { numerator: Integer, denominator: Nat }
-
 // Returns the value that the last step gives the angle.
 pub fn Checked.value_of(self, angle: Angle) -> Value {
   // The angle can have no other size.
@@ -138,6 +135,7 @@ fn follows(step: Step, cited: [Statement]) -> Bool {
     :substitution(sources) => algebra.is_substitution(stated, cited, step.cites, sources)
     :disagreement(sources) =>
       stated is :impossible and algebra.is_disagreement(cited, step.cites, sources)
+    :sides_differ => stated is :impossible and algebra.sides_differ(cited)
     :out_of_range => stated is :impossible and algebra.is_out_of_range(cited)
     :angle_sum(triangle) => triangles.is_angle_sum(stated, cited, triangle)
     :not_flat => triangles.is_not_flat(stated, cited)

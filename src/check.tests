@@ -1,3 +1,4 @@
+import big { Integer }
 import random
 import ./argument { Reason }
 import ./asking { verdict }
@@ -32,6 +33,12 @@ test "equations that agree aren't a contradiction" {
   expect accepts("ABC = 10; ABC = 20", :impossible, :disagreement(weights(1, -1)))
   expect not accepts("ABC = 10; ABC = 10", :impossible, :disagreement(weights(1, -1)))
   expect not accepts("ABC = 10; DEF = 20", :impossible, :disagreement(weights(1, -1)))
+}
+
+test "a fact whose angles cancel is only impossible if its numbers differ" {
+  expect accepts("ABC = ABC - 0.5", :impossible, :sides_differ, [0])
+  expect not accepts(each("ABC + 1/2 = ABC + 0.5", "ABC = 200"), :impossible, :sides_differ, [0])
+  expect verdict("ABC = 40 = 80/2; find ABC") == "40°"
 }
 
 test "the ends of an angle's range are only ruled out by its own triangle" {
@@ -98,6 +105,7 @@ fn reasons_about(named: [Triangle]) -> List<Reason> {
     :alternate_angles,
     :co_interior_angles,
     :corresponding_angles,
+    :sides_differ,
     :out_of_range,
     :inscribed_triangle,
     :order_of_chords,

@@ -33,7 +33,7 @@ fn Drawing.draw(edit self, statement: Statement) {
     :equation(equation) if equation.angles.terms is [term] and equation.degrees.is_zero() =>
       @draw_segments(term.key.triangle().sides())
     :equation(equation) => for angle in equation.angles.keys() { @draw_segments(angle.arms()) }
-    :impossible => {}
+    :zero_equals(_) | :impossible => {}
   }
 }
 

@@ -6,6 +6,9 @@ import ./sum { Sum, Term }
 // Says that a weighted sum of angles is so many degrees.
 pub data Equation { angles: Sum<Angle>, degrees: Integer }
 
+// A number of degrees.
+pub data Value { numerator: Integer, denominator: Nat }
+
 // A size for every angle, counted in any unit that goes a whole number of times into a degree.
 pub spec data Measure { sizes: SpecMap<Angle, Integer>, degree: Int }
 

@@ -147,6 +147,7 @@ pub spec fn Figure.satisfies(self, statement: Statement) -> Bool {
     :tangent(tangent) =>
       @angle(tangent.from, tangent.at, @center_of(tangent.circle)) == @degrees(90)
     :equation(stated) => stated.holds(@measure)
+    :zero_equals(value) => value.numerator.is_zero()
     :impossible => false
   }
 }

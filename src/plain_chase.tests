@@ -186,6 +186,7 @@ fn PlainChase.accept(edit self, statement: Statement) {
       for angle in given.angles.keys() { @draw_arms(angle) }
       @system.add(0, given)
     }
+    :zero_equals(value) => if not value.numerator.is_zero() { fail Impossible {} }
     :impossible => fail Impossible {}
   }
 }

@@ -2,7 +2,7 @@
 // describes the language.
 import big { Integer, Nat }
 import scan { Scanner }
-import ./equation { Equation }
+import ./equation { Equation, Value }
 import ./shapes { Angle, Arrow, Circle, Point, Rays, Segment, Tangent, Triangle }
 import ./statement { Statement }
 import ./sum
@@ -285,13 +285,24 @@ fn Expression.plus(self, sign: Int, other: Expression) -> Expression {
   Expression { top, bottom: @bottom.mul(other.bottom) }
 }
 
+// An equation's fractions are cleared. With no angle left to show by how much, they have to be
+// kept.
+fn Expression.equals(self, other: Expression) -> Statement {
+  difference = @plus(-1, other)
+  if difference.top.angle_count() > 0 { return :equation(difference.top) }
+  :zero_equals(Value {
+    numerator: difference.top.degrees,
+    denominator: difference.bottom.magnitude,
+  })
+}
+
 // Reads ABC = 40, or ABD = DBC = 2 BAC - 10.
 fn read_equations(edit scanner: Scanner) -> List<Statement> {
   var statements = List<Statement>(), left = read_expression(edit scanner, is_mid_chain: false)
   while statements.is_empty() or scanner.skip_to_token() is not none {
     scanner.expect_token("=")
     right = read_expression(edit scanner, is_mid_chain: scanner.rest.has('='))
-    statements.push(:equation(left.plus(-1, right).top))
+    statements.push(left.equals(right))
     left = right
   }
 

@@ -122,6 +122,7 @@ pub fn RealFigure.satisfies(self, statement: Statement) -> Bool {
       ),
       equation.degrees.to_float() else panic("huge"),
     )
+    :zero_equals(value) => value.numerator.is_zero()
     :impossible => false
   }
 }

@@ -130,7 +130,7 @@ fn reason_text(step: Step, steps: [Step]) -> Text {
       :add => "add"
       :combine => "combine"
     }
-    :disagreement(_) if cites.size == 1 => "the two sides differ"
+    :sides_differ => "the two sides differ"
     :disagreement(_) => "the equations disagree"
   }
 

@@ -1,5 +1,5 @@
 // What can be said about a figure, whether a student gives it or a step concludes it.
-import ./equation { Equation }
+import ./equation { Equation, Value, degrees_text }
 import ./shapes { Arrow, Circle, Point, Rays, Segment, Tangent, Triangle }
 
 pub type Statement =
@@ -12,7 +12,8 @@ pub type Statement =
   | circle(Circle)
   | tangent(Tangent)
   | equation(Equation)
-  | impossible  // There's no such figure.
+  | zero_equals(Value)  // A given equation whose angles cancel, as its right side less its left.
+  | impossible          // There's no such figure.
 
 // Gives the same value for AB = CD as for CD = AB, and so on, so that nothing is said twice.
 pub fn Statement.standard_form(self) -> Statement {
@@ -25,7 +26,13 @@ pub fn Statement.standard_form(self) -> Statement {
     }
     :equal_sides(a, b) => :equal_sides(min(a, b), max(a, b))
     :equation(equation) => :equation(equation.in_lowest_terms())
-    :triangle(_) | :fan(_) | :around(_) | :circle(_) | :tangent(_) | :impossible => self
+    :triangle(_)
+      | :fan(_)
+      | :around(_)
+      | :circle(_)
+      | :tangent(_)
+      | :zero_equals(_)
+      | :impossible => self
   }
 }
 
@@ -41,6 +48,7 @@ pub Statement is Shown {
       :circle(circle) => circle_text(circle)
       :tangent(tangent) => "{tangent.from}{tangent.at} is a tangent at {tangent.at}"
       :equation(equation) => "{equation}"
+      :zero_equals(value) => "0° = {degrees_text(value.numerator, value.denominator)}"
       :impossible => "This is impossible"
     }
   }

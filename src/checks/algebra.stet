@@ -29,6 +29,12 @@ pub fn is_disagreement(cited: [Statement], cites: [Int], sources: Sum<Int>) -> B
     and is_ruled_out(total, Limits {})
 }
 
+pub fn sides_differ(cited: [Statement]) -> Bool {
+  claim if result { entails(cited, :impossible) }
+
+  cited is [:zero_equals(value)] and not value.numerator.is_zero()
+}
+
 pub fn is_out_of_range(cited: [Statement]) -> Bool {
   claim if result { entails(cited, :impossible) }
 
