@@ -233,6 +233,10 @@ fn find_between_chords(
     if line_of.get(Angle(b, from, c)) is some(line) { return [line] }
   }
 
+  // Asking the equations is slow. Once the tangent is known to come before the chords, this sum
+  // would leave a chord along it, which the other rules refute.
+  if onward.any(wedge => not wedge.beyond.is_empty()) { return none }
+
   for (b, c) in pairs {
     parts = [Angle(b, at, from), Angle(from, at, c)]
     row = system.derive(Equation(parts, [Angle(b, at, c)])) else continue

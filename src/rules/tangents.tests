@@ -197,6 +197,13 @@ test "every way to know an order of three rays can put a tangent between two cho
     == "a tangent can't run between two chords"
 }
 
+test "a tangent that comes before the chords can't be between two of them as well" {
+  before = orders_of_t_b_c[each(0..orders_of_t_b_c.size)]
+  expect why_not(
+    "circle A B C D E; tangent TA; {before}; {each("BAT + TAC = BAC", "CAT + TAE = CAE")}"
+  ) != "possible"
+}
+
 test "a tangent may be listed between two chords that are more than 180° apart that way" {
   figure = "circle A B C; tangent TA; around A: B T P C; TAB = 30"
   expect verdict("{figure}; find ACB") == "30°"
