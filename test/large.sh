@@ -58,3 +58,27 @@ echo 'ATC = 80' >> circle
 code=0
 "$PROGRAM" circle > out || code=$?
 test "$code" = 3
+
+# A polygon of twelve tangents round a circle. Then one of them runs between two chords.
+{
+  echo "circle O: $(seq -s ' ' -f 'P%g' 0 11)"
+  for i in $(seq 0 11); do
+    next=$(((i + 1) % 12))
+    echo "tangent T${i}P$i T${i}P$next; line T$i P$next T$next; P0P1 = P${i}P$next"
+  done
+  echo 'rays P0: T0 P1 P2; find P0T0P1'
+} > polygon
+"$PROGRAM" polygon > out
+grep -qx '∠P0T0P1 = 150°' out
+
+echo 'rays P5: P4 T5 P6' >> polygon
+code=0
+"$PROGRAM" polygon > out || code=$?
+test "$code" = 3
+grep -q "a tangent can't run between two chords" out
+
+# A list of 100,000 points, whose last gap is wider.
+code=0
+echo "line $(seq -s ' ' -f 'P%g' 1 99999)  Q; find ABC" | "$PROGRAM" 2> err || code=$?
+test "$code" = 2
+grep -q 'column 6: expected one list of points' err
