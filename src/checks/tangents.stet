@@ -132,7 +132,20 @@ pub fn cuts_circle(cited: [Statement]) -> Bool {
   claim if result { entails(cited, :impossible) }
 
   [:circle(circle), :tangent(tangent)] = cited else return false
-  touches(tangent, circle) and (circle.points.has(tangent.from) or circle.center == tangent.from)
+  if not touches(tangent, circle) or not circle.names(tangent.from) { return false }
+  prove every figure: Figure { not figure.fits(cited) } by {
+    if figure.fits(cited) and circle.center != tangent.from {
+      arcs.tangent_to_chord(
+        figure,
+        figure.center_of(circle),
+        tangent.from,
+        tangent.at,
+        tangent.from,
+      )
+    }
+  }
+
+  true
 }
 
 // The last cited step is the triangle that the two tangents make, or a value that makes them one.
