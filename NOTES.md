@@ -1,7 +1,7 @@
 # Notes
 
 ## Open questions about the spec
-None.
+- Should a number that's worked out be unscaled too, as a fact's is? The reason "a shorter way round would need 0° = -2160°" shows a multiple of the real difference if the facts have fractions, as in `around E: B C F D A; FEC = FED; AED = 180/7; line AFD; find FED`. It's left as it was, since that equation isn't a fact.
 
 ## Rules that must always hold
 1. Every step I'm shown follows exactly from my facts or from earlier steps, and names its reason.

@@ -152,7 +152,7 @@ Bearings and lengths are whole numbers of a unit, which can be as small as you l
 - That "substitute", "add" or "combine" is the right word for a step, by redoing the printed steps of generated problems.
 - That the checks never stop a fair result.
 - That these rules could spare none of a conflict's facts, and that separate conflicts are all reported.
-- Reading the problem, which includes splitting its lines at `;` and finding each tangent's circle, the exit code, and printing the steps, the value, the hints and the reminders. Each reason's words are pinned by an example.
+- Reading the problem, which includes splitting its lines at `;`, refusing uneven gaps or a lost colon, and finding each tangent's circle, the exit code, and printing the steps, the value, the hints and the reminders. Each reason's words are pinned by an example.
 
 A textbook figure takes milliseconds, and a grid of 49 points about a second. The time grows steeply if every point is joined to every other: a regular polygon with all its diagonals takes 3 seconds with 12 corners, and a minute with 18. Angles of 0° join points too: two lines that run along one ray take a second with 12 points each, and up to 20 seconds with 20. A circle of eight points with two tangents takes under a second. With `around` at its center, one of 12 points takes a second, and one of 20 half a minute.
 
