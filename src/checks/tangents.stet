@@ -165,7 +165,6 @@ pub fn are_two_lines_at_one_point(cited: [Statement]) -> Bool {
 
   prove every figure: Figure { not figure.fits(cited) } by {
     if figure.fits(cited) {
-      prove figure.satisfies(:triangle(triangle))
       theorems.corner_is_bent(figure, triangle, Angle(t, a, s))
       one_perpendicular(figure, figure.center_of(circle), a, t, s)
     }
