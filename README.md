@@ -1,11 +1,14 @@
 # Angle chasing with reasons
 
-A command that takes facts about a geometry figure and finds the angle that you ask for. It prints a numbered argument with a reason for every step, or says that its rules leave the angle open, or shows which of your facts contradict each other.
+This command is for geometry students who need to justify an answer as well as find it. You list the facts about a figure and ask for an angle. It prints the angle's value with a numbered argument, which gives the reason for every step. If it can't, it says that its rules leave the angle open, or shows which of your facts contradict each other.
+
+## Running it
+Build the program in this folder, and give it a file that holds a problem:
 
     stet build
     tmp/main examples/bisector.txt
 
-With no file, it reads standard input. That example is:
+That file says:
 
     # In the isosceles triangle ABC, the bisector of the angle at B meets AC at D.
     triangle ABC
@@ -16,7 +19,7 @@ With no file, it reads standard input. That example is:
     ABD = DBC
     find BDC
 
-and it prints:
+The program prints:
 
     ∠BDC = 75°
 
@@ -38,12 +41,26 @@ and it prints:
       16.  ∠BCD + ∠BDC + ∠CBD = 180°            angle sum of triangle BCD
       17.  ∠BDC = 75°                           substitute (12, 15) into (16)
 
-## Writing a problem
-Write facts and questions in any order, each on a line of its own or with `;` between them. So a short problem fits on one line:
+With no file, it reads standard input, so you can try a short problem like this:
 
     echo 'triangle ABC; AB = AC; BAC = 40; find ABC' | tmp/main
 
-Each part of a line is read as if it had a line of its own, and an empty part is ignored. Line numbers stay those of your file, so several steps may be "given on line 1". `#` starts a comment, which runs to the end of the line, semicolons and all. A point is a capital letter, perhaps with a number or primes: `A`, `P1`, `B'`.
+It exits with 0 if every angle is found, 1 if one is left open, 2 if the problem can't be read, 3 if the facts contradict each other, and 4 if the output can't be written. A closed pipe ends it quietly with 141.
+
+## What it knows
+The program works with triangles, straight lines, parallels, equal sides, the order of the rays at a point, circles and tangents. Apart from the rules about [circles](#circles), it knows these:
+- A triangle's angles add up to 180°, and an exterior angle equals the sum of the two opposite it.
+- Angles on a straight line add up to 180°, and those round a point to 360°. Adjacent angles add up, and vertically opposite ones are equal.
+- At parallels, alternate angles are equal, corresponding angles are equal, and co-interior angles add up to 180°.
+- Equal sides of a triangle give equal angles, and equal angles give equal sides.
+- An angle of 180° makes a straight line. One of 0° has both arms on one ray, so `BAC = 0` says the same as `AB || AC`.
+
+It solves the resulting equations exactly. A step of algebra says "substitute" if an angle of the equations that it cites cancels, or if it sets equal two amounts that equal the same number. Otherwise it says "add" if it's their plain sum, left sides with left and right with right, and else "combine".
+
+The program can't see your drawing, so if an angle is left open, first check that you've said which rays lie between which.
+
+## Writing a problem
+Write facts and questions in any order, each on a line of its own or with `;` between them. `#` starts a comment. A point is a capital letter, perhaps with a number or primes, such as `A`, `P1` or `B'`.
 
 | Write | It says |
 |-|-|
@@ -59,22 +76,10 @@ Each part of a line is read as if it had a line of its own, and an empty part is
 | `ABC = 40` | The angle at B is 40°. Any linear equation will do, such as `ABD = DBC`, `ABC = 2 ACB - 7.5` or `∠ABC + angle ACB = 180/7°`. |
 | `find BDC` | Work out this angle. You can ask for several. |
 
-`=` and `||` can be chained, as in `AB = BC = CA`. Between two `=` signs, a number may not be followed by white space and then an angle, since `ABC = 40 ACB = 50` could be two facts. So write `ABC = 2 * ACB = 80` or `ABC = 2ACB = 80`. Before the first `=` and after the last, `2 ACB` is fine. The rule goes by the white space alone, so `ABC=40ACB=50` is still a chain, in which ∠ABC is 40 times ∠ACB.
-
-`line`, `rays`, `around` and `circle` each take one list of points, and every gap in it has to be written exactly alike, spaces included. So `ABC`, `A B C` and `A, B, C` are fine, and `AB C`, `A, B,C` and `A,B,C D,E,F` are refused. Evenly spaced points are always one list: `line A B C D E F` is one line, even if you meant two.
-
-A `circle` with no colon may not start at a point with the letter O (`O`, `O1`, `O'`), since `circle O A B C` has probably lost its colon. If O really is on the circle, write `circle A B C O`. No other letter is suspected, so `circle M A B C` puts M on the circle.
-
-Rays can be listed clockwise or counterclockwise. The program can't see your drawing, so if an angle is left open, first check that you've said which rays lie between which.
-
-Its rules are: a triangle's angle sum and exterior angle; angles on a straight line, vertically opposite, adjacent and round a point; alternate, corresponding and co-interior angles; and equal sides giving equal angles, and the reverse. An angle of 180° makes a straight line, and one of 0° has both arms on one ray, so `BAC = 0` says the same as `AB || AC`. It doesn't know about congruence or similarity.
-
-A step of algebra says "substitute" if an angle of the equations that it cites cancels, or if it sets equal two amounts that equal the same number. Otherwise it says "add" if it's their plain sum, left sides with left and right with right, and else "combine".
-
-It exits with 0 if every angle is found, 1 if one is left open, 2 if the problem can't be read, 3 if the facts contradict each other, and 4 if the output can't be written. A closed pipe ends it quietly with 141.
+Rays can be listed clockwise or counterclockwise. `=` and `||` can be chained, as in `AB = BC = CA`.
 
 ## Circles
-examples/circle.txt is:
+The file examples/circle.txt has a circle and a tangent:
 
     # The tangent at A meets the chord BC, produced, at T.
     circle A B C D
@@ -84,7 +89,7 @@ examples/circle.txt is:
     TAB = 30
     find BDC
 
-and it prints:
+For that, `tmp/main examples/circle.txt` prints:
 
     ∠BDC = 80°
 
@@ -102,7 +107,7 @@ and it prints:
       12.  ∠BAC = ∠BDC                          angles in the same segment (1)
       13.  ∠BDC = 80°                           substitute (11) into (12)
 
-You needn't say that three points on a circle make a triangle, that the chords from a point come in the circle's order, or that radii are equal. The other rules are: angles in the same segment, opposite angles of a cyclic quadrilateral, the angle in a semicircle, the angle at the center, a tangent meeting its radius, the alternate segment, and two tangents from one point. Any other point that's known to be on a tangent's line serves as T does.
+A problem may have several circles. You needn't say that three points on a circle make a triangle, that the chords from a point come in the circle's order, or that radii are equal. The other rules are: angles in the same segment, opposite angles of a cyclic quadrilateral, the angle in a semicircle, the angle at the center, a tangent meeting its radius, the alternate segment, and two tangents from one point. Any other point that's known to be on a tangent's line serves as T does.
 
 These tangents are contradictions:
 - One that runs between two chords, as in `tangent TA` with `rays A: B T C` or `line B T C`.
@@ -113,10 +118,38 @@ Two things are never guessed:
 - **Which side of a chord the center is on.** The angle at the center needs the order of the radii, as in `around O: A B C` or `rays O: A C B`, or a value for the angle on the circle.
 - **Which way a tangent runs.** The alternate segment needs the tangent's order with any two chords, as in `rays A: T B C` or `line T B C`.
 
-A problem may have several circles. **They're never merged or discovered:** `circle A B C D` and `circle A B C E` aren't seen to be one circle, and equal sides or angles never put points on one.
+## Fine points of writing
+Each part of a line is read as if it had a line of its own, and an empty part is ignored. Line numbers stay those of your file, so several steps may be "given on line 1". A comment runs to the end of the line, semicolons and all.
 
-## How far you can trust it
-**Checked on every run, by checks that are proved** (src/check.stet and src/solution.stet). If a result failed one, the program would stop and print no answer. For a result that passes:
+Between two `=` signs, a number may not be followed by white space and then an angle, since `ABC = 40 ACB = 50` could be two facts. So write `ABC = 2 * ACB = 80` or `ABC = 2ACB = 80`. Before the first `=` and after the last, `2 ACB` is fine. The rule goes by the white space alone, so `ABC=40ACB=50` is still a chain, in which ∠ABC is 40 times ∠ACB.
+
+`line`, `rays`, `around` and `circle` each take one list of points, and every gap in it has to be written exactly alike, spaces included. So `ABC`, `A B C` and `A, B, C` are fine, and `AB C`, `A, B,C` and `A,B,C D,E,F` are refused. Evenly spaced points are always one list: `line A B C D E F` is one line, even if you meant two.
+
+A `circle` with no colon may not start at a point with the letter O (`O`, `O1`, `O'`), since `circle O A B C` has probably lost its colon. If O really is on the circle, write `circle A B C O`. No other letter is suspected, so `circle M A B C` puts M on the circle.
+
+## Limits
+**The rules don't cover all of geometry.**
+- The program doesn't know about congruence or similarity.
+- An answer doesn't show that your figure exists. Facts can be impossible for a reason beyond these rules, such as congruence or the law of sines, and that isn't noticed.
+- Every angle is from 0° to 180°, but that range alone gives no value. So `ABC + DEF = 0` leaves both angles open. `ABC + DEF = 360` isn't seen to make both straight, and is answered even beside `ABP = 30; PBC = 40`.
+- Points with different names are taken to be different points. So if your M turns out to be your O, true facts may be called contradictory.
+- Circles are never merged or discovered. `circle A B C D` and `circle A B C E` aren't seen to be one circle, and equal sides or angles never put points on one.
+- A tangent at a point where two circles meet can't be stated.
+
+**A reason can be true but oddly worded.**
+- A flat triangle may be named in a reason. For example, `circle U: J Q Y P; JPY = 90; find YJU` cites "isosceles triangle JUY", though JUY is a diameter.
+- The equation in "a shorter way round would need …" may be a multiple of the real one.
+
+**Large figures can be slow.** A textbook figure takes milliseconds, and a grid of 49 points takes about a second.
+- The time grows steeply if every point is joined to every other. A regular polygon with all its diagonals takes 3 seconds with 12 corners, and a minute with 18.
+- Angles of 0° join points too. Two lines that run along one ray take a second with 12 points each, and up to 20 seconds with 20.
+- A circle of eight points with two tangents takes under a second. With `around` at its center, one of 12 points takes a second, and one of 20 takes half a minute.
+- A long line that's given in overlapping pieces is slow if it has a parallel. It takes 12 seconds with 20 points.
+- One wrong angle can make a large figure much slower.
+
+## What is proved, and what is only tested
+### Checked on every run, by checks that are proved
+The code that searches for an argument isn't proved. Instead, each result is checked before it's printed, and those checks are proved (src/check.stet and src/solution.stet). If a result failed one, the program would stop and print no answer. All of this holds for a result that passes:
 - A step that's "given on line N" is a statement that was read from line N.
 - Every other step, of geometry or of algebra, is true of any figure that the steps it cites are true of. It cites only earlier steps, and every step leads to the last.
 - In any figure that your facts describe, the angle has exactly the value that was found.
@@ -124,11 +157,8 @@ A problem may have several circles. **They're never merged or discovered:** `cir
 - There are answers only if the rules found no contradiction, and some sizes from 0° to 180° satisfy all the equations that they found, with no known triangle flat.
 - An angle is called open only if those equations have two solutions that differ on it. One of them may have angles outside 0° to 180°.
 
-**An answer doesn't show that your figure exists.** Facts can be impossible for a reason beyond these rules, such as congruence or the law of sines, and that isn't noticed. Every angle is from 0° to 180°, but that range alone gives no value, so `ABC + DEF = 360` isn't seen to make both angles straight.
-
-**Where those proofs stop.** To them, points with different names are different points. So if your M turns out to be your O, true facts may be called contradictory.
-
-They take a figure to be a compass bearing and a length from each point to each other (src/geometry.stet). The rules are proved from five postulates, which are assumed:
+### What the proofs assume
+The proofs take points with different names to be different points. They take a figure to be a compass bearing and a length from each point to each other (src/geometry.stet). The rules are proved from five postulates, which are assumed:
 1. The way back has the same length, which isn't zero, and the opposite bearing.
 2. Going straight on keeps the bearing, and adds the lengths.
 3. If C is to the right of AB, then A is to the right of BC.
@@ -141,20 +171,21 @@ Circles bring two more assumptions, which are what their facts are taken to mean
 
 Bearings and lengths are whole numbers of a unit, which can be as small as you like. So the proofs don't directly cover a figure with an irrational one, and most have one, such as a square with its diagonal. That the rules hold for those too is only tested.
 
-**Checked on every run, but the check is only tested:** that a step is a use of the very rule that it names, in the triangle that it names, though all algebra is one rule to that check. The proof shows that the step follows, and not that its name is the right one.
+### Only tested
+Every run checks that a step is a use of the very rule that it names, in the triangle that it names, though all algebra is one rule to that check. The proof shows that the step follows, and not that its name is the right one, so that part of the check is only tested.
 
-**Only tested:**
-- That real figures obey the postulates, and that a fact about triangles, lines, parallels, sides, rays, circles or tangents means to the proofs what it means in a figure. Both are tried on generated figures with coordinates.
-- That no fact is left out and no rule left unapplied, which could leave an angle open or hide a contradiction. On generated problems of up to seven points, the equations and contradictions have to be those of a slow model that tries every rule on every choice of points. It shares the program's algebra, but none of its rules.
-- That as much follows from `BAC = 0` as from `AB || AC`, on generated problems.
-- That as much follows from a circle's list wherever it starts and whichever way it goes, on generated problems.
-- That joining lines with `;` changes nothing in a reply but its line numbers, and nothing in a refusal but its lines and columns, on generated problems.
-- That "substitute", "add" or "combine" is the right word for a step, by redoing the printed steps of generated problems.
-- That the checks never stop a fair result.
-- That these rules could spare none of a conflict's facts, and that separate conflicts are all reported.
-- Reading the problem, which includes splitting its lines at `;`, refusing uneven gaps or a lost colon, and finding each tangent's circle, the exit code, and printing the steps, the value, the hints and the reminders. Each reason's words are pinned by an example.
+The rest of these are tested too, and not proved:
+- Real figures obey the postulates, and a fact about triangles, lines, parallels, sides, rays, circles or tangents means to the proofs what it means in a figure. Both are tried on generated figures with coordinates.
+- No fact is left out and no rule is left unapplied, which could leave an angle open or hide a contradiction. On generated problems of up to seven points, the equations and contradictions have to be those of a slow model that tries every rule on every choice of points. It shares the program's algebra, but none of its rules.
+- As much follows from `BAC = 0` as from `AB || AC`, and as much follows from a circle's list wherever it starts and whichever way it goes. Both are tried on generated problems.
+- Joining lines with `;` changes nothing in a reply but its line numbers, and nothing in a refusal but its lines and columns. That's tried on generated problems too.
+- "Substitute", "add" or "combine" is the right word for a step. A test redoes the printed steps of generated problems.
+- The checks never stop a fair result.
+- These rules could spare none of a conflict's facts, and separate conflicts are all reported.
+- The problem is read correctly. That includes splitting its lines at `;`, refusing uneven gaps or a lost colon, and finding each tangent's circle.
+- The exit code is right, and the steps, the value, the hints and the reminders are printed correctly. Each reason's words are pinned by an example.
 
-A textbook figure takes milliseconds, and a grid of 49 points about a second. The time grows steeply if every point is joined to every other: a regular polygon with all its diagonals takes 3 seconds with 12 corners, and a minute with 18. Angles of 0° join points too: two lines that run along one ray take a second with 12 points each, and up to 20 seconds with 20. A circle of eight points with two tangents takes under a second. With `around` at its center, one of 12 points takes a second, and one of 20 half a minute.
+To run the proofs and the tests yourself, use `stet prove` and `stet test --scripts`.
 
 ## The code
 `problem` reads the facts. `chase` applies `rules/` until nothing new turns up, with `elimination` to solve the equations and `ranges` to keep angles within 0° to 180°. `explain` picks out one argument, with the help of `shorten` and `algebra`, and `conflict` narrows down a contradiction. `check` checks an argument, using `checks/` for each rule, with the theorems about circles in `checks/arcs`, and `solution` checks that nothing more follows from the equations. `report` words the result, and `methods` names its steps of algebra. `geometry` says what the proofs mean by a figure.
