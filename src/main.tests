@@ -229,6 +229,209 @@ test "each part that can't be read is refused, at its column in the whole line" 
   })
 }
 
+test "a file with parallels gets an argument for each angle that it asks for" with scenarios {
+  with_tool(() => {
+    input = """
+      # DE is parallel to BC.
+      line A D B
+      line A E C
+      DE || BC
+      ADE = 70
+      DEC = 125
+      find ABC ACB
+
+      """
+    write_file("problem.txt", input)
+    expect run_command("problem.txt") == CommandResult {
+      stdout: """
+        ∠ABC = 70°
+
+          1.  ADB is a straight line          given on line 2
+          2.  DE ∥ BC, pointing the same way  given on line 4
+          3.  ∠ADE = 70°                      given on line 5
+          4.  ∠ABC = ∠ADE                     corresponding angles (1, 2)
+          5.  ∠ABC = 70°                      substitute (3) into (4)
+
+        ∠ACB = 55°
+
+          1.  AEC is a straight line          given on line 3
+          2.  DE ∥ BC, pointing the same way  given on line 4
+          3.  ∠CED = 125°                     given on line 6
+          4.  ∠BCE + ∠CED = 180°              co-interior angles (2)
+          5.  ∠BCE = 55°                      substitute (3) into (4)
+          6.  ∠ACB = ∠BCE                     two names for one angle (1)
+          7.  ∠ACB = 55°                      substitute (5) into (6)
+
+        """,
+    }
+  })
+}
+
+test "a value can be a fraction, and points keep their numbers and primes" with scenarios {
+  with_tool(() => {
+    input = "triangle A'B1C\nA'B1C = 3 B1A'C\nA'CB1 = 3 * B1A'C\nfind CA'B1\n"
+    expect run_command("", input: input) == CommandResult {
+      stdout: """
+        ∠CA'B1 = 180/7°
+
+          1.  ∠A'B1C = 3∠B1A'C                 given on line 2
+          2.  ∠A'CB1 = 3∠B1A'C                 given on line 3
+          3.  ∠A'B1C = ∠A'CB1                  substitute (1) into (2)
+          4.  ∠A'B1C + ∠A'CB1 + ∠B1A'C = 180°  angle sum of triangle A'B1C
+          5.  ∠A'B1C = 540/7°                  substitute (1, 3) into (4)
+          6.  ∠B1A'C = 180/7°                  substitute (5) into (1)
+
+        """,
+    }
+  })
+}
+
+test "equal angles reveal equal sides, which lead to the answer" with scenarios {
+  with_tool(() => {
+    input = "triangle ABC\nABC = ACB\nAB = AD\nCAD = 45\nfind ACD\n"
+    expect run_command("", input: input) == CommandResult {
+      stdout: """
+        ∠ACD = 67.5°
+
+           1.  ABC is a triangle          given on line 1
+           2.  ∠ABC = ∠ACB                given on line 2
+           3.  AB = AD                    given on line 3
+           4.  ∠CAD = 45°                 given on line 4
+           5.  ∠ACD + ∠ADC + ∠CAD = 180°  angle sum of triangle ACD
+           6.  ∠ACD + ∠ADC = 135°         substitute (4) into (5)
+           7.  AB = AC                    sides opposite equal angles in ABC (1, 2)
+           8.  AC = AD                    equal to the same length (3, 7)
+           9.  ∠ACD = ∠ADC                base angles of isosceles triangle ACD (8)
+          10.  ∠ACD = 67.5°               substitute (6) into (9)
+
+        """,
+    }
+  })
+}
+
+test "a right angle on a circle makes its chord a diameter" with scenarios {
+  with_tool(() => {
+    input = "circle O: A B C\nACB = 90\nAOC = 50\nfind BOC\n"
+    expect run_command("", input: input) == CommandResult {
+      stdout: """
+        ∠BOC = 130°
+
+          1.  A, B, C are in order on a circle with center O  given on line 1
+          2.  ∠ACB = 90°                                      given on line 2
+          3.  ∠AOC = 50°                                      given on line 3
+          4.  ∠AOB = 2∠ACB                                    angle at the center (1, 2)
+          5.  ∠AOB = 180°                                     substitute (2) into (4)
+          6.  AOB is a straight line                          straight angle (5)
+          7.  ∠AOC + ∠BOC = 180°                              angles on a straight line (6)
+          8.  ∠BOC = 130°                                     substitute (3) into (7)
+
+        """,
+    }
+  })
+}
+
+test "an angle of 0° puts a point on a tangent" with scenarios {
+  with_tool(() => {
+    input = "circle O: A B C\ntangent TA\nTAS = 0\nAOS = 35\nfind ASO\n"
+    expect run_command("", input: input) == CommandResult {
+      stdout: """
+        ∠ASO = 55°
+
+          1.  A, B, C are in order on a circle with center O  given on line 1
+          2.  TA is a tangent at A                            given on line 2
+          3.  ∠SAT = 0°                                       given on line 3
+          4.  ∠AOS = 35°                                      given on line 4
+          5.  SA is a tangent at A                            on the line of a tangent (2, 3)
+          6.  ∠OAS = 90°                                      tangent meets radius (1, 5)
+          7.  ∠AOS + ∠ASO + ∠OAS = 180°                       angle sum of triangle AOS
+          8.  ∠ASO = 55°                                      substitute (4, 6) into (7)
+
+        """,
+    }
+  })
+}
+
+test "an open angle is followed by a hint for each of two centers" with scenarios {
+  with_tool(() => {
+    input = "circle O: A B C; circle P: D E F\nfind ACB\n"
+    expect run_command("", input: input) == CommandResult {
+      exit_code: 1,
+      stdout: """
+        These rules leave ∠ACB open: the equations don't force a value.
+
+        Hint: the order of the radii isn't given. Try `around O:` or `rays O:`.
+
+        Hint: the order of the radii isn't given. Try `around P:` or `rays P:`.
+
+        """,
+    }
+  })
+}
+
+test "two conflicts are each shown with their own argument" with scenarios {
+  with_tool(() => {
+    input = "ABC = 10; XYZ = 200; PQR = 5\nABC = 20\nfind PQR\n"
+    expect run_command("", input: input) == CommandResult {
+      exit_code: 3,
+      stdout: """
+        The facts contradict each other, so no angle is worked out.
+
+        These facts can't all be true:
+          line 1: ABC = 10
+          line 2: ABC = 20
+
+          1.  ∠ABC = 10°          given on line 1
+          2.  ∠ABC = 20°          given on line 2
+          3.  This is impossible  the equations disagree (1, 2)
+
+        This fact can't be true:
+          line 1: XYZ = 200
+
+          1.  ∠XYZ = 200°         given on line 1
+          2.  This is impossible  every angle is from 0° to 180° (1)
+
+        """,
+    }
+  })
+}
+
+test "a tangent whose angles put it between two chords is a contradiction" with scenarios {
+  with_tool(() => {
+    input = "circle A B C\ntangent TA\naround A: C R T B\nRAT = 150\nCAR = 30\nfind BAC\n"
+    expect run_command("", input: input) == CommandResult {
+      exit_code: 3,
+      stdout: """
+        The facts contradict each other, so no angle is worked out.
+
+        These facts can't all be true:
+          line 1: circle A B C
+          line 2: tangent TA
+          line 3: around A: C R T B
+          line 4: RAT = 150
+          line 5: CAR = 30
+
+           1.  A, B, C are in order on a circle         given on line 1
+           2.  TA is a tangent at A                     given on line 2
+           3.  AC, AR, AT, AB are in order all round A  given on line 3
+           4.  ∠RAT = 150°                              given on line 4
+           5.  ∠CAR = 30°                               given on line 5
+           6.  ∠BAC + ∠BAT + ∠CAR + ∠RAT = 360°         angles round a point (3)
+           7.  ∠BAC + ∠BAT = 180°                       substitute (4, 5) into (6)
+           8.  AT, AB, AC are in order within 180°      chords follow a tangent in the circle's order (1, 2, 3)
+           9.  ∠BAC + ∠BAT = ∠CAT                       adjacent angles add up (8)
+          10.  ∠CAT = 180°                              substitute (7) into (9)
+          11.  ∠CAR + ∠RAT = ∠CAT                       combine (4, 5, 10)
+          12.  This is impossible                       a tangent can't run between two chords (1, 2, 3, 11)
+
+        Remember: `around` says that no gap is more than 180°. At a corner, use `rays`.
+
+        Remember: `circle` lists its points in their order round it.
+
+        """,
+    }
+  })
+}
+
 test "a reader that goes away ends the tool with 141" with scenarios {
   with_tool(() => {
     process = start_command("in")
