@@ -40,56 +40,72 @@ pub fn Chase.solution(self) -> Solution {
   @search.solution(@system, triangles.known_ranges(@findings))
 }
 
+// How much has been found and drawn. Nothing is ever taken away, so if this hasn't changed, the
+// chase hasn't.
+data Progress { findings: Size = 0, segments: Size = 0 }
+
+fn Chase.progress(self) -> Progress {
+  Progress { findings: @findings.steps.size, segments: @drawing.segment_count() }
+}
+
+// Each round has three stages. A new rule belongs in `apply_rules` if it doesn't ask the equations
+// anything. If it does, it belongs in `solve` if it finds a contradiction, and else in `discover`.
+//
+// The order of the rules shows in the answers, since the first to find a statement gives its
+// reason.
 fn Chase.run(edit self) {
-  var drawn = List<Triangle>(), done = 0, is_redrawn = true
   circles.add_consequences(edit @findings)
+
+  var solved = Progress {}  // What the rules have been applied to, and the system has accepted.
   loop {
-    new_lines = lines.known_lines(@findings).filter(line => line.position >= done)
-    is_redrawn = is_redrawn or not new_lines.is_empty()
-    if is_redrawn {
-      for line in new_lines { @drawing.join_all(line.points) }
-      drawn = @drawing.triangles()
-      circles.add_semicircles(edit @findings)
-      tangents.add_equations(edit @findings)
-      lines.add_equations(edit @findings, @drawing)
-      parallels.add_equations(edit @findings, @drawing)
-    }
-
-    rays.add_equations(edit @findings, done)
-    if is_redrawn { triangles.add_angle_sums(edit @findings, drawn) }
-    sides.add_equations(edit @findings, drawn)
-    sides.refute_equal_parts(edit @findings)
-
-    @eliminate_from(done)
-    if @contradiction() is none { tangents.refute_two_lines(edit @findings, @system) }
-    if @contradiction() is none { tangents.refute_between_chords(edit @findings, @system) }
+    @draw_lines_from(solved.findings)
+    drawn = @drawing.triangles()
+    @apply_rules(drawn, solved)
+    @solve(solved)
     if @contradiction() is not none { return }
-    @search.fit(edit @system, triangles.known_ranges(@findings)) catch e {
-      return triangles.refute_by_range(edit @findings, e.row)
-    }
 
-    done = @findings.steps.size
-    lines.discover(edit @findings, @system)
-    triangles.discover(edit @findings, @system, drawn)
-    sides.discover(edit @findings, @system, drawn)
-    is_redrawn = tangents.discover(edit @findings, edit @drawing, @system)
-
-    // These come after those because they add equations that the system hasn't accepted yet, and a
-    // substitution can only be explained if all the equations before it agree.
-    size_before = @findings.steps.size
-    circles.discover(edit @findings, @system)
-    tangents.place_among_chords(edit @findings, @system)
-
-    // Trying both ways round a point is slow, and a circle's new equations often settle it.
-    if @findings.steps.size == size_before { rays.discover(edit @findings, @system, @search) }
-
-    // Angles of 0° wait until nothing else turns up, as a straight line is the plainer reason.
-    if @findings.steps.size == done {
-      is_redrawn = zero_angles.discover(edit @findings, edit @drawing, @system)
-    }
-
-    if @findings.steps.size == done and not is_redrawn { return }
+    solved = @progress()
+    @discover(drawn)
+    if @progress() == solved { return }
   }
+}
+
+fn Chase.draw_lines_from(edit self, start: Size) {
+  for step in @findings.steps[start..] {
+    if step.statement is :line(points) { @drawing.join_all(points) }
+  }
+}
+
+// Turns what's known of the figure into equations, and refutes what needs no algebra.
+fn Chase.apply_rules(edit self, drawn: [Triangle], solved: Progress) {
+  // The rules that go through the whole figure are slow, and find nothing new unless it has grown.
+  has_grown = @has_figure_grown_since(solved)
+  if has_grown {
+    circles.add_semicircles(edit @findings)
+    tangents.add_equations(edit @findings)
+    lines.add_equations(edit @findings, @drawing)
+    parallels.add_equations(edit @findings, @drawing)
+  }
+
+  rays.add_equations(edit @findings, solved.findings)
+  if has_grown { triangles.add_angle_sums(edit @findings, drawn) }
+  sides.add_equations(edit @findings, drawn)
+  sides.refute_equal_parts(edit @findings)
+}
+
+// Returns true if there's a new segment, line, parallel or tangent.
+fn Chase.has_figure_grown_since(self, earlier: Progress) -> Bool {
+  @drawing.segment_count() > earlier.segments or @findings.steps[earlier.findings..].any(step => {
+    step.statement is :line(_) | :parallel(_, _) | :tangent(_)
+  })
+}
+
+// Gives the system the new equations, and looks for a contradiction in what they force.
+fn Chase.solve(edit self, solved: Progress) {
+  @eliminate_from(solved.findings)
+  if @contradiction() is none { tangents.refute_two_lines(edit @findings, @system) }
+  if @contradiction() is none { tangents.refute_between_chords(edit @findings, @system) }
+  if @contradiction() is none { @fit_ranges() }
 }
 
 fn Chase.eliminate_from(edit self, start: Int) {
@@ -107,4 +123,39 @@ fn Chase.eliminate_from(edit self, start: Int) {
       return
     }
   }
+}
+
+fn Chase.fit_ranges(edit self) {
+  @search.fit(edit @system, triangles.known_ranges(@findings)) catch e {
+    triangles.refute_by_range(edit @findings, e.row)
+  }
+}
+
+// Reads new facts off the solved system, for the next round to work on.
+fn Chase.discover(edit self, drawn: [Triangle]) {
+  before = @progress()
+  @discover_shapes(drawn)
+
+  // These come second because the system hasn't accepted them yet, and a substitution can only be
+  // explained if all the equations before it agree.
+  @discover_equations()
+
+  // Angles of 0° wait until nothing else turns up, as a straight line is the plainer reason.
+  if @progress() == before { zero_angles.discover(edit @findings, edit @drawing, @system) }
+}
+
+fn Chase.discover_shapes(edit self, drawn: [Triangle]) {
+  lines.discover(edit @findings, @system)
+  triangles.discover(edit @findings, @system, drawn)
+  sides.discover(edit @findings, @system, drawn)
+  tangents.discover(edit @findings, edit @drawing, @system)
+}
+
+fn Chase.discover_equations(edit self) {
+  before = @progress()
+  circles.discover(edit @findings, @system)
+  tangents.place_among_chords(edit @findings, @system)
+
+  // Trying both ways round a point is slow, and a circle's new equations often settle it.
+  if @progress() == before { rays.discover(edit @findings, @system, @search) }
 }

@@ -56,6 +56,8 @@ pub fn Drawing.join_all(edit self, points: [Point]) {
 
 pub fn Drawing.joins(self, a: Point, b: Point) -> Bool { @neighbors.get(a)?.has(b) else false }
 
+pub fn Drawing.segment_count(self) -> Size { @neighbors.map((_, others) => others.size).sum() / 2 }
+
 pub fn Drawing.neighbors_of(self, point: Point) -> List<Point> {
   @neighbors.get(point)?.keys() else []
 }

@@ -67,10 +67,8 @@ fn add_two_tangents(edit findings: Argument, first: Tangent, b: Point, cites: [I
   }
 }
 
-// Any other point on a tangent's line gives a tangent of its own. Returns true if there's a new
-// one, which the other rules have to be applied to.
-pub fn discover(edit findings: Argument, edit drawing: Drawing, system: System) -> Bool {
-  size_before = findings.steps.size
+// Any other point on a tangent's line gives a tangent of its own.
+pub fn discover(edit findings: Argument, edit drawing: Drawing, system: System) {
   for known in known_tangents(findings) {
     for line in known_lines(findings) {
       cites = known.reaching_further(findings, line.points) else continue
@@ -85,8 +83,6 @@ pub fn discover(edit findings: Argument, edit drawing: Drawing, system: System) 
       known.extend_to(edit findings, edit drawing, points, cites + [zero])
     }
   }
-
-  findings.steps.size > size_before
 }
 
 // The position of a finding that puts the point on this tangent's line.

@@ -8,17 +8,14 @@ import ./lines { add_two_names, known_lines, straight_angles }
 // An angle of 0°, and the position of the finding that says so.
 data Zero { angle: Angle, position: Int }
 
-// Returns true if there's a new segment or parallel, which the other rules have to be applied to.
-pub fn discover(edit findings: Argument, edit drawing: Drawing, system: System) -> Bool {
+// The arms point the same way, their ends are joined, and an angle from their ray has two names.
+pub fn discover(edit findings: Argument, edit drawing: Drawing, system: System) {
   zeros = find_off_lines(edit findings, system)
-  var is_redrawn = false
   for zero in zeros {
     (a, vertex, b) = (zero.angle.first, zero.angle.vertex, zero.angle.last)
     (one, other) = (Arrow { from: vertex, to: a }, Arrow { from: vertex, to: b })
-    if drawing.joins(a, b) and findings.find(:parallel(one, other)) is not none { continue }
     drawing.join_all([a, b])
     findings.add(:parallel(one, other), :same_ray, [zero.position])
-    is_redrawn = true
   }
 
   for zero in zeros {
@@ -26,8 +23,6 @@ pub fn discover(edit findings: Argument, edit drawing: Drawing, system: System) 
       .filter(tip => tip != zero.angle.first and tip != zero.angle.last)
     add_two_names(edit findings, zero.angle, tips, zero.position)
   }
-
-  is_redrawn
 }
 
 // If an angle's points are on a known line, that line says all that its 0° would.
