@@ -44,8 +44,8 @@ pub type Reason =
   | along_tangent
   | tangent_cuts_circle
   | tangent_between_chords
-  | one_tangent
-  | three_tangents
+  | two_tangent_lines  // Two tangents at one point aren't one line.
+  | three_tangents     // Three tangents go from one point to one circle.
   | alternate_segment
   | tangent_before_chords
   | renamed_rays

@@ -83,6 +83,7 @@ fn Chase.apply_rules(edit self, drawn: [Triangle], solved: Progress) {
   if has_grown {
     circles.add_semicircles(edit @findings)
     tangents.add_equations(edit @findings)
+    tangents.refute_three_tangents(edit @findings)
     lines.add_equations(edit @findings, @drawing)
     parallels.add_equations(edit @findings, @drawing)
   }
@@ -103,7 +104,7 @@ fn Chase.has_figure_grown_since(self, earlier: Progress) -> Bool {
 // Gives the system the new equations, and looks for a contradiction in what they force.
 fn Chase.solve(edit self, solved: Progress) {
   @eliminate_from(solved.findings)
-  if @contradiction() is none { tangents.refute_two_lines(edit @findings, @system) }
+  if @contradiction() is none { tangents.refute_two_tangent_lines(edit @findings, @system) }
   if @contradiction() is none { tangents.refute_between_chords(edit @findings, @system) }
   if @contradiction() is none { @fit_ranges() }
 }

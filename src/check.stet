@@ -172,8 +172,8 @@ fn follows(step: Step, cited: [Statement]) -> Bool {
     :along_tangent => tangents.is_along_tangent(stated, cited)
     :tangent_cuts_circle => stated is :impossible and tangents.cuts_circle(cited)
     :tangent_between_chords => stated is :impossible and tangents.runs_between_chords(cited)
-    :one_tangent => stated is :impossible and tangents.are_two_lines_at_one_point(cited)
-    :three_tangents => stated is :impossible and tangents.are_three_from_one_point(cited)
+    :two_tangent_lines => stated is :impossible and tangents.are_two_tangent_lines(cited)
+    :three_tangents => stated is :impossible and tangents.are_three_tangents(cited)
     :alternate_segment => tangents.is_alternate_segment(stated, cited)
     :tangent_before_chords => tangents.is_tangent_before_chords(stated, cited)
     :renamed_rays => orders.is_renamed_rays(stated, cited)

@@ -119,7 +119,7 @@ fn reasons_about(named: [Triangle]) -> List<Reason> {
     :along_tangent,
     :tangent_cuts_circle,
     :tangent_between_chords,
-    :one_tangent,
+    :two_tangent_lines,
     :three_tangents,
     :alternate_segment,
     :tangent_before_chords,

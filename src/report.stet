@@ -117,7 +117,7 @@ fn reason_text(step: Step, steps: [Step]) -> Text {
     :along_tangent => "on the line of a tangent"
     :tangent_cuts_circle => "a tangent misses the center and the rest of its circle"
     :tangent_between_chords => "a tangent can't run between two chords"
-    :one_tangent => "a circle has one tangent at each point"
+    :two_tangent_lines => "a circle has one tangent at each point"
     :three_tangents => "at most two tangents from one point"
     :alternate_segment => "alternate segment"
     :tangent_before_chords => "chords follow a tangent in the circle's order"

@@ -149,7 +149,7 @@ pub fn cuts_circle(cited: [Statement]) -> Bool {
 }
 
 // The last cited step is the triangle that the two tangents make, or a value that makes them one.
-pub fn are_two_lines_at_one_point(cited: [Statement]) -> Bool {
+pub fn are_two_tangent_lines(cited: [Statement]) -> Bool {
   claim if result { entails(cited, :impossible) }
 
   [:circle(circle), :tangent(one), :tangent(other), bent] = cited else return false
@@ -179,7 +179,7 @@ proof fn one_perpendicular(figure: Figure, o: Point, a: Point, t: Point, s: Poin
   claim not is_bent(figure, t, a, s) and not is_bent(figure, s, a, t)
 }
 
-pub fn are_three_from_one_point(cited: [Statement]) -> Bool {
+pub fn are_three_tangents(cited: [Statement]) -> Bool {
   claim if result { entails(cited, :impossible) }
 
   [:circle(circle), :tangent(one), :tangent(two), :tangent(three)] = cited else return false

@@ -31,23 +31,21 @@ test "a tangent that misses the center and the other points is possible" {
 }
 
 // Says whether the steps give the circle O: A B two tangents at one point.
-fn makes_two_lines(steps: Str) -> Bool {
-  are_two_lines_at_one_point(statements("circle O: A B; {steps}"))
+fn makes_two_tangent_lines(steps: Str) -> Bool {
+  are_two_tangent_lines(statements("circle O: A B; {steps}"))
 }
 
 test "two tangents are only impossible at one point, and at an angle" {
-  expect makes_two_lines("tangent TA SA; {each("TAS = 50", "2 SAT = 359", "triangle SAT")}")
+  expect makes_two_tangent_lines("tangent TA SA; {each("TAS = 50", "2 SAT = 359", "triangle SAT")}")
   flat = each("TAS = 0", "TAS = 180", "TAB = 50", "TAS = ABO", "triangle TAB")
-  expect not makes_two_lines("tangent TA SA; {flat}")
-  expect not makes_two_lines("tangent {each("TA SB", "TB SA", "TA TA")}; TAS = 50")
+  expect not makes_two_tangent_lines("tangent TA SA; {flat}")
+  expect not makes_two_tangent_lines("tangent {each("TA SB", "TB SA", "TA TA")}; TAS = 50")
 }
 
 test "three tangents are only impossible from one point to one circle" {
-  expect are_three_from_one_point(statements("circle A B C; tangent TA TB TC"))
+  expect are_three_tangents(statements("circle A B C; tangent TA TB TC"))
   tangents = each("SA TB TC", "TA SB TC", "TA TB SC", "TA TB TA", "TA TB TD")
-  expect not are_three_from_one_point(
-    statements("circle A B C; tangent {tangents}; circle O: D")[..4]
-  )
+  expect not are_three_tangents(statements("circle A B C; tangent {tangents}; circle O: D")[..4])
 }
 
 test "the alternate segment needs the order of the tangent and two chords" {

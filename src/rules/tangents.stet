@@ -37,20 +37,18 @@ pub fn add_equations(edit findings: Argument) {
       ])
     }
 
-    from_same_point = tangents[..at].filter(earlier => {
-      earlier.tangent.from == tangent.from and earlier.tangent.circle == tangent.circle
-    })
-
-    for earlier in from_same_point {
+    for earlier in known.from_same_point(tangents[..at]) {
       cites = [known.circle_position, earlier.position, known.position]
       add_two_tangents(edit findings, earlier.tangent, tangent.at, cites)
     }
-
-    if from_same_point is [first, second] {
-      cites = [known.circle_position, first.position, second.position, known.position]
-      findings.add(:impossible, :three_tangents, cites)
-    }
   }
+}
+
+// Those of the others that go from this tangent's point to its circle.
+fn KnownTangent.from_same_point(self, others: [KnownTangent]) -> List<KnownTangent> {
+  others.filter(
+    each => each.tangent.from == @tangent.from and each.tangent.circle == @tangent.circle
+  )
 }
 
 // The second tangent starts where `first` does, and touches its circle at `b`.
@@ -173,8 +171,19 @@ fn chord_orders(
   orders
 }
 
+// Finds the figure impossible if three tangents go from one point to one circle.
+pub fn refute_three_tangents(edit findings: Argument) {
+  tangents = known_tangents(findings)
+  for at, known in tangents {
+    [first, second] = known.from_same_point(tangents[..at]) else continue
+    cites = [known.circle_position, first.position, second.position, known.position]
+    findings.add(:impossible, :three_tangents, cites)
+    return
+  }
+}
+
 // Finds the figure impossible if two tangents at one point aren't one line.
-pub fn refute_two_lines(edit findings: Argument, system: System) {
+pub fn refute_two_tangent_lines(edit findings: Argument, system: System) {
   tangents = known_tangents(findings)
   for at, known in tangents {
     for earlier in tangents[..at].filter(each => each.tangent.at == known.tangent.at) {
@@ -182,7 +191,7 @@ pub fn refute_two_lines(edit findings: Argument, system: System) {
       bent = findings.find(:triangle(angle.triangle()))
         else findings.add_row(bent_value(system, angle) else continue)
       cites = [known.circle_position, earlier.position, known.position, bent]
-      findings.add(:impossible, :one_tangent, cites)
+      findings.add(:impossible, :two_tangent_lines, cites)
       return
     }
   }
