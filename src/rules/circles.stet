@@ -4,7 +4,7 @@ import /src/elimination { System }
 import /src/equation { Equation }
 import /src/shapes { Angle, Circle, Point, Rays, Segment, Triangle, triples }
 import ./lines { known_lines, straight_angles }
-import ./orders { wedges_among }
+import ./orders { add_wedges, cite }
 
 // A circle, and the position of the fact that gives it. No other finding is a circle.
 pub data KnownCircle { position: Int, circle: Circle }
@@ -81,8 +81,8 @@ type Arc = longer | shorter
 pub fn discover(edit findings: Argument, system: System) {
   for known in known_circles(findings) {
     center = known.circle.center else continue
-    for wedge in wedges_among(edit findings, system, center, known.circle.points) {
-      cites = [known.position] + wedge.cites
+    for wedge in add_wedges(edit findings, system, center, known.circle.points) {
+      cites = [known.position] + cite(edit findings, wedge.evidence)
       for (arc, vertices) in [(Arc.longer, wedge.beyond), (Arc.shorter, wedge.inside)] {
         for vertex in vertices {
           found = at_center(center, Angle(wedge.from, vertex, wedge.to), arc)

@@ -6,7 +6,7 @@ import /src/equation { Equation }
 import /src/shapes { Angle, Point, Rays, Segment, Tangent }
 import ./circles { points_after }
 import ./lines { known_lines, straight_angles }
-import ./orders { wedges_among }
+import ./orders { Evidence, Orders, Wedge, add_wedges, cite }
 import ./triangles { bent_value }
 
 // A tangent, and the positions of the findings that give it and its circle.
@@ -146,10 +146,10 @@ fn chord_orders(
 ) -> List<ChordOrder> {
   (from, at) = (tangent.from, tangent.at)
   var orders = List<ChordOrder>()
-  for wedge in wedges_among(edit findings, system, at, [from] + chords) {
+  for wedge in add_wedges(edit findings, system, at, [from] + chords) {
     if wedge.from != from { continue }
     for far in wedge.beyond {
-      orders.push(ChordOrder { near: wedge.to, far, cites: wedge.cites })
+      orders.push(ChordOrder { near: wedge.to, far, cites: cite(edit findings, wedge.evidence) })
     }
   }
 
@@ -202,40 +202,46 @@ pub fn refute_between_chords(edit findings: Argument, system: System) {
   tangents = known_tangents(findings)
   if tangents.is_empty() { return }
 
-  // Looking up an order adds findings, which mustn't change the arguments about a sound figure.
-  var trial = copy findings
   line_of = straight_angles(known_lines(findings))
+  var orders_at = Map<Point, Orders>()
   for known in tangents {
-    shown = find_between_chords(edit trial, system, line_of, known.tangent) else continue
-    trial.add(:impossible, :tangent_between_chords, [known.circle_position, known.position] + shown)
-    findings = trial
+    (from, at) = (known.tangent.from, known.tangent.at)
+    ends = [from] + points_after(known.tangent.circle, at)
+    edit orders = orders_at.get_or_insert_by(at, () => Orders(findings, at))
+    orders.allow_names(system, ends)
+
+    wedges = orders.wedges_among(system, ends)
+    shown = find_between_chords(known.tangent, wedges, line_of, system) else continue
+    cites = [known.circle_position, known.position] + cite(edit findings, shown)
+    findings.add(:impossible, :tangent_between_chords, cites)
     return
   }
 }
 
-// Returns the positions of findings that put the tangent between two chords, if any do.
+// Returns what puts the tangent between two chords, if anything does.
 fn find_between_chords(
-  edit findings: Argument,
-  system: System,
-  line_of: Map<Angle, Int>,
   tangent: Tangent,
-) -> List<Int>? {
+  wedges: [Wedge],
+  line_of: Map<Angle, Int>,
+  system: System,
+) -> List<Evidence>? {
   (from, at) = (tangent.from, tangent.at)
   chords = points_after(tangent.circle, at)
-  wedges = wedges_among(edit findings, system, at, [from] + chords)
-  if wedges.first_where(wedge => wedge.inside.has(from)) is some(across) { return across.cites }
+  if wedges.first_where(wedge => wedge.inside.has(from)) is some(across) { return across.evidence }
 
   // An `around` may have a chord within 180° on each side, without saying that both together are.
   onward = wedges.filter(wedge => wedge.from == from)
   for one in onward {
-    for other in onward.filter(each => each.cites[0] == one.cites[0]) {
-      if one.beyond.has(other.to) and other.beyond.has(one.to) { return one.cites + other.cites }
+    for other in onward.filter(each => each.order_number == one.order_number) {
+      if one.beyond.has(other.to) and other.beyond.has(one.to) {
+        return one.evidence + other.evidence
+      }
     }
   }
 
   pairs = chords.flat_map(b => chords.filter(c => b < c).map(c => (b, c)))
   for (b, c) in pairs {
-    if line_of.get(Angle(b, from, c)) is some(line) { return [line] }
+    if line_of.get(Angle(b, from, c)) is some(line) { return [:finding(line)] }
   }
 
   // Asking the equations is slow. Once the tangent is known to come before the chords, this sum
@@ -245,7 +251,7 @@ fn find_between_chords(
   for (b, c) in pairs {
     parts = [Angle(b, at, from), Angle(from, at, c)]
     row = system.derive(Equation(parts, [Angle(b, at, c)])) else continue
-    return [findings.add_row(row)]
+    return [:row(row)]
   }
 
   none
