@@ -4,9 +4,10 @@ import /src/drawing { Drawing }
 import /src/elimination { System }
 import /src/equation { Equation }
 import /src/shapes { Angle, Point, Rays, Segment, Tangent }
+import ./chord_orders { chord_orders, ray_ends }
 import ./circles { points_after }
 import ./lines { known_lines, straight_angles }
-import ./orders { Evidence, Orders, Wedge, add_wedges, cite }
+import ./orders { Orders, add_wedges, cite }
 import ./triangles { bent_value }
 
 // A tangent, and the positions of the findings that give it and its circle.
@@ -116,59 +117,39 @@ fn KnownTangent.extend_to(
   }
 }
 
-// The tangent's ray, the chord to `near` and the chord to `far` come in that order. `cites` has the
-// positions of the findings that show this.
-data ChordOrder { near: Point, far: Point, cites: List<Int> }
-
 // Which way a tangent runs isn't known until it has an order with two chords. That gives its order
 // with them all, from which the next round gets the other alternate segments.
 pub fn place_among_chords(edit findings: Argument, system: System) {
-  for known in known_tangents(findings) {
-    (from, at) = (known.tangent.from, known.tangent.at)
-    chords = points_after(known.tangent.circle, at)
-    for order in chord_orders(edit findings, system, known.tangent, chords) {
-      cites = [known.circle_position, known.position] + order.cites
-      equal = Equation([Angle(from, at, order.near)], [Angle(at, order.far, order.near)])
-      findings.add(:equation(equal), :alternate_segment, cites)
+  tangents = known_tangents(findings)
+  if tangents.is_empty() { return }
 
-      is_forward = chords.first_where(end => end == order.near or end == order.far) == order.near
-      ends = [from] + if is_forward { chords } else { chords.reversed() }
-      findings.add(:fan(Rays { vertex: at, ends }), :tangent_before_chords, cites)
+  line_of = straight_angles(known_lines(findings))
+  for known in tangents {
+    tangent = known.tangent
+    wedges = add_wedges(edit findings, system, tangent.at, ray_ends(tangent))
+    for order in chord_orders(tangent, :before, wedges, line_of, system) {
+      cites = [known.circle_position, known.position] + cite(edit findings, order.evidence)
+      add_before_chords(edit findings, tangent, order.first, order.second, cites)
     }
   }
 }
 
-fn chord_orders(
+// The tangent's ray, the chord to `near` and the chord to `far` come in that order.
+fn add_before_chords(
   edit findings: Argument,
-  system: System,
   tangent: Tangent,
-  chords: [Point],
-) -> List<ChordOrder> {
+  near: Point,
+  far: Point,
+  cites: [Int],
+) {
   (from, at) = (tangent.from, tangent.at)
-  var orders = List<ChordOrder>()
-  for wedge in add_wedges(edit findings, system, at, [from] + chords) {
-    if wedge.from != from { continue }
-    for far in wedge.beyond {
-      orders.push(ChordOrder { near: wedge.to, far, cites: cite(edit findings, wedge.evidence) })
-    }
-  }
+  equal = Equation([Angle(from, at, near)], [Angle(at, far, near)])
+  findings.add(:equation(equal), :alternate_segment, cites)
 
-  line_of = straight_angles(known_lines(findings))
-  pairs = chords.flat_map(near => chords.filter(far => far != near).map(far => (near, far)))
-  for (near, far) in pairs {
-    secant = line_of.get(Angle(from, near, far)) else continue
-    orders.push(ChordOrder { near, far, cites: [secant] })
-  }
-
-  // Failing a plainer reason, the equations may show that two angles add up.
-  for (near, far) in pairs {
-    if not orders.is_empty() { break }
-    parts = [Angle(from, at, near), Angle(near, at, far)]
-    row = system.derive(Equation(parts, [Angle(from, at, far)])) else continue
-    orders.push(ChordOrder { near, far, cites: [findings.add_row(row)] })
-  }
-
-  orders
+  chords = points_after(tangent.circle, at)
+  is_forward = chords.first_where(end => end == near or end == far) == near
+  ends = [from] + if is_forward { chords } else { chords.reversed() }
+  findings.add(:fan(Rays { vertex: at, ends }), :tangent_before_chords, cites)
 }
 
 // Finds the figure impossible if three tangents go from one point to one circle.
@@ -203,56 +184,16 @@ pub fn refute_between_chords(edit findings: Argument, system: System) {
   if tangents.is_empty() { return }
 
   line_of = straight_angles(known_lines(findings))
-  var orders_at = Map<Point, Orders>()
+  var orders_at = Map<Point, Orders>()  // Tangents at one point share the names that they allow.
   for known in tangents {
-    (from, at) = (known.tangent.from, known.tangent.at)
-    ends = [from] + points_after(known.tangent.circle, at)
-    edit orders = orders_at.get_or_insert_by(at, () => Orders(findings, at))
+    (tangent, ends) = (known.tangent, ray_ends(known.tangent))
+    edit orders = orders_at.get_or_insert_by(tangent.at, () => Orders(findings, tangent.at))
     orders.allow_names(system, ends)
 
     wedges = orders.wedges_among(system, ends)
-    shown = find_between_chords(known.tangent, wedges, line_of, system) else continue
-    cites = [known.circle_position, known.position] + cite(edit findings, shown)
+    [order, ..] = chord_orders(tangent, :between, wedges, line_of, system) else continue
+    cites = [known.circle_position, known.position] + cite(edit findings, order.evidence)
     findings.add(:impossible, :tangent_between_chords, cites)
     return
   }
-}
-
-// Returns what puts the tangent between two chords, if anything does.
-fn find_between_chords(
-  tangent: Tangent,
-  wedges: [Wedge],
-  line_of: Map<Angle, Int>,
-  system: System,
-) -> List<Evidence>? {
-  (from, at) = (tangent.from, tangent.at)
-  chords = points_after(tangent.circle, at)
-  if wedges.first_where(wedge => wedge.inside.has(from)) is some(across) { return across.evidence }
-
-  // An `around` may have a chord within 180° on each side, without saying that both together are.
-  onward = wedges.filter(wedge => wedge.from == from)
-  for one in onward {
-    for other in onward.filter(each => each.order_number == one.order_number) {
-      if one.beyond.has(other.to) and other.beyond.has(one.to) {
-        return one.evidence + other.evidence
-      }
-    }
-  }
-
-  pairs = chords.flat_map(b => chords.filter(c => b < c).map(c => (b, c)))
-  for (b, c) in pairs {
-    if line_of.get(Angle(b, from, c)) is some(line) { return [:finding(line)] }
-  }
-
-  // Asking the equations is slow. Once the tangent is known to come before the chords, this sum
-  // would leave a chord along it, which the other rules refute.
-  if onward.any(wedge => not wedge.beyond.is_empty()) { return none }
-
-  for (b, c) in pairs {
-    parts = [Angle(b, at, from), Angle(from, at, c)]
-    row = system.derive(Equation(parts, [Angle(b, at, c)])) else continue
-    return [:row(row)]
-  }
-
-  none
 }
