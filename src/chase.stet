@@ -112,7 +112,7 @@ fn Chase.solve(edit self, solved: Progress) {
 fn Chase.eliminate_from(edit self, start: Int) {
   for position in start..@findings.steps.size {
     step = @findings.steps[position]
-    if step.statement is :zero_equals(value) and not value.numerator.is_zero() {
+    if step.statement is :zero_equals(value) and not value.equals(0) {
       @findings.add(:impossible, :sides_differ, [position])
       return
     }

@@ -11,11 +11,11 @@ import ./checks/sides
 import ./checks/tangents
 import ./checks/triangles
 import ./checks/ways_round
-import ./equation { Value }
 import ./geometry { Figure, entails }
 import ./problem { Fact }
 import ./shapes { Angle }
 import ./statement { Statement }
+import ./value { Value }
 
 pub spec fn describe(facts: [Fact], figure: Figure) -> Bool {
   figure.is_plane() and every fact in facts { figure.fits(fact.statements) }

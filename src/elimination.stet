@@ -3,6 +3,7 @@ import big { Integer }
 import ./equation { Equation }
 import ./shapes { Angle }
 import ./sum { Sum }
+import ./value { Value }
 
 // An equation, and the multiples of numbered equations that add up to it.
 pub data Row { equation: Equation, sources: Sum<Int> }
@@ -31,6 +32,14 @@ pub fn Row.without(self, angle: Angle, other: Row) -> Row {
   require other.equation.angles.has(angle)
 
   combine(other.equation.angles.factor(angle), self, @equation.angles.factor(angle).neg(), other)
+}
+
+// The value that the row gives its one angle, or the plain sum of its angles.
+pub fn Row.value(self) -> Value {
+  require @equation.angles.terms is [first, ..]
+    and @equation.angles.terms.all(term => term.factor == first.factor)
+
+  value.ratio(@equation.degrees, @equation.angles.terms[0].factor)
 }
 
 // A row that no figure can satisfy.
@@ -131,6 +140,16 @@ pub fn System.derive(self, wanted: Equation) -> Row? {
 pub fn System.value_of(self, angle: Angle) -> Row? {
   row = try @rows.get(angle)
   if row.equation.angle_count() == 1 { row } else { none }
+}
+
+// Each angle that the equations force to be so many degrees, with the row that gives it.
+pub fn System.angles_of(self, degrees: Int) -> List<(Angle, read Row)> {
+  var found = List<(Angle, read Row)>()
+  for angle, row in @rows {
+    if row.equation.angle_count() == 1 and row.value().equals(degrees) { found.push((angle, row)) }
+  }
+
+  found
 }
 
 // The free angles that this one's size depends on, in lowest terms. Two angles that have no value

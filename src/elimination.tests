@@ -55,6 +55,15 @@ test "finds just the contradictions and values that ranks do, with their sources
   expect system.identities.all(identity => added_up(identity, smalls).says_nothing())
 }
 
+test "an angle is found by its value, however its row is scaled" {
+  var system = System()
+  system.add(0, Small { factors: [each(1, -1), 0, 0], right_angles: 0 }.equation())
+  system.add(1, Small { factors: [0, -3, 0], right_angles: -3 }.equation())
+  system.add(2, Equation([unknown(2), unknown(3)], [], 90))
+  expect system.angles_of(0).map(found => found.0) == [unknown(0)]
+  expect system.angles_of(90).map(found => found.0) == [unknown(1)]
+}
+
 test "an angle that's halved 100 times is still exact" {
   var system = System()
   system.add(0, Equation([unknown(0)], [], 1))

@@ -2,12 +2,10 @@
 import big { Integer, Nat }
 import ./shapes { Angle }
 import ./sum { Sum, Term }
+import ./value { Value }
 
 // Says that a weighted sum of angles is so many degrees.
 pub data Equation { angles: Sum<Angle>, degrees: Integer }
-
-// A number of degrees.
-pub data Value { numerator: Integer, denominator: Nat }
 
 // A size for every angle, counted in any unit that goes a whole number of times into a degree.
 pub spec data Measure { sizes: SpecMap<Angle, Integer>, degree: Int }
@@ -65,17 +63,17 @@ pub fn Equation.in_lowest_terms(self) -> Equation {
 // Writes the equation as a student would, with no negative factor and no needless one.
 pub Equation is Shown {
   fn text(self) -> Text {
-    if @angle_count() == 0 { return "0° = {degrees_text(@degrees, Nat.from_u64(1))}" }
+    if @angle_count() == 0 { return "0° = {value.ratio(@degrees, Integer.from_int(1))}" }
 
     divisor = @written_divisor()
-    (terms, common) = (@angles.divided(divisor).terms, divisor.magnitude)
-    degrees = if divisor.negative { @degrees.neg() } else { @degrees }
+    terms = @angles.divided(divisor).terms
+    degrees = value.ratio(@degrees, divisor)
     left = side_text(terms.filter(term => not term.factor.negative))
     right = side_text(terms.filter(term => term.factor.negative))
 
-    if right.is_empty() { return "{left} = {degrees_text(degrees, common)}" }
-    if degrees.is_zero() { return "{left} = {right}" }
-    "{left} = {right} + {degrees_text(degrees, common)}"
+    if right.is_empty() { return "{left} = {degrees}" }
+    if degrees.equals(0) { return "{left} = {right}" }
+    "{left} = {right} + {degrees}"
   }
 }
 
@@ -97,25 +95,4 @@ fn side_text(terms: [Term<Angle>]) -> Text {
       if factor.to_u64() == 1 { "{term.key}" } else { "{factor}{term.key}" }
     })
     .join(" + ")
-}
-
-// Writes an exact decimal if there is one, as in 22.5°, and otherwise a fraction, as in 180/7°.
-pub fn degrees_text(numerator: Integer, denominator: Nat) -> Text {
-  require not denominator.is_zero()
-
-  common = denominator.gcd(numerator.magnitude).to_integer()
-  top = sum.quotient(numerator.abs(), common)
-  bottom = sum.quotient(denominator.to_integer(), common)
-  sign = if numerator.negative { "-" } else { "" }
-
-  // A number that divides any power of ten divides this one.
-  places = bottom.magnitude.bit_length()
-  shifted = top.mul(Integer.from_int(10).pow(places))
-  division = shifted.div_rem_truncated(bottom) else panic("the denominator is zero")
-  if not division.remainder.is_zero() { return "{sign}{top}/{bottom}°" }
-
-  digits = division.quotient.decimal().pad_start(places + 1, '0')
-  point = digits.size - places
-  decimal = "{digits[..point]}.{digits[point..]}"
-  "{sign}{decimal.without_trailing_zeros()}°"
 }

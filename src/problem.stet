@@ -2,10 +2,11 @@
 // describes the language.
 import big { Integer, Nat }
 import scan { Scanner }
-import ./equation { Equation, Value }
+import ./equation { Equation }
 import ./shapes { Angle, Arrow, Circle, Point, Rays, Segment, Tangent, Triangle }
 import ./statement { Statement }
 import ./sum
+import ./value
 
 // Both count from 1, and the column counts characters.
 pub data Place { line_number: Int, column: Int }
@@ -290,10 +291,7 @@ fn Expression.plus(self, sign: Int, other: Expression) -> Expression {
 fn Expression.equals(self, other: Expression) -> Statement {
   difference = @plus(-1, other)
   if difference.top.angle_count() > 0 { return :equation(difference.top) }
-  :zero_equals(Value {
-    numerator: difference.top.degrees,
-    denominator: difference.bottom.magnitude,
-  })
+  :zero_equals(value.ratio(difference.top.degrees, difference.bottom))
 }
 
 // Reads ABC = 40, or ABD = DBC = 2 BAC - 10.

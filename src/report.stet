@@ -2,7 +2,6 @@
 import unicode
 import ./argument { Step }
 import ./conflict { Conflict }
-import ./equation { degrees_text }
 import ./methods { method_of }
 import ./problem { Problem }
 import ./shapes { Point }
@@ -66,7 +65,7 @@ fn answer_text(answer: Answer) -> Text {
   argument = answer.argument
     else return "These rules leave {name} open: the equations don't force a value.\n"
   value = argument.value_of(answer.question.angle)
-  "{name} = {degrees_text(value.numerator, value.denominator)}\n\n{argument_text(argument.steps)}"
+  "{name} = {value}\n\n{argument_text(argument.steps)}"
 }
 
 fn argument_text(steps: [Step]) -> Text {

@@ -1,6 +1,7 @@
 // What can be said about a figure, whether a student gives it or a step concludes it.
-import ./equation { Equation, Value, degrees_text }
+import ./equation { Equation }
 import ./shapes { Arrow, Circle, Point, Rays, Segment, Tangent, Triangle }
+import ./value { Value }
 
 pub type Statement =
   | triangle(Triangle)      // Its corners aren't on one line.
@@ -48,7 +49,7 @@ pub Statement is Shown {
       :circle(circle) => circle_text(circle)
       :tangent(tangent) => "{tangent.from}{tangent.at} is a tangent at {tangent.at}"
       :equation(equation) => "{equation}"
-      :zero_equals(value) => "0° = {degrees_text(value.numerator, value.denominator)}"
+      :zero_equals(value) => "0° = {value}"
       :impossible => "This is impossible"
     }
   }

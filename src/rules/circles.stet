@@ -93,9 +93,7 @@ pub fn discover(edit findings: Argument, system: System) {
 
     for inscribed in inscribed_angles(known.circle) {
       row = system.value_of(inscribed) else continue
-      value = row.equation.in_lowest_terms()
-      is_obtuse = value.degrees.compare(value.angles.factor(inscribed).mul_int(90)) > 0
-      found = at_center(center, inscribed, if is_obtuse { :shorter } else { :longer })
+      found = at_center(center, inscribed, if row.value().exceeds(90) { :shorter } else { :longer })
       cites = [known.position, findings.add_row(row)]
       findings.add(:equation(found), :angle_at_center, cites)
     }

@@ -102,11 +102,9 @@ pub fn straight_angles(lines: [Line]) -> Map<Angle, Int> {
 // An angle that turns out to be 180° is a new line. That's also how ABC and BCD are joined up.
 pub fn discover(edit findings: Argument, system: System) {
   known = straight_angles(known_lines(findings))
-  for angle, row in system.rows {
-    if row.equation.angle_count() > 1 or known.has(angle) { continue }
-    if row.equation.in_lowest_terms() == Equation([angle], [], 180) {
-      cited = findings.add_row(row)
-      findings.add(:line([angle.first, angle.vertex, angle.last]), :straight_angle, [cited])
-    }
+  for (angle, row) in system.angles_of(180) {
+    if known.has(angle) { continue }
+    cited = findings.add_row(row)
+    findings.add(:line([angle.first, angle.vertex, angle.last]), :straight_angle, [cited])
   }
 }

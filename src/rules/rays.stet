@@ -98,8 +98,7 @@ fn Run.is_settled(self, system: System) -> Bool {
 // Returns the row that gives the total of the run's gaps, if that's forced and at most 180°.
 fn Run.total_within_half_turn(self, system: System) -> Row? {
   row = try system.evaluate(Equation(gaps(@this_way), []).angles)
-  total = row.equation.in_lowest_terms()
-  if total.degrees.compare(total.angles.terms[0].factor.mul_int(180)) <= 0 { row } else { none }
+  if row.value().exceeds(180) { none } else { row }
 }
 
 // Supposes that the other way round is under 180°, which makes it the whole angle. If that's

@@ -68,14 +68,17 @@ fn add_two_tangents(edit findings: Argument, first: Tangent, b: Point, cites: [I
 
 // Any other point on a tangent's line gives a tangent of its own.
 pub fn discover(edit findings: Argument, edit drawing: Drawing, system: System) {
-  for known in known_tangents(findings) {
-    for line in known_lines(findings) {
+  tangents = known_tangents(findings)
+  if tangents.is_empty() { return }
+
+  (lines, zeros) = (known_lines(findings), system.angles_of(0))
+  for known in tangents {
+    for line in lines {
       cites = known.reaching_further(findings, line.points) else continue
       known.extend_to(edit findings, edit drawing, line.points, cites + [line.position])
     }
 
-    for angle, row in system.rows {
-      if row.equation.angle_count() > 1 or not row.equation.degrees.is_zero() { continue }
+    for (angle, row) in zeros {
       points = [angle.first, angle.vertex, angle.last]
       cites = known.reaching_further(findings, points) else continue
       zero = findings.add_row(row)

@@ -63,9 +63,8 @@ fn bent_tie(
 // Returns the row that gives the angle a value, if that's neither 0° nor 180°.
 pub fn bent_value(system: System, angle: Angle) -> Row? {
   row = try system.value_of(angle)
-  is_flat =
-    [0, 180].any(degrees => row.equation.in_lowest_terms() == Equation([angle], [], degrees))
-  if is_flat { none } else { row }
+  value = row.value()
+  if value.equals(0) or value.equals(180) { none } else { row }
 }
 
 // A triangle's angles are neither 0° nor 180°.

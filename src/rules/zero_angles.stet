@@ -29,8 +29,7 @@ pub fn discover(edit findings: Argument, edit drawing: Drawing, system: System) 
 fn find_off_lines(edit findings: Argument, system: System) -> List<Zero> {
   straight = straight_angles(known_lines(findings))
   var zeros = List<Zero>()
-  for angle, row in system.rows {
-    if row.equation.angle_count() > 1 or not row.equation.degrees.is_zero() { continue }
+  for (angle, row) in system.angles_of(0) {
     if angle.triangle().angles().any(corner => straight.has(corner)) { continue }
     zeros.push(Zero { angle, position: findings.add_row(row) })
   }
