@@ -1,6 +1,6 @@
 // Helpers for tests that put a problem to the program. They turn each semicolon into a new line, so
 // a test of facts that share a line can't use them.
-import ./problem { parse }
+import ./parse { parse }
 import ./report { report }
 import ./solve { solve }
 

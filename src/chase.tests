@@ -1,7 +1,7 @@
 import random
 import ./equation { Equation }
 import ./plain_chase { plain_chase }
-import ./problem { parse }
+import ./parse { parse }
 import ./real_figures { RealFigure }
 import ./round_figures { RoundFigure, any_round_problem, circle_line, relisted }
 import ./shapes { Angle, Circle }

@@ -5,7 +5,8 @@ import ./asking { verdict }
 import ./chase { Chase }
 import ./checks/stating { statements }
 import ./drawing { Drawing }
-import ./problem { Place, parse }
+import ./parse { parse }
+import ./problem { Place }
 import ./real_figures { RealFigure }
 import ./round_figures { RoundFigure, any_round_problem }
 import ./shapes { Triangle }

@@ -1,5 +1,5 @@
 import ./asking { reply, verdict }
-import ./problem { parse }
+import ./parse { parse }
 import ./report { report }
 import ./solve { solve }
 

@@ -1,5 +1,5 @@
 // The problems in examples/, whose answers are known from textbooks.
-import ./problem { parse }
+import ./parse { parse }
 import ./report { report }
 import ./solve { solve }
 

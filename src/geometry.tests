@@ -1,7 +1,7 @@
 // The proofs would say nothing if no figure obeyed the postulates, or if a statement were given the
 // wrong meaning. So both are tried here on figures with coordinates.
 import random
-import ./problem { parse }
+import ./parse { parse }
 import ./real_figures { RealFigure }
 import ./round_figures { RoundFigure }
 

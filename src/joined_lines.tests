@@ -1,6 +1,6 @@
 // Joins the lines of generated problems with semicolons, and compares what's said about the two.
 import random { Rng }
-import ./problem { Mistake, parse }
+import ./parse { Mistake, parse }
 import ./real_figures { RealFigure }
 import ./report { report }
 import ./round_figures { any_round_problem }

@@ -1,7 +1,7 @@
 // angles [FILE]
 import cli
 import io
-import ./problem
+import ./parse { parse }
 import ./report { report }
 import ./solve { Outcome, solve }
 
@@ -53,7 +53,7 @@ fn main() -> u8 {
   }
 
   text = input.utf8() else return complain(:unreadable, "the problem isn't UTF-8 text")
-  stated = problem.parse(text) catch e {
+  stated = parse(text) catch e {
     for each in e.mistakes {
       complain(:unreadable, "line {each.line_number}, column {each.column}: {each.message}")
     }

@@ -1,5 +1,6 @@
 import ./checks/stating { statements }
-import ./problem { Place, parse }
+import ./parse { parse }
+import ./problem { Place }
 
 fn given(facts: Str) -> List<Step> {
   place = Place { line_number: 1, column: 1 }

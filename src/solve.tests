@@ -1,5 +1,5 @@
 import random
-import ./problem { parse }
+import ./parse { parse }
 import ./real_figures { RealFigure }
 import ./round_figures { RoundFigure, any_round_problem }
 import ./tangles { tangent_tangle, tangle }

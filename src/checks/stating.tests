@@ -1,5 +1,5 @@
 // Helpers for tests that write statements as a student would. A semicolon stands for a new line.
-import /src/problem { parse }
+import /src/parse { parse }
 import /src/shapes { Triangle }
 import /src/statement { Statement }
 
