@@ -1,6 +1,7 @@
 // Joins the lines of generated problems with semicolons, and compares what's said about the two.
 import random { Rng }
 import ./parse { Mistake, parse }
+import ./problem { Place }
 import ./real_figures { RealFigure }
 import ./report { report }
 import ./round_figures { any_round_problem }
@@ -95,7 +96,7 @@ test "joining lines changes nothing in their mistakes but the places" (seed: u32
 
   joined = join(edit rng, lines)
   expect mistakes_in(joined.text) == mistakes_in(lines.join("\n")).map(mistake => {
-    (line_number, before) = joined.starts[mistake.line_number - 1]
-    Mistake { ..mistake, line_number, column: before + mistake.column }
+    (line_number, before) = joined.starts[mistake.place.line_number - 1]
+    Mistake { ..mistake, place: Place { line_number, column: before + mistake.place.column } }
   })
 }

@@ -1,7 +1,7 @@
 // angles [FILE]
 import cli
 import io
-import ./parse { parse }
+import ./parse { Mistake, parse }
 import ./report { report }
 import ./solve { Outcome, solve }
 
@@ -54,8 +54,8 @@ fn main() -> u8 {
 
   text = input.utf8() else return complain(:unreadable, "the problem isn't UTF-8 text")
   stated = parse(text) catch e {
-    for each in e.mistakes {
-      complain(:unreadable, "line {each.line_number}, column {each.column}: {each.message}")
+    for Mistake { place, message } in e.mistakes {
+      complain(:unreadable, "line {place.line_number}, column {place.column}: {message}")
     }
 
     return Exit.unreadable.code

@@ -3,14 +3,14 @@
 import scan { Scanner }
 import ./parsers/equations { read_equations }
 import ./parsers/points {
-  read_adjacent_points, read_circle, read_name, read_points, read_question, read_rays,
+  read_adjacent_points, read_angle_name, read_circle, read_name, read_points, read_rays,
 }
 import ./parsers/tokens { lower_case, next_offset, read_list }
-import ./problem { Fact, Place, Problem }
-import ./shapes { Arrow, Circle, Segment, Tangent, Triangle }
+import ./problem { Fact, Place, Problem, Question }
+import ./shapes { Angle, Arrow, Circle, Segment, Tangent, Triangle }
 import ./statement { Statement }
 
-pub data Mistake { line_number: Int, column: Int, message: Text }
+pub data Mistake { place: Place, message: Text }
 pub data Unreadable { mistakes: List<Mistake> }
 
 // Fails with the first mistake in each part that has any.
@@ -20,8 +20,8 @@ pub fn parse(text: Str) -> Problem {
   var problem = Problem {}, mistakes = List<Mistake>()
   for part in parts {
     read_part(edit problem, part, circles) catch e {
-      column = part.place.column + e.column - 1
-      mistakes.push(Mistake { line_number: part.place.line_number, column, message: e.message })
+      place = Place { ..part.place, column: part.place.column + e.column - 1 }
+      mistakes.push(Mistake { place, message: e.message })
     }
   }
 
@@ -64,6 +64,11 @@ fn read_part(edit problem: Problem, part: Part, circles: [Circle]) {
   }
 
   if scanner.skip_to_token() is not none { fail scanner.error("expected the end of the line") }
+}
+
+fn read_question(edit scanner: Scanner) -> Question {
+  (a, vertex, b) = read_angle_name(edit scanner)
+  Question { name: "∠{a}{vertex}{b}", angle: Angle(a, vertex, b) }
 }
 
 fn read_statements(edit scanner: Scanner, circles: [Circle]) -> List<Statement> {

@@ -7,7 +7,7 @@ fn restated(text: Str) -> Text {
 
 fn mistakes_in(text: Str) -> Text {
   _ = parse(text) catch e {
-    return e.mistakes.map(m => "{m.line_number}:{m.column} {m.message}").join("; ")
+    return e.mistakes.map(m => "{m.place.line_number}:{m.place.column} {m.message}").join("; ")
   }
 
   ""

@@ -2,10 +2,11 @@
 import big { Integer, Nat }
 import scan { Scanner }
 import /src/equation { Equation }
+import /src/shapes { Angle }
 import /src/statement { Statement }
 import /src/sum
 import /src/value
-import ./points { is_at_angle, read_question }
+import ./points { is_at_angle, read_angle_name }
 import ./tokens { digits, next_offset }
 
 // One side of an equation. Its value is the angles of `top`, less its degrees, over `bottom`.
@@ -61,7 +62,8 @@ fn read_term(edit scanner: Scanner, is_mid_chain: Bool) -> Expression {
   if has_star or is_at_angle(scanner) {
     angle_start = next_offset(edit scanner)
     is_spaced = not has_star and scanner.text_since(start).bytes.last()?.is_space() == true
-    angles = sum.single(read_question(edit scanner).angle, top)
+    (a, vertex, b) = read_angle_name(edit scanner)
+    angles = sum.single(Angle(a, vertex, b), top)
 
     // ABC = 40 ACB = 50 may be meant as two facts.
     if is_mid_chain and is_spaced {

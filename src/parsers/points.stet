@@ -1,7 +1,6 @@
 // Reads points, the names that are made of them, and lists of them.
 import scan { Scanner }
-import /src/problem { Question }
-import /src/shapes { Angle, Circle, Point, Rays }
+import /src/shapes { Circle, Point, Rays }
 import ./tokens { digits, lower_case, next_offset, read_list, upper_case }
 
 fn read_point(edit scanner: Scanner) -> Point {
@@ -44,7 +43,10 @@ pub fn read_points(edit scanner: Scanner, fewest: Int = 2) -> List<Point> {
   start = next_offset(edit scanner)
   points = read_list(edit scanner, read_point)
   if points.size < fewest { fail scanner.error("expected another point") }
-  if not is_evenly_spaced(scanner.text_since(start), points) {
+
+  // `triangle ABC DEF` is two triangles, so `line ABC DEF` or `line A B C, D E F` may be two lines.
+  gaps = gaps_in(scanner.text_since(start))
+  if gaps.any(gap => gap != gaps[0]) {
     fail scanner.error_at(start, "expected one list of points, evenly spaced, such as A D C")
   }
 
@@ -52,13 +54,22 @@ pub fn read_points(edit scanner: Scanner, fewest: Int = 2) -> List<Point> {
   points
 }
 
-// `triangle ABC DEF` is two triangles, so `line ABC DEF` or `line A B C, D E F` may mean two lines.
-// `written` is the text that the points were read from.
-fn is_evenly_spaced(written: Str, points: [Point]) -> Bool {
-  names = points.map(point => "{point}")
-  var after_first = scan.new(written[names[0].size..])
-  first_gap = after_first.eat_until_one_of(upper_case)
-  written.starts_with(names.join(first_gap))
+// Returns the text between each point and the next, in a list that has already been read.
+fn gaps_in(list: Str) -> List<Str> {
+  var scanner = scan.new(list), gaps = List<Str>()
+  loop {
+    skip_point(edit scanner)
+    gap = scanner.eat_until_one_of(upper_case)
+    if scanner.is_at_end() { return gaps }
+    gaps.push(gap)
+  }
+}
+
+// The scanner has to be at a point's letter.
+fn skip_point(edit scanner: Scanner) {
+  _ = scanner.next()
+  scanner.skip_while(digits)
+  scanner.skip_while("'")
 }
 
 pub fn read_rays(edit scanner: Scanner, fewest: Int = 2) -> Rays {
@@ -85,10 +96,9 @@ pub fn read_circle(edit scanner: Scanner) -> Circle {
 // comes ahead of even a number that's too long.
 fn refuse_lost_colon(take scanner: Scanner) {
   start = next_offset(edit scanner)
-  if not scanner.eat("O") { return }
+  if scanner.peek_byte() != 'O' { return }
 
-  scanner.skip_while(digits)
-  scanner.skip_while("'")
+  skip_point(edit scanner)
   name = scanner.text_since(start)
   advice = "write `{name}:` if {name} is the center, or else start the list at another point"
   fail scanner.error_at(start, advice)
@@ -103,9 +113,9 @@ pub fn is_at_angle(scanner: Scanner) -> Bool {
   eat_angle_sign(edit ahead) or ahead.skip_to_token() is some('A'..='Z')
 }
 
-pub fn read_question(edit scanner: Scanner) -> Question {
+// Reads ABC, ∠ABC or angle ABC, and returns the points as they're written.
+pub fn read_angle_name(edit scanner: Scanner) -> (Point, Point, Point) {
   _ = eat_angle_sign(edit scanner)
   points = read_name(edit scanner, 3, "an angle, such as ABC")
-  (a, vertex, b) = (points[0], points[1], points[2])
-  Question { name: "∠{a}{vertex}{b}", angle: Angle(a, vertex, b) }
+  (points[0], points[1], points[2])
 }
