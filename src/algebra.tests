@@ -6,7 +6,7 @@ test "values are worked out and reused, rather than carried along as unknowns" {
 }
 
 test "adding two equations isn't called a substitution" {
-  expect reply("around O: A, B, C, D; AOB = 30; BOC = 40; find AOC") == """
+  expect reply("around O: A, B, C, D\nAOB = 30\nBOC = 40\nfind AOC") == """
     ∠AOC = 70°
 
       1.  OA, OB, OC, OD are in order all round O  given on line 1
@@ -20,7 +20,7 @@ test "adding two equations isn't called a substitution" {
 }
 
 test "nor is any other way to combine them that keeps all their angles" {
-  expect reply("around O: ABCD; AOB = 30; AOC = 70; find BOC") == """
+  expect reply("around O: ABCD\nAOB = 30\nAOC = 70\nfind BOC") == """
     ∠BOC = 40°
 
       1.  OA, OB, OC, OD are in order all round O  given on line 1

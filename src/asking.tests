@@ -1,11 +1,10 @@
-// Helpers for tests that put a problem to the program. They turn each semicolon into a new line, so
-// a test of facts that share a line can't use them.
+// Helpers for tests that put a problem to the program.
 import ./parse { parse }
 import ./report { report }
 import ./solve { solve }
 
 pub fn reply(problem: Str) -> Text {
-  stated = parse(problem.replace(";", "\n"))
+  stated = parse(problem)
   report(stated, solve(stated))
 }
 

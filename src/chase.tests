@@ -102,7 +102,7 @@ test "and on the circles where the model was once wrong" {
     "circle O: A B C; around O: P C Q; AOP = 0; BOP = 0",
   )
 
-  expect difference([problem.replace(";", "\n")]) is none
+  expect difference([problem]) is none
 }
 
 // The equations that follow from these lines, or none for a contradiction.
@@ -185,7 +185,7 @@ test "listing a triangle that plainly isn't flat adds nothing" (seed: u32) {
   var rng = random.new(seed)
   (construction, implied) = constructions[each(0..constructions.size)]
   var lines: List<Text> = ["triangle ABC", "find ADB BDC"]  // The question joins D to each corner.
-  for line in construction.split(';') { lines.push(line) }
+  lines.push(construction)
   for _ in 0..1 + rng.below(2) {
     [a, b, c, d] = rng.sample(["A", "B", "C", "D"], 4) else panic("four were asked for")
     lines.extend(["{a}{b}{c} = {a}{c}{b}", "{a}{b} = {a}{d}"])

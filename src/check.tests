@@ -64,12 +64,12 @@ fn given(line_number: Int, text: Str) -> Step {
 
 // The lines that the argument rests on, or none if it's refused.
 fn lines_used(facts: Str, steps: [Step]) -> List<Int>? {
-  checked = try check(steps, parse(facts.replace(";", "\n")).facts)
+  checked = try check(steps, parse(facts).facts)
   checked.facts.map(fact => fact.place.line_number)
 }
 
 test "a given step has to say what its own line does" {
-  facts = "ABC = 10; DEF = GHI = 20"
+  facts = "ABC = 10\nDEF = GHI = 20"
   expect lines_used(facts, [given(1, "ABC = 10")]) == [1]
   expect lines_used(facts, [given(2, each("DEF = GHI", "GHI = 20"))]) == [2]
   expect lines_used(facts, [given(each(0, 2, 3), "ABC = 10")]) is none
@@ -78,7 +78,7 @@ test "a given step has to say what its own line does" {
 }
 
 test "an argument rests on just the facts that lead to its last step" {
-  facts = "ABC = 10; AB = AC; ABC = 20"
+  facts = "ABC = 10\nAB = AC\nABC = 20"
   (first, second) = (given(1, "ABC = 10"), given(3, "ABC = 20"))
   clash = Step { statement: :impossible, reason: :disagreement(weights(1, -1)), cites: [0, 1] }
   expect lines_used(facts, [first, second, clash]) == [1, 3]

@@ -1,10 +1,8 @@
 import ./asking { reply, verdict }
 import ./parse { parse }
-import ./report { report }
-import ./solve { solve }
 
 test "the facts that clash are listed together, with the argument and without bystanders" {
-  expect reply("triangle ABC; AB = AC; PQR = 10; ABC = 50; ACB = 60; find PQR") == """
+  expect reply("triangle ABC\nAB = AC\nPQR = 10\nABC = 50\nACB = 60\nfind PQR") == """
     The facts contradict each other, so no angle is worked out.
 
     These facts can't all be true:
@@ -23,7 +21,7 @@ test "the facts that clash are listed together, with the argument and without by
 }
 
 test "a fact whose angles cancel is shown with the difference that was given" {
-  expect reply("ABC = 40 = 50.5; find ABC") == """
+  expect reply("ABC = 40 = 50.5\nfind ABC") == """
     The facts contradict each other, so no angle is worked out.
 
     This fact can't be true:
@@ -35,9 +33,16 @@ test "a fact whose angles cancel is shown with the difference that was given" {
     """
 }
 
+// The headings of a reply's conflicts, and the facts that they list.
+fn conflict_lines(problem: Str) -> List<Text> {
+  reply(problem)
+    .lines()
+    .filter(line => line.contains("be true") or line.starts_with("  line"))
+    .map(line => "{line}")
+}
+
 test "separate conflicts are all reported" {
-  text = reply("ABC = 10; XYZ = 200; ABC = 20; PQR = PQR + 1; find ABC")
-  expect text.lines().filter(line => line.contains("be true") or line.starts_with("  line")) == [
+  expect conflict_lines("ABC = 10\nXYZ = 200\nABC = 20\nPQR = PQR + 1\nfind ABC") == [
     "These facts can't all be true:",
     "  line 1: ABC = 10",
     "  line 3: ABC = 20",
@@ -48,22 +53,13 @@ test "separate conflicts are all reported" {
   ]
 }
 
-// The conflicts' headings and facts, for a problem whose semicolons are kept.
-fn listed(text: Str) -> List<Text> {
-  problem = parse(text)
-  report(problem, solve(problem))
-    .lines()
-    .filter(line => line.contains("be true") or line.starts_with("  line"))
-    .map(line => "{line}")
-}
-
 test "a conflict lists just the parts of a line that it needs" {
-  expect listed("AB || DC; ABC = 10 ; PQR = 5;ABC = 20  # oops; really")
+  expect conflict_lines("AB || DC; ABC = 10 ; PQR = 5;ABC = 20  # oops; really")
     == ["These facts can't all be true:", "  line 1: ABC = 10", "  line 1: ABC = 20"]
 }
 
 test "conflicts that share a line are all reported, from left to right" {
-  expect listed("ABC = 10; XYZ = 200; ABC = 20") == [
+  expect conflict_lines("ABC = 10; XYZ = 200; ABC = 20") == [
     "These facts can't all be true:",
     "  line 1: ABC = 10",
     "  line 1: ABC = 20",
@@ -74,7 +70,7 @@ test "conflicts that share a line are all reported, from left to right" {
 
 test "parts that are written alike are still two facts" {
   (heading, fact) = ("This fact can't be true:", "  line 1: ABC = 200")
-  expect listed("ABC = 200;ABC = 200") == [heading, fact, heading, fact]
+  expect conflict_lines("ABC = 200;ABC = 200") == [heading, fact, heading, fact]
 }
 
 test "the two facts that are easiest to miswrite come with a reminder" {
@@ -92,7 +88,7 @@ test "a conflict that lists a circle ends with its reminder, after any other" {
 }
 
 test "a conflict may use a segment that's only drawn by a fact outside it" {
-  text = reply("FE = FA; BE = BA; line B A F; ECA = {each(0, 180)}; find XYZ")
+  text = reply("FE = FA\nBE = BA\nline B A F\nECA = {each(0, 180)}\nfind XYZ")
   expect text.lines().filter(line => line.starts_with("  line"))
     == ["  line 1: FE = FA", "  line 2: BE = BA", "  line 3: line B A F"]
 }
@@ -109,7 +105,7 @@ test "two contradictions can turn up in the same round" {
 
   // Here the second one rests on the `around` fact too.
   entangled = sides.replace("AOB + BOC", "360 - COD - DOA")
-  problem = parse("{angles}; {entangled}".replace(";", "\n"))
+  problem = parse("{angles}; {entangled}")
   chase = Chase(problem.facts, Drawing(problem))
   position = chase.contradiction() else panic("no contradiction was found")
   expect Checked(explain_finding(chase.findings, position), problem.facts).steps.last()?.statement

@@ -1,11 +1,10 @@
 // Joins the lines of generated problems with semicolons, and compares what's said about the two.
 import random { Rng }
+import ./asking { reply }
 import ./parse { Mistake, parse }
 import ./problem { Place }
 import ./real_figures { RealFigure }
-import ./report { report }
 import ./round_figures { any_round_problem }
-import ./solve { solve }
 import ./tangles { tangle }
 
 const separators: List<Text> = [";", "; ", ";\t", "; ;;", ";\n", "\n;", "# ; ABC = 999\n"]
@@ -62,11 +61,6 @@ fn mistakes_in(text: Str) -> List<Mistake> {
   []
 }
 
-fn reply_to(text: Str) -> Text {
-  problem = parse(text) catch _ { return "refused" }
-  report(problem, solve(problem))
-}
-
 test "joining lines changes nothing in a reply but its line numbers" (seed: u32) {
   var rng = random.new(seed)
   lines = any_problem(edit rng)
@@ -80,8 +74,9 @@ test "nor does putting them all on one line" (seed: u32) {
 }
 
 fn expect_same_reply(lines: [Text], joined: Joined) {
-  expect reply_to(joined.text)
-    == reply_to(lines.join("\n")).split('\n').map(printed => joined.renumbered(printed)).join("\n")
+  apart = reply(lines.join("\n")) catch _ { "refused" }
+  together = reply(joined.text) catch _ { "refused" }
+  expect together == apart.split('\n').map(printed => joined.renumbered(printed)).join("\n")
 }
 
 test "joining lines changes nothing in their mistakes but the places" (seed: u32) {

@@ -171,7 +171,7 @@ fn hint(center: Str) -> Text {
 
 test "an open angle gets a hint for each center whose radii have no order" {
   open = "These rules leave ∠ACB open: the equations don't force a value.\n"
-  figure = "circle O: A B C; AOB = 100; find ACB"
+  figure = "circle O: A B C\nAOB = 100\nfind ACB"
   expect reply(figure) == open + hint("O")
   expect reply("{figure}; circle O: D E F; rays A: B O C") == open + hint("O")
   expect reply("{figure}; circle P1: D E F") == open + hint("O") + hint("P1")
@@ -183,7 +183,7 @@ test "an open angle gets a hint for each center whose radii have no order" {
 }
 
 test "a given step names its line, counting comments and blank lines" {
-  expect printed_steps("# A problem; ; find ABC; ABC = 40") == ["∠ABC = 40°: given on line 4"]
+  expect printed_steps("# A problem\n\nfind ABC\nABC = 40") == ["∠ABC = 40°: given on line 4"]
 }
 
 test "each value and equation that's printed reads back as true of a real figure" (seed: u32) {
@@ -192,7 +192,7 @@ test "each value and equation that's printed reads back as true of a real figure
   var lines = figure.facts(edit rng, 8)
   lines += figure.questions(edit rng, 6)
 
-  text = reply(lines.join(";"))
+  text = reply(lines.join("\n"))
   for answer in text.lines().filter(line => line.starts_with("∠")) {
     expect figure.satisfies(stated(answer))
   }
@@ -253,7 +253,7 @@ test "each step of algebra is named for what it does to the equations as they're
   var rng = random.new(seed)
   lines = if each(false, true) { ray_tangle(edit rng) } else { any_round_problem(edit rng) }
   var statements = Map<Int, Text>()
-  text = reply(lines.join(";"))
+  text = reply(lines.join("\n"))
   for line in text.lines() {
     [number, statement, reason] = columns_of(line) else continue
     statements[number.trim_suffix(".").to_int() else continue] = statement

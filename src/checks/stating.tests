@@ -1,10 +1,10 @@
-// Helpers for tests that write statements as a student would. A semicolon stands for a new line.
+// Helpers for tests that write statements as a student would.
 import /src/parse { parse }
 import /src/shapes { Triangle }
 import /src/statement { Statement }
 
 pub fn statements(text: Str) -> List<Statement> {
-  parse(text.replace(";", "\n")).facts.flat_map(fact => fact.statements)
+  parse(text).facts.flat_map(fact => fact.statements)
 }
 
 pub fn stated(text: Str) -> Statement { statements(text)[0] }

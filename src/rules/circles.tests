@@ -16,7 +16,7 @@ test "radii are equal, in one circle" {
 }
 
 test "angles on one chord are equal or total 180°" {
-  expect reply("circle A B C D; ACB = 35; ABC = 110; find ADB ADC") == """
+  expect reply("circle A B C D\nACB = 35\nABC = 110\nfind ADB ADC") == """
     ∠ADB = 35°
 
       1.  A, B, C, D are in order on a circle  given on line 1
@@ -47,7 +47,7 @@ test "a diameter may be given or found" {
 }
 
 test "the order of the radii gives the angle at the center" {
-  expect reply("circle O: A B C; around O: A B C; AOB = 100; find ACB") == """
+  expect reply("circle O: A B C\naround O: A B C\nAOB = 100\nfind ACB") == """
     ∠ACB = 50°
 
       1.  A, B, C are in order on a circle with center O  given on line 1
@@ -65,7 +65,7 @@ test "the order of the radii gives the angle at the center" {
 }
 
 test "so does the inscribed angle's value" {
-  expect reply("circle O: A B C; ACB = 130; find AOB") == """
+  expect reply("circle O: A B C\nACB = 130\nfind AOB") == """
     ∠AOB = 100°
 
       1.  A, B, C are in order on a circle with center O  given on line 1

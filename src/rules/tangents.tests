@@ -1,7 +1,7 @@
 import /src/asking { reply, verdict }
 
 test "a tangent meets its radius at a right angle" {
-  expect reply("circle O: A B C; line A O C; tangent TB; find ABC TBO") == """
+  expect reply("circle O: A B C\nline A O C\ntangent TB\nfind ABC TBO") == """
     ∠ABC = 90°
 
       1.  A, B, C are in order on a circle with center O  given on line 1
@@ -18,7 +18,7 @@ test "a tangent meets its radius at a right angle" {
 }
 
 test "the line to the center halves the angle between two tangents" {
-  expect reply("circle O: A B C; tangent TA TB; ATO = 25; find ATB") == """
+  expect reply("circle O: A B C\ntangent TA TB\nATO = 25\nfind ATB") == """
     ∠ATB = 50°
 
       1.  A, B, C are in order on a circle with center O  given on line 1
@@ -65,7 +65,7 @@ test "a tangent's line can't have the center, or another point of its circle" {
 }
 
 test "the angle between a tangent and a chord is the one in the alternate segment" {
-  expect reply("circle A B C; tangent TA; rays A: T B C; TAB = 62; find ACB") == """
+  expect reply("circle A B C\ntangent TA\nrays A: T B C\nTAB = 62\nfind ACB") == """
     ∠ACB = 62°
 
       1.  A, B, C are in order on a circle     given on line 1
@@ -117,7 +117,7 @@ fn why_not(facts: Str) -> Text {
 }
 
 test "a tangent can't run between two chords" {
-  expect reply("circle A B C; tangent TA; rays A: B T C; TAB = 30; TAC = 40; find BAC") == """
+  expect reply("circle A B C\ntangent TA\nrays A: B T C\nTAB = 30\nTAC = 40\nfind BAC") == """
     The facts contradict each other, so no angle is worked out.
 
     These facts can't all be true:
@@ -136,7 +136,7 @@ test "a tangent can't run between two chords" {
 }
 
 test "a circle has one tangent at each point" {
-  expect reply("circle A B C O; tangent TA SA; TAS = 50; find TAS") == """
+  expect reply("circle A B C O\ntangent TA SA\nTAS = 50\nfind TAS") == """
     The facts contradict each other, so no angle is worked out.
 
     These facts can't all be true:
@@ -156,7 +156,7 @@ test "a circle has one tangent at each point" {
 }
 
 test "there are at most two tangents from one point" {
-  expect reply("circle O: A B C; tangent TA TB TC; ATB = 50; find AOB") == """
+  expect reply("circle O: A B C\ntangent TA TB TC\nATB = 50\nfind AOB") == """
     The facts contradict each other, so no angle is worked out.
 
     These facts can't all be true:

@@ -1,7 +1,7 @@
 import /src/asking { reply, verdict }
 
 test "an angle from the ray of a given 0° has two names" {
-  expect reply("BAC = 0; PAB = 30; find PAC") == """
+  expect reply("BAC = 0\nPAB = 30\nfind PAC") == """
     ∠PAC = 30°
 
       1.  ∠BAC = 0°    given on line 1
@@ -13,7 +13,7 @@ test "an angle from the ray of a given 0° has two names" {
 }
 
 test "so has one from parallels that start at one point" {
-  expect reply("AB || AC; PAB = 30; find PAC") == """
+  expect reply("AB || AC\nPAB = 30\nfind PAC") == """
     ∠PAC = 30°
 
       1.  AB ∥ AC, pointing the same way  given on line 1
@@ -26,7 +26,7 @@ test "so has one from parallels that start at one point" {
 }
 
 test "the two names can't have different sizes" {
-  expect reply("AB || AC; PAB = 30; PAC = 40; find PAB") == """
+  expect reply("AB || AC\nPAB = 30\nPAC = 40\nfind PAB") == """
     The facts contradict each other, so no angle is worked out.
 
     These facts can't all be true:
