@@ -1,8 +1,4 @@
-import ./shapes { Point }
-
-fn angle(name: Str) -> Angle {
-  Angle(Point { letter: name[0] }, Point { letter: name[1] }, Point { letter: name[2] })
-}
+import ./checks/stating { angle }
 
 // Says that x∠ABC + y∠BAC is so many degrees.
 fn relating(x: Int, y: Int, degrees: Int) -> Equation {

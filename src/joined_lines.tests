@@ -1,7 +1,7 @@
 // Joins the lines of generated problems with semicolons, and compares what's said about the two.
 import random { Rng }
-import ./asking { reply }
-import ./parse { Mistake, parse }
+import ./asking { mistakes_in, reply }
+import ./parse { Mistake }
 import ./problem { Place }
 import ./real_figures { RealFigure }
 import ./round_figures { any_round_problem }
@@ -54,11 +54,6 @@ fn any_problem(edit rng: Rng) -> List<Text> {
   lines.push(copy lines[rng.below(lines.size)])
   rng.shuffle(edit lines)
   lines.map(line => line + " ".repeat(rng.below(2)))
-}
-
-fn mistakes_in(text: Str) -> List<Mistake> {
-  _ = parse(text) catch e { return e.mistakes }
-  []
 }
 
 test "joining lines changes nothing in a reply but its line numbers" (seed: u32) {

@@ -1,16 +1,13 @@
 import random { Rng }
+import ./asking { mistakes_in }
+import ./checks/stating { statements }
 
 // What the facts say, in the program's words.
-fn restated(text: Str) -> Text {
-  parse(text).facts.flat_map(fact => fact.statements.map(each => "{each}")).join("; ")
-}
+fn restated(text: Str) -> Text { statements(text).map(each => "{each}").join("; ") }
 
-fn mistakes_in(text: Str) -> Text {
-  _ = parse(text) catch e {
-    return e.mistakes.map(m => "{m.place.line_number}:{m.place.column} {m.message}").join("; ")
-  }
-
-  ""
+// Each mistake's line, column and message, or "" if the text can be read.
+fn refusal_of(text: Str) -> Text {
+  mistakes_in(text).map(m => "{m.place.line_number}:{m.place.column} {m.message}").join("; ")
 }
 
 test "each kind of fact is read" {
@@ -37,35 +34,35 @@ test "comments, blank lines, CR LF and a byte-order mark are skipped" {
 }
 
 test "each line's mistake is reported with its place" {
-  expect mistakes_in("triangle ABA\nAB = AC\nfind AB")
+  expect refusal_of("triangle ABA\nAB = AC\nfind AB")
     == "1:10 A is named twice; 3:6 expected an angle, such as ABC"
-  expect mistakes_in("line A") == "1:7 expected another point"
-  expect mistakes_in("line A b") == "1:8 expected a point, such as A, P1 or B'"
-  expect mistakes_in("rays B: A B C") == "1:6 B is named twice"
-  expect mistakes_in("around B: A C") == "1:14 it takes three rays to go all the way round"
-  expect mistakes_in("AB = 5") == "1:6 expected a segment, such as AB"
-  expect mistakes_in("AB") == "1:3 expected = or ||"
-  expect mistakes_in("ABC = 1/0") == "1:9 can't divide by zero"
-  expect mistakes_in("ABC = 1.") == "1:9 expected a digit"
-  expect mistakes_in("ABC = x") == "1:7 expected a number or an angle, such as 40 or ABC"
-  expect mistakes_in("line A99999999999999999999 B") == "1:6 this point's number is too long"
-  expect mistakes_in("square ABCD").starts_with("1:1 expected triangle, line, rays")
+  expect refusal_of("line A") == "1:7 expected another point"
+  expect refusal_of("line A b") == "1:8 expected a point, such as A, P1 or B'"
+  expect refusal_of("rays B: A B C") == "1:6 B is named twice"
+  expect refusal_of("around B: A C") == "1:14 it takes three rays to go all the way round"
+  expect refusal_of("AB = 5") == "1:6 expected a segment, such as AB"
+  expect refusal_of("AB") == "1:3 expected = or ||"
+  expect refusal_of("ABC = 1/0") == "1:9 can't divide by zero"
+  expect refusal_of("ABC = 1.") == "1:9 expected a digit"
+  expect refusal_of("ABC = x") == "1:7 expected a number or an angle, such as 40 or ABC"
+  expect refusal_of("line A99999999999999999999 B") == "1:6 this point's number is too long"
+  expect refusal_of("square ABCD").starts_with("1:1 expected triangle, line, rays")
 }
 
 test "a part can't see the rest of its line" {
   expect restated("ABC = 2 ACB; ACB = 50") == "∠ABC = 2∠ACB; ∠ACB = 50°"
   expect restated("circle A B C; rays A: B C")
     == "A, B, C are in order on a circle; AB, AC are in order within 180°"
-  expect mistakes_in("triangle ABC,; find ABC") == "1:14 expected a triangle, such as ABC"
+  expect refusal_of("triangle ABC,; find ABC") == "1:14 expected a triangle, such as ABC"
 }
 
 test "a column counts the characters of earlier parts, but no byte-order mark" {
-  expect mistakes_in("\u{feff}∠ABC = 40°;;AB ∥ CD; AB ; find ABA")
+  expect refusal_of("\u{feff}∠ABC = 40°;;AB ∥ CD; AB ; find ABA")
     == "1:25 expected = or ||; 1:32 A is named twice"
 }
 
 test "circles that share a line are as separate as any others" {
-  expect mistakes_in("circle A B C;circle A B C;tangent TA")
+  expect refusal_of("circle A B C;circle A B C;tangent TA")
     == "1:35 a tangent's second point must be on exactly one circle"
 }
 
@@ -74,23 +71,23 @@ test "a circle has three points or more, or a center and one or more" {
     == "C, A, B are in order on a circle"
   expect restated("circle O1: A B C") == "A, B, C are in order on a circle with center O1"
   expect restated("circle O:A") == "A is on a circle with center O"
-  expect mistakes_in("circle A B") == "1:11 expected another point"
-  expect mistakes_in("circle O:") == "1:10 expected a point, such as A, P1 or B'"
-  expect mistakes_in("circle O P: A") == "1:10 expected `:`"
-  expect mistakes_in(each("circle A B A", "circle A: B A")) == "1:8 A is named twice"
+  expect refusal_of("circle A B") == "1:11 expected another point"
+  expect refusal_of("circle O:") == "1:10 expected a point, such as A, P1 or B'"
+  expect refusal_of("circle O P: A") == "1:10 expected `:`"
+  expect refusal_of(each("circle A B A", "circle A: B A")) == "1:8 A is named twice"
 }
 
 test "a tangent touches the one circle that has its second point, on whichever line that is" {
   expect restated("tangent TA, P1B\ncircle O: A B")
     .starts_with("TA is a tangent at A; P1B is a tangent at B")
-  expect mistakes_in("circle O: A\ncircle P: B\ntangent BA PA") == ""
+  expect refusal_of("circle O: A\ncircle P: B\ntangent BA PA") == ""
 
   second = "a tangent's second point must be on exactly one circle"
-  expect mistakes_in("tangent TA\n{each("", "circle A: B", "circle O: A\ncircle A B C")}")
+  expect refusal_of("tangent TA\n{each("", "circle A: B", "circle O: A\ncircle A B C")}")
     == "1:9 {second}"
-  expect mistakes_in("circle O: A B\ntangent TA {each("BA", "OA")}")
+  expect refusal_of("circle O: A B\ntangent TA {each("BA", "OA")}")
     == "2:12 a tangent's first point can't be on its circle or be the center"
-  expect mistakes_in("tangent TAB") == "1:9 expected a tangent, such as TA"
+  expect refusal_of("tangent TAB") == "1:9 expected a tangent, such as TA"
 }
 
 test "a printed equation reads back as the same equation" (x: i8, y: i8, z: i8, degrees: i16) {
@@ -101,7 +98,7 @@ test "a printed equation reads back as the same equation" (x: i8, y: i8, z: i8, 
 }
 
 test "two lines written side by side aren't taken for one" {
-  expect mistakes_in(each("line AEB CFD", "line A E B, C F D")).starts_with("1:6 ")
+  expect refusal_of(each("line AEB CFD", "line A E B, C F D")).starts_with("1:6 ")
 }
 
 // From the closest to the widest.
@@ -123,7 +120,7 @@ test "several lists of points are never read as one" (sizes: [u8; 3]) {
   within = each(0..between)
   lists = point_lists(sizes[..each(2, 3)]).map(points => points.join(separators[within]))
   start = each("line", "rays O:", "around O:", "circle", "circle O:")
-  expect mistakes_in("{start} {lists.join(separators[between])}") != ""
+  expect refusal_of("{start} {lists.join(separators[between])}") != ""
 }
 
 const gaps: List<Text> = ["", " ", "  ", "\t", ",", ", ", " ,", " , ", ",  "]
@@ -141,7 +138,7 @@ test "a list is read just if all its gaps are written alike" (seed: u32) {
   if between.all(gap => gap == between[0]) {
     expect restated(written) == restated("{start} {points.join(" ")}")
   } else {
-    expect mistakes_in(written)
+    expect refusal_of(written)
       == "1:{start.size + 2} expected one list of points, evenly spaced, such as A D C"
   }
 }
@@ -151,14 +148,14 @@ test "a center with the letter O is never read as a point on its circle" (number
   center = "O{each("", "{number}".trim_prefix("-"))}{each("", "'", "''")}"
   list = point_lists([size])[0].join(separators[each(0..3)])
   rest = each(list, "", "A", "{list} {center}", "{list},,", "{list}  x")
-  expect mistakes_in("circle  {center}{separators[each(0..3)]}{rest}")
+  expect refusal_of("circle  {center}{separators[each(0..3)]}{rest}")
     == "1:9 write `{center}:` if {center} is the center, or else start the list at another point"
 }
 
 test "no other letter, place or list is suspected of a lost colon" {
   letter = Char(u8(each(65..=90)))
-  expect mistakes_in("circle P1 O1 {letter}\ncircle O1: {letter} O2\nline O1 {letter}") == ""
-  expect (mistakes_in("circle {letter} P1 P2") == "") == (letter != 'O')
+  expect refusal_of("circle P1 O1 {letter}\ncircle O1: {letter} O2\nline O1 {letter}") == ""
+  expect (refusal_of("circle {letter} P1 P2") == "") == (letter != 'O')
 }
 
 test "P01 isn't P1" {
@@ -195,8 +192,8 @@ test "a fact that ends with a number never runs into one that begins with an ang
     any_of(edit rng, ["ABC = ", "2 ∠ABC=", "ABC = XYZ = ", "ABC = XYZ{more_terms(edit rng)} - "])
   first = start + any_of(edit rng, numbers) + any_of(edit rng, blanks)
   second = "{any_of(edit rng, angles)}{more_terms(edit rng)}{any_of(edit rng, ["=", " = "])}50"
-  expect mistakes_in("{first}\n{second}") == ""
-  expect mistakes_in(first + second).starts_with("1:{first.char_count() + 1} write one fact")
+  expect refusal_of("{first}\n{second}") == ""
+  expect refusal_of(first + second).starts_with("1:{first.char_count() + 1} write one fact")
 }
 
 test "any other number before an angle multiplies it" (seed: u32) {

@@ -1,36 +1,11 @@
 // The reason is what a student copies out, so each one's words are pinned here, beside a step that
 // it's right for and the steps that it cites.
 import random
-import ./asking { reply }
+import ./asking { columns_of, printed_steps, reply, why_not }
 import ./checks/stating { stated }
 import ./real_figures { RealFigure }
 import ./round_figures { any_round_problem }
 import ./tangles { ray_tangle }
-
-fn columns_of(line: Str) -> List<Str> {
-  line.split_text("  ").map(cell => cell.trim()).filter(cell => not cell.is_empty())
-}
-
-// Each printed step, as "statement: reason", and then "<- statement" for each number that it cites.
-fn printed_steps(problem: Str) -> List<Text> {
-  var statements = List<Text>(), steps = List<Text>()
-  text = reply(problem)
-  for line in text.lines() {
-    [number, statement, reason] = columns_of(line) else continue
-    if number != "{statements.size + 1}." { panic("the steps aren't numbered in order") }
-
-    (name, cites) = reason.trim_suffix(")").cut_text(" (")
-    var step = "{statement}: {name}"
-    for cited in (cites else "").split(',').filter_map(word => word.trim().to_int()) {
-      step += " <- {statements[cited - 1]}"
-    }
-
-    statements.push(statement)
-    steps.push(step)
-  }
-
-  steps
-}
 
 test "the reasons about one triangle" {
   expect printed_steps("ABC = 50; BCA = 60; find CAB")
@@ -145,16 +120,12 @@ test "the reason that a radius has its place in an order" {
   )
 }
 
-// Why the last step says that the facts are impossible.
-fn why_not(facts: Str) -> Text {
-  steps = printed_steps("{facts}; find XYZ")
-  steps[steps.size - 1].trim_prefix("This is impossible: ").replace(", pointing the same way", "")
-}
-
 test "the reasons that a figure is impossible" {
+  way = "pointing the same way"
   expect why_not("line A B C; AB = AC")
     == "a segment is longer than a part of it <- ABC is a straight line <- AB = AC"
-  expect why_not("AB || CD; AB || DC") == "AB would point the same way as BA <- AB ∥ CD <- AB ∥ DC"
+  expect why_not("AB || CD; AB || DC")
+    == "AB would point the same way as BA <- AB ∥ CD, {way} <- AB ∥ DC, {way}"
   expect why_not("circle A B C; tangent TA; line T A B")
     == "a tangent misses the center and the rest of its circle"
       + " <- A, B, C are in order on a circle <- BA is a tangent at A"

@@ -1,13 +1,10 @@
-import ./checks/stating { statements }
-import ./parse { parse }
+import ./checks/stating { angle, statements }
 import ./problem { Place }
 
 fn given(facts: Str) -> List<Step> {
   place = Place { line_number: 1, column: 1 }
   statements(facts).map(statement => Step { statement, reason: :given(place), cites: [] })
 }
-
-fn angle(name: Str) -> Angle { parse("find {name}").questions[0].angle }
 
 // Sizes in degrees for the angles at A, B and C.
 fn corners(a: Int, b: Int, c: Int) -> Solution {

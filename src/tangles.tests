@@ -2,6 +2,14 @@
 // rule sets off another far more often than facts about a real figure make it.
 import random { Rng }
 
+// Picks a motif, and returns its lines with each of the blank letters replaced by its name. A
+// blank that has no name is left out.
+fn any_motif(edit rng: Rng, choices: [Text], blanks: Str, names: [Text]) -> List<Text> {
+  var motif = copy choices[rng.below(choices.size)]
+  for at, blank in blanks.char_list() { motif = motif.replace("{blank}", names.get(at) else "") }
+  motif.split(';').map(line => "{line.trim()}")
+}
+
 const motifs: List<Text> = [
   "triangle PQR",
   "triangle PQR; PQR = PRQ",
@@ -37,12 +45,7 @@ pub fn tangle(edit rng: Rng) -> List<Text> {
   points.truncate(point_count)
   for _ in 0..2 + rng.below(4) {
     rng.shuffle(edit points)
-    var motif = copy motifs[rng.below(motifs.size)]
-    for at, blank in ["P", "Q", "R", "S", "T", "U", "V"] {
-      motif = motif.replace(blank, points.get(at) else "")
-    }
-
-    for line in motif.split(';') { lines.push(line.trim()) }
+    lines += any_motif(edit rng, motifs, "PQRSTUV", points)
   }
 
   lines
@@ -112,9 +115,7 @@ pub fn tangent_tangle(edit rng: Rng) -> List<Text> {
   for _ in 0..1 + rng.below(3) {
     off_circle: List<Text> = if rng.below(3) > 0 { ["E", "F", "G"] } else { ["F", "E", "G"] }
     points = rng.sample(["B", "C"], 2).map(point => "{point}") + off_circle
-    var motif = copy tangent_motifs[rng.below(tangent_motifs.size)]
-    for at, blank in ["P", "Q", "T", "U", "V"] { motif = motif.replace(blank, points[at]) }
-    for line in motif.split(';') { lines.push(line.trim()) }
+    lines += any_motif(edit rng, tangent_motifs, "PQTUV", points)
   }
 
   lines
@@ -137,9 +138,8 @@ pub fn ray_tangle(edit rng: Rng) -> List<Text> {
   ends = ["A", "B", "C", "D", "E", "F"][..4 + rng.below(3)].map(end => "{end}")
   var lines: List<Text> = ["around O: {ends.join(" ")}"]
   for _ in 0..2 + rng.below(3) {
-    var motif = copy sums_round_a_point[rng.below(sums_round_a_point.size)]
-    for blank in ["P", "Q"] { motif = motif.replace(blank, rng.sample(ends, 2).join("O")) }
-    lines.push(motif)
+    angles = List.filled_by(2, _ => rng.sample(ends, 2).join("O"))
+    lines += any_motif(edit rng, sums_round_a_point, "PQ", angles)
   }
 
   for at, b in ends {

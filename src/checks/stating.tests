@@ -1,6 +1,6 @@
 // Helpers for tests that write statements as a student would.
 import /src/parse { parse }
-import /src/shapes { Triangle }
+import /src/shapes { Angle, Triangle }
 import /src/statement { Statement }
 
 pub fn statements(text: Str) -> List<Statement> {
@@ -13,3 +13,5 @@ pub fn triangle(name: Str) -> Triangle {
   :triangle(named) = stated("triangle {name}") else panic("that isn't a triangle")
   named
 }
+
+pub fn angle(name: Str) -> Angle { parse("find {name}").questions[0].angle }

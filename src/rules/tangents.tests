@@ -1,4 +1,4 @@
-import /src/asking { reply, verdict }
+import /src/asking { reply, verdict, why_not }
 
 test "a tangent meets its radius at a right angle" {
   expect reply("circle O: A B C\nline A O C\ntangent TB\nfind ABC TBO") == """
@@ -110,12 +110,6 @@ test "an `around` can't have a tangent next to a chord on both sides" {
     == "contradiction"
 }
 
-// The reason for the last step of the only conflict.
-fn why_not(facts: Str) -> Text {
-  (_, some(rest)) = reply("{facts}; find XYZ").cut_text("This is impossible") else return "possible"
-  rest.cut_text(" (").0.trim()
-}
-
 test "a tangent can't run between two chords" {
   expect reply("circle A B C\ntangent TA\nrays A: B T C\nTAB = 30\nTAC = 40\nfind BAC") == """
     The facts contradict each other, so no angle is worked out.
@@ -194,7 +188,7 @@ const orders_of_b_t_c: List<Text> = [
 test "every way to know an order of three rays can put a tangent between two chords" {
   figure = "{circles_abc[each(0..circles_abc.size)]}; tangent TA"
   expect why_not("{figure}; {orders_of_b_t_c[each(0..orders_of_b_t_c.size)]}")
-    == "a tangent can't run between two chords"
+    .starts_with("a tangent can't run between two chords <- ")
 }
 
 test "a tangent that comes before the chords can't be between two of them as well" {
@@ -222,7 +216,7 @@ test "two tangents at one point can make no angle but 0° or 180°" {
     "UAT = 180; triangle UAS",
   )
 
-  expect why_not("{figure}; {bent}") == "a circle has one tangent at each point"
+  expect why_not("{figure}; {bent}").starts_with("a circle has one tangent at each point <- ")
   expect why_not("{figure}; {each("", "TAS = 0", "TAS = 180", "TAS + PQR = 200")}") == "possible"
 }
 
@@ -230,7 +224,7 @@ test "any point on a tangent's line may be the one with three" {
   figure = "{circles_abc[each(0..circles_abc.size)]}; tangent TA SB SC"
   expect why_not(figure) == "possible"
   expect why_not("{figure}; {onto_tangent[each(0..onto_tangent.size)]}")
-    == "at most two tangents from one point"
+    .starts_with("at most two tangents from one point <- ")
 }
 
 test "one point may have two tangents to each of several circles" {
