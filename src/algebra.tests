@@ -19,7 +19,7 @@ test "adding two equations isn't called a substitution" {
     """
 }
 
-test "nor is any other way to combine them that keeps all their angles" {
+test "combining equations in a way that keeps all their angles isn't called a substitution" {
   expect reply("around O: ABCD\nAOB = 30\nAOC = 70\nfind BOC") == """
     ∠BOC = 40°
 

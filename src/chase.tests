@@ -14,7 +14,9 @@ test "each finding is true, in any figure where the steps that it cites are" (se
   expect_true_findings(edit rng, figure, facts)
 }
 
-test "so is each finding about a circle" (seed: u32) {
+test "each finding about a circle is true, in any figure where the steps that it cites are" (
+  seed: u32,
+) {
   var rng = random.new(seed)
   figure = RoundFigure(edit rng)
   lines = figure.problem(edit rng, is_true: true)
@@ -68,9 +70,7 @@ fn difference(lines: [Text]) -> Text? {
 
 // This compares every equation that follows, so a lost rule shows even if it costs no angle its
 // value.
-test "finds just the equations and contradictions that trying every rule everywhere does" (
-  seed: u32,
-) {
+test "the chase finds just the equations and contradictions that its slow model does" (seed: u32) {
   var rng = random.new(seed)
   figure = RealFigure(edit rng)
   other = figure.disturbed(edit rng)
@@ -80,22 +80,22 @@ test "finds just the equations and contradictions that trying every rule everywh
   expect difference(lines) is none
 }
 
-test "agrees with trying every rule everywhere on tangled problems too" (seed: u32) {
+test "the chase agrees with its slow model on tangled problems" (seed: u32) {
   var rng = random.new(seed)
   for _ in 0..4 { expect difference(tangle(edit rng)) is none }
 }
 
-test "agrees with trying every rule everywhere on circles too" (seed: u32) {
+test "the chase agrees with its slow model on circles" (seed: u32) {
   var rng = random.new(seed)
   expect difference(any_round_problem(edit rng)) is none
 }
 
-test "and on tangents, which are often impossible" (seed: u32) {
+test "the chase agrees with its slow model on tangents, which are often impossible" (seed: u32) {
   var rng = random.new(seed)
   for _ in 0..2 { expect difference(tangent_tangle(edit rng)) is none }
 }
 
-test "and on the circles where the model was once wrong" {
+test "the chase agrees with its slow model on radii and chords listed among other rays" {
   problem = each(
     "circle G: A E D C B; rays C: B G A E; around G: D C F B A E",
     "circle G: A B C; tangent DA FB; around C: B A D E G; around G: C E B F A D; line F A D",
@@ -131,7 +131,7 @@ test "as much follows from a line in pieces, or from its straight angles, as fro
   expect_same_equations(others + pieces, others + ["line {points.join(" ")}"])
 }
 
-// This needs no model either. The last spelling leaves the 0° to be worked out.
+// This needs no model. The last spelling leaves the 0° to be worked out.
 test "as much follows from an angle of 0° as from parallels through its vertex" (seed: u32) {
   var rng = random.new(seed)
   figure = RealFigure(edit rng)

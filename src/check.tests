@@ -145,13 +145,13 @@ test "each finding passes the check with its own reason, and with no other" (see
   expect_own_reasons(edit rng, facts)
 }
 
-test "so does each finding about a circle" (seed: u32) {
+test "each finding about a circle passes the check with just its own reason" (seed: u32) {
   var rng = random.new(seed)
   lines = any_round_problem(edit rng)
   expect_own_reasons(edit rng, lines)
 }
 
-test "and each finding about tangents" (seed: u32) {
+test "each finding about tangents passes the check with just its own reason" (seed: u32) {
   var rng = random.new(seed)
   lines = tangent_tangle(edit rng)
   expect_own_reasons(edit rng, lines)

@@ -96,7 +96,9 @@ test "a statement about shape is true for the proofs just when it's true of the 
   }
 }
 
-test "so is a statement about a circle" (seed: u32) {
+test "a statement about a circle is true for the proofs just when it's true of the coordinates" (
+  seed: u32,
+) {
   var rng = random.new(seed)
   round = RoundFigure(edit rng)
   shuffled = Circle {
@@ -116,7 +118,9 @@ test "so is a statement about a circle" (seed: u32) {
   }
 }
 
-test "a circle that's given without its center means as much to the proofs" (seed: u32) {
+test "a circle with no named center is true for the proofs just when it's true of the coordinates" (
+  seed: u32,
+) {
   var rng = random.new(seed)
   round = RoundFigure(edit rng)
   circle = Circle {

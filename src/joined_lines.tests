@@ -62,7 +62,9 @@ test "joining lines changes nothing in a reply but its line numbers" (seed: u32)
   expect_same_reply(lines, join(edit rng, lines))
 }
 
-test "nor does putting them all on one line" (seed: u32) {
+test "putting a whole problem on one line changes nothing in a reply but its line numbers" (
+  seed: u32,
+) {
   var rng = random.new(seed)
   lines = any_problem(edit rng)
   expect_same_reply(lines, join(edit rng, lines, [";"]))

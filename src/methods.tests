@@ -10,7 +10,7 @@ test "a step substitutes if an angle cancels, even in a plain sum" {
   expect method_in("ABC = DEF; DEF = 20; ABC = 20") == :substitute
 }
 
-test "or if it sets equal two amounts that equal the same number" {
+test "a step substitutes if it sets equal two amounts that equal the same number" {
   expect method_in("2 ABC = 45; 22.5 = DEF + GHI; ABC = DEF + GHI") == :substitute
   expect method_in("ABC = 0; DEF = 0; DEF = ABC") == :substitute
   expect method_in("ABC = 40; DEF = 80; 2 ABC = DEF") == :combine

@@ -152,7 +152,7 @@ test "a center with the letter O is never read as a point on its circle" (number
     == "1:9 write `{center}:` if {center} is the center, or else start the list at another point"
 }
 
-test "no other letter, place or list is suspected of a lost colon" {
+test "only a circle that starts at the letter O is suspected of a lost colon" {
   letter = Char(u8(each(65..=90)))
   expect refusal_of("circle P1 O1 {letter}\ncircle O1: {letter} O2\nline O1 {letter}") == ""
   expect (refusal_of("circle {letter} P1 P2") == "") == (letter != 'O')
@@ -196,7 +196,7 @@ test "a fact that ends with a number never runs into one that begins with an ang
   expect refusal_of(first + second).starts_with("1:{first.char_count() + 1} write one fact")
 }
 
-test "any other number before an angle multiplies it" (seed: u32) {
+test "a number before an angle multiplies it, unless it could be the end of a fact" (seed: u32) {
   var rng = random.new(seed)
   (number, angle) = (any_of(edit rng, numbers), any_of(edit rng, angles))
   rest = more_terms(edit rng)

@@ -60,7 +60,9 @@ test "facts about a real figure never clash, and every step that's shown is true
   expect_true_steps(figure, generated_lines(edit rng, figure, 0))
 }
 
-test "nor do facts about a real circle, and its steps are true too" (seed: u32) {
+test "facts about a real circle never clash, and every step that's shown is true of it" (
+  seed: u32,
+) {
   var rng = random.new(seed)
   figure = RoundFigure(edit rng)
   var lines = figure.problem(edit rng, is_true: true)
@@ -92,12 +94,12 @@ test "each conflict needs all its facts, and the facts outside every conflict ag
   expect_least_conflicts(lines)
 }
 
-test "so does each conflict about a circle" (seed: u32) {
+test "each conflict about a circle needs all its facts, and the other facts agree" (seed: u32) {
   var rng = random.new(seed)
   expect_least_conflicts(any_round_problem(edit rng))
 }
 
-test "and each conflict about tangents" (seed: u32) {
+test "each conflict about tangents needs all its facts, and the other facts agree" (seed: u32) {
   var rng = random.new(seed)
   expect_least_conflicts(tangent_tangle(edit rng))
 }

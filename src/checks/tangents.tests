@@ -59,7 +59,7 @@ test "the alternate segment needs the order of the tangent and two chords" {
   expect not is_tangent_before_chords(stated(each("rays A: T D C B", "rays A: T B D C")), cited)
 }
 
-test "another order, or none, doesn't give it" {
+test "the alternate segment doesn't follow from the wrong order of rays, or from none" {
   order = each("", "rays A: T C B", "line T C B", "around A: T P B C Q", "rays D: T B C")
   cited = statements("circle A B C D; tangent TA; {order}")
   expect not is_alternate_segment(stated("TAB = ACB"), cited)

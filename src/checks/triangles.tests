@@ -18,7 +18,7 @@ test "a triangle is shown not to be flat by a value of one of its own angles" {
   )
 }
 
-test "or by a tie to another triangle's angle, if that keeps it from both 0° and 180°" {
+test "a triangle isn't flat if a tie to another's angle keeps its own from 0° and 180°" {
   ties = ["ABD = ABC", "ABD + ABC = 180", "2 ABD = ABC", "2 ABD = ABC + 180"]
   expect is_not_flat(stated("triangle ABD"), statements("{ties[each(0..4)]}; triangle ABC"))
 }

@@ -64,7 +64,7 @@ test "the order of the radii gives the angle at the center" {
   expect verdict("{figure}; rays O: A C B") == "130°"
 }
 
-test "so does the inscribed angle's value" {
+test "an inscribed angle's value gives the angle at the center" {
   expect reply("circle O: A B C\nACB = 130\nfind AOB") == """
     ∠AOB = 100°
 

@@ -32,7 +32,7 @@ test "a segment can't equal a part of itself" {
   expect verdict("line A B C D; AC = BD; AB = BC; find ABC") == "180°"
 }
 
-test "that's found even if the line is given in pieces" {
+test "a segment can't equal a part of itself, even if their line is given in pieces" {
   expect verdict("line A B C; {each("line B C D", "line A C D", "BCD = 180")}; AD = BC; find ABC")
     == "contradiction"
   expect verdict("line A B C; line A B D; AD = BC; find ABC") == "180°"

@@ -12,7 +12,7 @@ test "an angle from the ray of a given 0° has two names" {
     """
 }
 
-test "so has one from parallels that start at one point" {
+test "an angle from the ray of parallels that start at one point has two names" {
   expect reply("AB || AC\nPAB = 30\nfind PAC") == """
     ∠PAC = 30°
 
@@ -25,7 +25,7 @@ test "so has one from parallels that start at one point" {
     """
 }
 
-test "the two names can't have different sizes" {
+test "an angle from the ray of a 0° can't have different sizes by its two names" {
   expect reply("AB || AC\nPAB = 30\nPAC = 40\nfind PAB") == """
     The facts contradict each other, so no angle is worked out.
 
