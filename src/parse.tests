@@ -37,6 +37,8 @@ test "each line's mistake is reported with its place" {
   expect refusal_of("triangle ABA\nAB = AC\nfind AB")
     == "1:10 A is named twice; 3:6 expected an angle, such as ABC"
   expect refusal_of("line A") == "1:7 expected another point"
+  expect refusal_of(each("line AEB CFD", "line A E B, C F D"))
+    == "1:6 expected one list of points, evenly spaced, such as A D C"
   expect refusal_of("line A b") == "1:8 expected a point, such as A, P1 or B'"
   expect refusal_of("rays B: A B C") == "1:6 B is named twice"
   expect refusal_of("around B: A C") == "1:14 it takes three rays to go all the way round"
@@ -97,40 +99,41 @@ test "a printed equation reads back as the same equation" (x: i8, y: i8, z: i8, 
     == parse(text).facts[0].statements[0].standard_form()
 }
 
-test "two lines written side by side aren't taken for one" {
-  expect refusal_of(each("line AEB CFD", "line A E B, C F D")).starts_with("1:6 ")
-}
+const gaps: List<Text> = ["", " ", "  ", "\t", ",", ", ", " ,", " , ", ",  "]
 
-// From the closest to the widest.
-const separators: List<Text> = ["", " ", ", "]
-
-// Makes a list of 2 to 4 new points for each of the sizes.
-fn point_lists(sizes: [u8]) -> List<List<Text>> {
-  List.filled_by(sizes.size, list => List.filled_by(2 + sizes[list] % 3, at => "P{list}{at}"))
-}
+// Makes a list of 2 to 4 points.
+fn some_points(size: u8) -> List<Text> { List.filled_by(2 + size % 3, at => "P1{at}") }
 
 test "one list of points is read in order, however it's spaced" (size: u8) {
-  points = point_lists([0, size])[1]
-  expect restated("line {points.join(separators[each(0..3)])}")
+  points = some_points(size)
+  expect restated("line {points.join(gaps[each(0..gaps.size)])}")
     == "{points.join("")} is a straight line"
 }
 
-test "several lists of points are never read as one" (sizes: [u8; 3]) {
-  between = each(1..3)
-  within = each(0..between)
-  lists = point_lists(sizes[..each(2, 3)]).map(points => points.join(separators[within]))
-  start = each("line", "rays O:", "around O:", "circle", "circle O:")
-  expect refusal_of("{start} {lists.join(separators[between])}") != ""
+// The gaps within two or three lists of 2 to 4 points, and between one list and the next.
+fn side_by_side(edit rng: Rng, within: Text, between: Text) -> List<Text> {
+  lists = List.filled_by(2 + rng.below(2), _ => List.filled(1 + rng.below(3), within))
+  lists.join([between])
 }
 
-const gaps: List<Text> = ["", " ", "  ", "\t", ",", ", ", " ,", " , ", ",  "]
+// The gaps in a list of 3 to 7 points, most of which are the usual one.
+fn scattered(edit rng: Rng, usual: Text) -> List<Text> {
+  count = 2 + rng.below(5)
+  List.filled_by(count, _ => if rng.below(4) > 0 { usual } else { any_of(edit rng, gaps) })
+}
+
+const point_names: List<Text> = ["A", "B'", "C1", "D22''", "E", "F", "G", "H", "I", "J", "K", "L"]
 
 test "a list is read just if all its gaps are written alike" (seed: u32) {
   var rng = random.new(seed)
-  (start, usual) =
-    (each("line", "rays O:", "around O:", "circle", "circle O:"), any_of(edit rng, gaps))
-  points = rng.sample(["A", "B'", "C1", "D22''", "E", "F", "G"], 3 + rng.below(5))
-  between = points[1..].map(_ => if rng.below(4) > 0 { usual } else { any_of(edit rng, gaps) })
+  usual = gaps[each(0..gaps.size)]
+  layouts = gaps.flat_map(odd => [side_by_side(edit rng, usual, odd), scattered(edit rng, usual)])
+  for between in layouts { expect_read_just_if_even(edit rng, between) }
+}
+
+fn expect_read_just_if_even(edit rng: Rng, between: [Text]) {
+  start = any_of(edit rng, ["line", "rays O:", "around O:", "circle", "circle O:"])
+  points = rng.sample(point_names, between.size + 1)
   var list = copy points[0]
   for at, gap in between { list += gap + points[at + 1] }
 
@@ -144,11 +147,15 @@ test "a list is read just if all its gaps are written alike" (seed: u32) {
 }
 
 // The list after it may have any mistake of its own.
-test "a center with the letter O is never read as a point on its circle" (number: i128, size: u8) {
+test "a center with the letter O is never read as a point on its circle" (
+  number: i128,
+  size: u8,
+  gap: Size,
+) {
   center = "O{each("", "{number}".trim_prefix("-"))}{each("", "'", "''")}"
-  list = point_lists([size])[0].join(separators[each(0..3)])
+  list = some_points(size).join(gaps[gap % gaps.size])
   rest = each(list, "", "A", "{list} {center}", "{list},,", "{list}  x")
-  expect refusal_of("circle  {center}{separators[each(0..3)]}{rest}")
+  expect refusal_of("circle  {center}{gaps[each(0..gaps.size)]}{rest}")
     == "1:9 write `{center}:` if {center} is the center, or else start the list at another point"
 }
 
