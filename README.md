@@ -188,6 +188,11 @@ The rest of these are tested too, and not proved:
 To run the proofs and the tests yourself, use `stet prove` and `stet test --scripts`.
 
 ## The code
-`problem` reads the facts. `chase` applies `rules/` until nothing new turns up, with `elimination` to solve the equations and `ranges` to keep angles within 0° to 180°. `explain` picks out one argument, with the help of `shorten` and `algebra`, and `conflict` narrows down a contradiction. `check` checks an argument, using `checks/` for each rule, with the theorems about circles in `checks/arcs`, and `solution` checks that nothing more follows from the equations. `report` words the result, and `methods` names its steps of algebra. `geometry` says what the proofs mean by a figure.
+The modules are in src/, and a problem goes through them in this order:
+1. `parse` reads the text, with the help of `parsers/` for points, lists and equations. `problem` has the types that it fills in.
+2. `chase` works in rounds, until nothing new turns up. A round applies the rules in `rules/`, solves their equations, and discovers new facts from the result. `elimination` does the solving, and `ranges` keeps angles within 0° to 180°.
+3. `explain` picks out one argument, with the help of `shorten` and `algebra`. If there's a contradiction, `conflict` narrows it down.
+4. `check` checks an argument, using `checks/` for each rule, with the theorems about circles in `checks/arcs`. `solution` checks that nothing more follows from the equations. `geometry` says what the proofs mean by a figure.
+5. `report` words the result, and `methods` names its steps of algebra.
 
-A new rule needs a check in `checks/`, a line in the model (src/plain_chase.tests) and an example of its words (src/report.tests). Keep those apart from the rule's own code, or one slip would change both.
+The comment on `Chase.run` says which stage of a round a new rule belongs in. The rule also needs a check in `checks/`, a line in the slow model (src/plain_chase.tests) and an example of its words (src/report.tests). Keep those apart from the rule's own code, or one slip would change both. Tests share the helpers in src/asking.tests and src/checks/stating.tests.
